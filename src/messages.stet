@@ -1,0 +1,30 @@
+// What the replicas of a deal say to each other.
+import ./edits { Edit }
+import ./quorum { NodeId }
+
+// One node's turn at leading a deal. The higher round wins, and the node's id breaks a tie.
+pub data Ballot { round: Size, leader: NodeId }
+
+Ballot is Ordered
+
+// How far a log has got: it has the first `length` edits of the log that `ballot`'s leader wrote.
+// A later ballot is further on than an earlier one, even with fewer edits.
+pub data Mark { ballot: Ballot, length: Size }
+
+Mark is Ordered
+
+// The sender's log, from position `from` to its end.
+pub data Tail { ballot: Ballot, from: Size, edits: List<Edit> }
+
+pub fn Tail.end(self) -> Mark { Mark { ballot: @ballot, length: @from + @edits.size } }
+
+pub type Message =
+  | accept(tail: Tail, committed: Size)    // the leader's log, and how much of it is committed
+  | accepted(mark: Mark, committed: Size)  // the sender holds that much
+  | behind(ballot: Ballot, from: Size)     // the sender needs the log from an earlier position
+  | refused(promised: Ballot)              // the sender has promised a higher ballot
+
+pub type Audience = sender | everyone
+
+// A node hears its own messages to everyone, and votes like any other.
+pub data Outgoing { to: Audience, message: Message }

@@ -1,0 +1,153 @@
+// The rules by which one node keeps one deal's log. They keep the log safe whenever they're called,
+// and have no clock. Each step returns the message to send, if there's one.
+import ./edits { Edit, Log }
+import ./messages { Ballot, Mark, Message, Outgoing, Tail }
+import ./quorum { Layout, NodeId }
+
+// What a leader has heard from the nodes under its own ballot.
+pub data Progress {
+  held: Map<NodeId, Size> = Map(),      // how many edits each one holds
+  informed: Map<NodeId, Size> = Map(),  // how many of those it knows to be committed
+}
+
+pub type Role = follower | leader(Progress)
+
+pub type Replica {
+  pub readonly id: NodeId,
+  pub readonly layout: Layout,
+  pub readonly promised: Ballot,  // Lower ballots are refused.
+  pub readonly accepted: Ballot,  // The log is a prefix of what this ballot's leader wrote.
+  pub readonly log: Log,
+  pub readonly committed: Size,  // This many edits, from the start of the log, are final.
+  pub readonly role: Role,
+}
+
+// Every node starts out agreeing that `founder` leads the deal, so that takes no vote.
+pub fn Replica.new(id: NodeId, layout: Layout, founder: NodeId) -> Replica {
+  first = Ballot { round: 0, leader: founder }
+  role: Role = if id == founder { :leader(Progress {}) } else { :follower }
+  Replica { id, layout, promised: first, accepted: first, log: Log(), committed: 0, role }
+}
+
+pub fn Replica.history(self) -> [Edit] { @log.edits[..@committed] }
+
+pub fn Replica.mark(self) -> Mark { Mark { ballot: @accepted, length: @log.edits.size } }
+
+// A leader adds those of the edits that its log doesn't have yet.
+pub fn Replica.append(edit self, edits: [Edit]) -> Outgoing? {
+  if @role is not :leader(_) { return none }
+  from = @log.edits.size
+  for entry in edits {
+    if @log.find(entry.id) is none { @log.push(entry) }
+  }
+
+  if @log.edits.size == from { return none }
+  to_everyone(@offer(from))
+}
+
+// Asks again for the answers that are missing, in case a message was lost.
+pub fn Replica.reminder(self) -> Outgoing? {
+  match @role {
+    :follower => none
+    :leader(progress) => {
+      is_done = @layout.nodes().all(node => (progress.informed.get(node) else 0) == @log.edits.size)
+      if is_done { none } else { to_everyone(@offer(@log.edits.size)) }
+    }
+  }
+}
+
+pub fn Replica.receive(edit self, from: NodeId, message: Message) -> Outgoing? {
+  match message {
+    :accept(tail, committed) => to_sender(@on_accept(tail, committed))
+    :accepted(mark, committed) => @on_accepted(from, mark, committed)
+    :behind(ballot, start) => {
+      if @role is :leader(_) and ballot == @promised { to_sender(@offer(start)) } else { none }
+    }
+    :refused(ballot) => {
+      @follow(ballot)
+      none
+    }
+  }
+}
+
+fn Replica.on_accept(edit self, tail: Tail, committed: Size) -> Message {
+  if tail.ballot < @promised { return :refused(@promised) }
+  @follow(tail.ballot)
+  if not @catch_up(tail) { return :behind(tail.ballot, @shared_with(tail.ballot)) }
+  @committed = max(@committed, committed)
+  :accepted(@mark(), @committed)
+}
+
+fn Replica.on_accepted(edit self, from: NodeId, mark: Mark, committed: Size) -> Outgoing? {
+  if mark.ballot != @promised { return none }
+  :leader(progress) = edit @role else return none
+  raise(edit progress.held, from, mark.length)
+  raise(edit progress.informed, from, committed)
+
+  length = commit_point(@layout, @id.region, progress.held, @committed)
+  if length == @committed { return none }
+  @committed = length
+  to_everyone(@offer(@log.edits.size))
+}
+
+// Gives way to a ballot, if it's the highest so far.
+fn Replica.follow(edit self, ballot: Ballot) {
+  if ballot > @promised {
+    @promised = ballot
+    @role = :follower
+  }
+}
+
+// How much of this log is sure to be in the log of `ballot`, which is `accepted` or a later one.
+fn Replica.shared_with(self, ballot: Ballot) -> Size {
+  if ballot == @accepted { @log.edits.size } else { @committed }
+}
+
+// Brings the log at least as far as the tail's end. Returns false if that would leave a gap.
+fn Replica.catch_up(edit self, tail: Tail) -> Bool {
+  if tail.end() <= @mark() { return true }
+  kept = @shared_with(tail.ballot)
+  if tail.from > kept { return false }
+  @log.replace_from(kept, tail.edits[kept - tail.from..])
+  @accepted = tail.ballot
+  true
+}
+
+fn Replica.tail(self, from: Size) -> Tail {
+  start = min(from, @log.edits.size)
+  Tail { ballot: @accepted, from: start, edits: @log.edits[start..] }
+}
+
+fn Replica.offer(self, from: Size) -> Message { :accept(@tail(from), @committed) }
+
+// The longest prefix that a majority of the region holds, if that's more than is committed.
+fn commit_point(layout: Layout, region: Size, held: Map<NodeId, Size>, committed: Size) -> Size {
+  var longest = committed
+  for node, length in held {
+    if node.region == region
+        and length > longest
+        and layout.has_majority(holders(held, length), region) {
+      longest = length
+    }
+  }
+
+  longest
+}
+
+fn holders(held: Map<NodeId, Size>, length: Size) -> Set<NodeId> {
+  var nodes = Set<NodeId>()
+  for node, own in held {
+    if own >= length { nodes.add(node) }
+  }
+
+  nodes
+}
+
+// Answers can arrive out of order, so a lower count is old news.
+fn raise(edit counts: Map<NodeId, Size>, node: NodeId, count: Size) {
+  if count > (counts.get(node) else 0) { counts[node] = count }
+}
+
+fn to_sender(take message: Message) -> Outgoing { Outgoing { to: :sender, message } }
+
+fn to_everyone(take message: Message) -> Outgoing { Outgoing { to: :everyone, message } }
