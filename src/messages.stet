@@ -19,6 +19,8 @@ pub data Tail { ballot: Ballot, from: Size, edits: List<Edit> }
 pub fn Tail.end(self) -> Mark { Mark { ballot: @ballot, length: @from + @edits.size } }
 
 pub type Message =
+  | prepare(ballot: Ballot, from: Size)    // a candidate asks for votes, and for logs from there on
+  | promise(ballot: Ballot, tail: Tail)    // a vote, with what the voter holds
   | accept(tail: Tail, committed: Size)    // the leader's log, and how much of it is committed
   | accepted(mark: Mark, committed: Size)  // the sender holds that much
   | behind(ballot: Ballot, from: Size)     // the sender needs the log from an earlier position

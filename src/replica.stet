@@ -10,7 +10,7 @@ pub data Progress {
   informed: Map<NodeId, Size> = Map(),  // how many of those it knows to be committed
 }
 
-pub type Role = follower | leader(Progress)
+pub type Role = follower | candidate(voters: Set<NodeId>) | leader(Progress)
 
 pub type Replica {
   pub readonly id: NodeId,
@@ -45,10 +45,18 @@ pub fn Replica.append(edit self, edits: [Edit]) -> Outgoing? {
   to_everyone(@offer(from))
 }
 
+// Starts a takeover, with a ballot above all that this node has seen.
+pub fn Replica.campaign(edit self) -> Outgoing {
+  @promised = Ballot { round: @promised.round + 1, leader: @id }
+  @role = :candidate(Set())
+  to_everyone(:prepare(@promised, @committed))
+}
+
 // Asks again for the answers that are missing, in case a message was lost.
 pub fn Replica.reminder(self) -> Outgoing? {
   match @role {
     :follower => none
+    :candidate(_) => to_everyone(:prepare(@promised, @committed))
     :leader(progress) => {
       is_done = @layout.nodes().all(node => (progress.informed.get(node) else 0) == @log.edits.size)
       if is_done { none } else { to_everyone(@offer(@log.edits.size)) }
@@ -58,6 +66,8 @@ pub fn Replica.reminder(self) -> Outgoing? {
 
 pub fn Replica.receive(edit self, from: NodeId, message: Message) -> Outgoing? {
   match message {
+    :prepare(ballot, start) => to_sender(@on_prepare(ballot, start))
+    :promise(ballot, tail) => @on_promise(from, ballot, tail)
     :accept(tail, committed) => to_sender(@on_accept(tail, committed))
     :accepted(mark, committed) => @on_accepted(from, mark, committed)
     :behind(ballot, start) => {
@@ -68,6 +78,26 @@ pub fn Replica.receive(edit self, from: NodeId, message: Message) -> Outgoing? {
       none
     }
   }
+}
+
+fn Replica.on_prepare(edit self, ballot: Ballot, from: Size) -> Message {
+  if ballot < @promised { return :refused(@promised) }
+  @follow(ballot)
+  :promise(ballot, @tail(from))
+}
+
+// A vote counts only once this log is as far on as the voter's. So the winner holds the furthest
+// log of a wide quorum, which has every edit that an earlier ballot has committed or ever can.
+fn Replica.on_promise(edit self, from: NodeId, ballot: Ballot, tail: Tail) -> Outgoing? {
+  if ballot != @promised or @role is not :candidate(_) { return none }
+  if not @catch_up(tail) { return none }
+  :candidate(voters) = edit @role else return none
+  voters.add(from)
+  if not @layout.has_wide_quorum(voters) { return none }
+
+  @accepted = ballot
+  @role = :leader(Progress {})
+  to_everyone(@offer(@committed))
 }
 
 fn Replica.on_accept(edit self, tail: Tail, committed: Size) -> Message {

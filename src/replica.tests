@@ -28,6 +28,15 @@ fn Bench.append(edit self, at: NodeId, id: Int, reached: [NodeId]) {
   @spread(at, sent, reached)
 }
 
+fn Bench.campaign(edit self, at: NodeId, reached: [NodeId]) {
+  sent = @replicas[at].campaign()
+  @spread(at, sent, reached)
+}
+
+fn Bench.leaders(self) -> List<NodeId> {
+  @replicas.keys().filter(id => @replicas[id].role is :leader(_))
+}
+
 fn Bench.remind(edit self, at: NodeId, reached: [NodeId]) {
   @spread(at, @replicas[at].reminder(), reached)
 }
@@ -67,4 +76,47 @@ test "reminders go out until the nodes that missed edits have caught up" {
 test "the commit point is what a majority holds, when the nodes hold different amounts" {
   held = Map.of_pairs([(node(0, 0), Size(5)), (node(0, 1), Size(3)), (node(1, 0), Size(4))])
   expect commit_point(three_by_three, 0, held, 0) == 3
+}
+
+test "a takeover recovers an edit that only one of its voters holds, and adds its own after it" {
+  var bench = Bench()
+  bench.append(node(0, 0), 1, [node(0, 0), node(0, 1)])
+  others = everyone.filter(id => id != node(0, 0))
+  bench.campaign(node(1, 0), others)
+  bench.append(node(1, 0), 2, others)
+  expect others.all(id => bench.history(id) == [1, 2])
+}
+
+test "a region without a majority blocks a takeover, until a reminder reaches it" {
+  var bench = Bench()
+  (region, left) = (each(0, 2), each(0, 1))
+  reached = everyone.filter(id => id.region != region or id.index < left)
+  bench.campaign(node(1, 0), reached)
+  bench.append(node(1, 0), 1, reached)
+  expect not bench.leaders().has(node(1, 0)) and bench.replicas[node(1, 0)].log.edits.is_empty()
+
+  bench.remind(node(1, 0), everyone)
+  expect bench.leaders() == [node(1, 0)]
+}
+
+test "a leader that missed a takeover can't commit, and its longer log is replaced" {
+  var bench = Bench()
+  others = everyone.filter(id => id != node(0, 0))
+  bench.campaign(node(1, 0), others)
+  bench.append(node(1, 0), 1, others)
+  for id in [7, 8] { bench.append(node(0, 0), id, [node(0, 0)]) }
+  bench.append(node(0, 0), 9, everyone)
+  expect bench.history(node(0, 0)) == [] and bench.leaders() == [node(1, 0)]
+
+  bench.campaign(node(0, 0), everyone)
+  expect everyone.all(id => ids(bench.replicas[id].log.edits) == [1] and bench.history(id) == [1])
+}
+
+test "of two takeovers at once, the higher ballot wins, whichever is heard first" {
+  var bench = Bench()
+  var requests = List<(NodeId, Outgoing)>()
+  for id in [node(1, 0), node(2, 0)] { requests.push((id, bench.replicas[id].campaign())) }
+  if each(false, true) { requests.reverse() }
+  for (id, request) in requests { bench.spread(id, request, everyone) }
+  expect bench.leaders() == [node(2, 0)]
 }
