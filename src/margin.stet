@@ -1,0 +1,27 @@
+// When a takeover is worth its delay: a region has to lead the deal's recent edits by a margin.
+import ./edits { Edit }
+import ./quorum { Count, Layout }
+
+pub data Policy { window: Count, margin: Count }
+
+// How many of the recent edits came from one region, and from the busiest of the others.
+pub data Standing { own: Size, rival: Size }
+
+// The last `window` edits of the history followed by those that are waiting to join it.
+pub fn Policy.recent(self, history: [Edit], waiting: [Edit]) -> List<Edit> {
+  newest = waiting.last_items(@window)
+  history.last_items(@window - newest.size) + newest
+}
+
+// Returns the region's standing if it may try a takeover, and otherwise none.
+pub fn Policy.lead(self, layout: Layout, region: Size, recent: [Edit]) -> Standing? {
+  own = count_from(recent, region)
+  var rival: Size = 0
+  for other in 0..layout.regions {
+    if other != region { rival = max(rival, count_from(recent, other)) }
+  }
+
+  if own >= rival + @margin { Standing { own, rival } } else { none }
+}
+
+fn count_from(edits: [Edit], region: Size) -> Size { edits.count(entry => entry.region == region) }
