@@ -1,0 +1,59 @@
+import ./messages { Message, Tail }
+import ./samples { edit_from, node, three_by_three }
+
+const founder = node(0, 0)
+
+// One node of a deal, by itself.
+type Desk { replica: Replica, steward: Steward }
+
+fn Desk.new(id: NodeId) -> Desk {
+  member = Replica(id, three_by_three, founder)
+  Desk { steward: Steward(member), replica: member }
+}
+
+fn Desk.react(edit self, stimulus: Stimulus, now: Duration = 0s) -> List<Action> {
+  @steward.react(@replica, stimulus, now)
+}
+
+fn Desk.receive(edit self, from: NodeId, message: Message) -> List<Action> {
+  _ = @replica.receive(from, message)
+  @react(:replica_stepped)
+}
+
+fn Desk.learn_committed(edit self, edits: List<Edit>) -> List<Action> {
+  tail = Tail { ballot: Ballot { round: 0, leader: founder }, from: 0, edits }
+  @receive(founder, :accept(tail, edits.size))
+}
+
+test "a follower forwards an edit, and confirms it to its own staff once it's committed" {
+  var desk = Desk(node(1, 0))
+  (ours, theirs) = (edit_from(1, 1), edit_from(2, 2))
+  expect desk.react(:submitted(ours)) == [:send(founder, :forward([ours]))]
+  expect desk.react(:heard(node(2, 0), :forward([theirs]))) == [:send(founder, :forward([theirs]))]
+  expect desk.learn_committed([theirs, ours]) == [:confirm(ours)]
+  expect desk.react(:submitted(ours)) == [:confirm(ours)]
+}
+
+test "waiting edits follow the deal to its next leader" {
+  var desk = Desk(node(1, 0))
+  for id in [1, 2] { _ = desk.react(:submitted(edit_from(1, id))) }
+  _ = desk.learn_committed([edit_from(1, 1)])
+  expect desk.receive(node(2, 1), :prepare(Ballot { round: 1, leader: node(2, 1) }, 0))
+    == [:send(node(2, 1), :forward([edit_from(1, 2)]))]
+}
+
+test "a leader appends an edit, and sends reminders while nobody answers" {
+  var desk = Desk(founder)
+  entry = edit_from(0, 1)
+  expect desk.react(:submitted(entry)) == [:step(:append([entry]))]
+  _ = desk.replica.append([entry])
+  expect desk.react(:replica_stepped) == [:wake_at(1s)]
+  expect desk.react(:woken, 500ms) == []
+  expect desk.react(:woken, 1s) == [:wake_at(2s), :step(:remind)]
+}
+
+test retry_delay {
+  0s  => 1s
+  50s => 5s
+  3h  => 1m
+}
