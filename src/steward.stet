@@ -1,9 +1,10 @@
-// The rules by which one node looks after one deal: where edits go, and when to ask again. A
-// steward reads its node's replica and returns what should be done, so no mistake here can corrupt
-// a log. Times are measured from the start of the run.
+// The rules by which one node looks after one deal: where edits go, when to ask again, and when to
+// take the deal over. A steward reads its node's replica and returns what should be done, so no
+// mistake here can corrupt a log. Times are measured from the start of the run.
 import sorted { SortedMap }
 import ./cluster { Input }
 import ./edits { Edit }
+import ./margin { Policy, Standing }
 import ./messages { Ballot, Mark }
 import ./quorum { NodeId }
 import ./replica { Replica }
@@ -12,10 +13,10 @@ import ./replica { Replica }
 pub const timeout = 1s
 
 // What stewards say to each other.
-pub type Note = forward(List<Edit>)
+pub type Note = forward(List<Edit>) | roll_call(started: Duration) | present(started: Duration)
 
 pub type Stimulus =
-  | submitted(Edit)  // by this region's staff
+  | submitted(entry: Edit, is_retry: Bool)  // by this region's staff
   | heard(from: NodeId, note: Note)
   | replica_stepped
   | woken
@@ -25,6 +26,12 @@ pub type Action =
   | send(to: NodeId, note: Note)
   | confirm(Edit)  // tell the staff that it's committed
   | wake_at(Duration)
+  | take_over(Standing)                  // have the replica campaign
+  | give_up(silent_regions: List<Size>)  // a takeover is blocked
+
+// Votes depose the leader even if there are too few of them to elect another. So before a node asks
+// for any, it checks that enough nodes answer. A blocked takeover then leaves the leader working.
+data RollCall { started: Duration, present: Set<NodeId> }
 
 // Where a node sends edits: to the owner of the highest ballot that it knows, who may be itself.
 data Route { ballot: Ballot, is_leading: Bool }
@@ -33,14 +40,18 @@ data Route { ballot: Ballot, is_leading: Bool }
 data Position { route: Route, mark: Mark, committed: Size }
 
 pub type Steward {
+  policy: Policy,
   waiting: SortedMap<Int, Edit> = SortedMap(),  // Seen here, and not yet known to be committed.
   owed: Set<Int> = Set(),                       // Those of them that staff submitted to this node.
   seen: Position,
   stalled_since: Duration = 0s,
   next_reminder: Duration? = none,
+  roll_call: RollCall? = none,
 }
 
-pub fn Steward.new(replica: Replica) -> Steward { Steward { seen: position_of(replica) } }
+pub fn Steward.new(replica: Replica, policy: Policy) -> Steward {
+  Steward { policy, seen: position_of(replica) }
+}
 
 // Retries slow down during a long outage, but add at most a tenth to a wait of over ten seconds.
 pub fn retry_delay(waited: Duration) -> Duration { (waited / 10).clamp(timeout, 1m) }
@@ -52,17 +63,31 @@ pub fn Steward.react(
   now: Duration,
 ) -> List<Action> {
   match stimulus {
-    :submitted(entry) => @on_submitted(replica, entry)
+    :submitted(entry, is_retry) => @on_submitted(replica, entry, is_retry, now)
     :heard(_, :forward(edits)) => @take_on(replica, edits)
+    :heard(from, :roll_call(started)) => [:send(from, :present(started))]
+    :heard(from, :present(started)) => @on_present(replica, from, started)
     :replica_stepped => @on_replica_stepped(replica, now)
-    :woken => @remind_if_due(replica, now)
+    :woken => @end_roll_call_if_due(replica, now) + @remind_if_due(replica, now)
   }
 }
 
-fn Steward.on_submitted(edit self, replica: Replica, entry: Edit) -> List<Action> {
+fn Steward.on_submitted(
+  edit self,
+  replica: Replica,
+  entry: Edit,
+  is_retry: Bool,
+  now: Duration,
+) -> List<Action> {
   if is_committed(replica, entry) { return [:confirm(entry)] }
   @owed.add(entry.id)
-  @take_on(replica, [entry])
+  actions = @take_on(replica, [entry])
+
+  // A leader in this region is as close as one can be, so it's only replaced if it seems to be
+  // gone.
+  is_leader_nearby = replica.promised.leader.region == replica.id.region
+  if is_leader_nearby and not is_retry { return actions }
+  actions + @call_roll_if_ahead(replica, now)
 }
 
 // Passes the edits on, and keeps them in case the leader changes before they're committed.
@@ -103,6 +128,57 @@ fn Steward.plan_reminder(edit self, replica: Replica, now: Duration) -> List<Act
   due = now + retry_delay(now - @stalled_since)
   @next_reminder = due
   [:wake_at(due)]
+}
+
+// This region's standing, if it leads the recent edits by the margin.
+fn Steward.lead(self, replica: Replica) -> Standing? {
+  var newest = List<Edit>()
+  for (_, entry) in @waiting.iter().descending().pairs() {
+    if newest.size == @policy.window { break }
+    newest.push(entry)
+  }
+
+  recent = @policy.recent(replica.history(), newest.reversed())
+  @policy.lead(replica.layout, replica.id.region, recent)
+}
+
+fn Steward.call_roll_if_ahead(edit self, replica: Replica, now: Duration) -> List<Action> {
+  if replica.role is not :follower or @roll_call is not none or @lead(replica) is none { return [] }
+  @roll_call = RollCall { started: now, present: Set() }
+  var actions: List<Action> = [:wake_at(now + timeout)]
+  for to in replica.layout.nodes() { actions.push(:send(to, :roll_call(now))) }
+  actions
+}
+
+fn Steward.on_present(
+  edit self,
+  replica: Replica,
+  from: NodeId,
+  started: Duration,
+) -> List<Action> {
+  edit call = @roll_call else return []
+  if call.started != started { return [] }
+  if from == replica.promised.leader and from.region == replica.id.region {
+    @roll_call = none
+    return []
+  }
+
+  call.present.add(from)
+  if not replica.layout.has_wide_quorum(call.present) { return [] }
+  @roll_call = none
+
+  // Other regions may have made edits in the meantime.
+  standing = @lead(replica) else return []
+  [:take_over(standing)]
+}
+
+fn Steward.end_roll_call_if_due(edit self, replica: Replica, now: Duration) -> List<Action> {
+  call = @roll_call else return []
+  if now < call.started + timeout { return [] }
+  regions = List.filled_by(replica.layout.regions, region => Size(region))
+  silent = regions.filter(region => not replica.layout.has_majority(call.present, region))
+  @roll_call = none
+  [:give_up(silent)]
 }
 
 // A candidate holds its edits until it has won or lost.

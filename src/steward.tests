@@ -8,7 +8,7 @@ type Desk { replica: Replica, steward: Steward }
 
 fn Desk.new(id: NodeId) -> Desk {
   member = Replica(id, three_by_three, founder)
-  Desk { steward: Steward(member), replica: member }
+  Desk { steward: Steward(member, Policy { window: 6, margin: 3 }), replica: member }
 }
 
 fn Desk.react(edit self, stimulus: Stimulus, now: Duration = 0s) -> List<Action> {
@@ -28,15 +28,15 @@ fn Desk.learn_committed(edit self, edits: List<Edit>) -> List<Action> {
 test "a follower forwards an edit, and confirms it to its own staff once it's committed" {
   var desk = Desk(node(1, 0))
   (ours, theirs) = (edit_from(1, 1), edit_from(2, 2))
-  expect desk.react(:submitted(ours)) == [:send(founder, :forward([ours]))]
+  expect desk.react(:submitted(ours, false)) == [:send(founder, :forward([ours]))]
   expect desk.react(:heard(node(2, 0), :forward([theirs]))) == [:send(founder, :forward([theirs]))]
   expect desk.learn_committed([theirs, ours]) == [:confirm(ours)]
-  expect desk.react(:submitted(ours)) == [:confirm(ours)]
+  expect desk.react(:submitted(ours, false)) == [:confirm(ours)]
 }
 
 test "waiting edits follow the deal to its next leader" {
   var desk = Desk(node(1, 0))
-  for id in [1, 2] { _ = desk.react(:submitted(edit_from(1, id))) }
+  for id in [1, 2] { _ = desk.react(:submitted(edit_from(1, id), false)) }
   _ = desk.learn_committed([edit_from(1, 1)])
   expect desk.receive(node(2, 1), :prepare(Ballot { round: 1, leader: node(2, 1) }, 0))
     == [:send(node(2, 1), :forward([edit_from(1, 2)]))]
@@ -45,7 +45,7 @@ test "waiting edits follow the deal to its next leader" {
 test "a leader appends an edit, and sends reminders while nobody answers" {
   var desk = Desk(founder)
   entry = edit_from(0, 1)
-  expect desk.react(:submitted(entry)) == [:step(:append([entry]))]
+  expect desk.react(:submitted(entry, false)) == [:step(:append([entry]))]
   _ = desk.replica.append([entry])
   expect desk.react(:replica_stepped) == [:wake_at(1s)]
   expect desk.react(:woken, 500ms) == []
@@ -56,4 +56,54 @@ test retry_delay {
   0s  => 1s
   50s => 5s
   3h  => 1m
+}
+
+// Submits edits with these ids, and returns whether the last one started a roll call.
+fn Desk.submit(edit self, ids: [Int], is_retry: Bool = false) -> Bool {
+  var actions = List<Action>()
+  for id in ids {
+    actions = @react(:submitted(edit_from(@replica.id.region, id), is_retry))
+  }
+
+  actions.any(action => action is :send(_, :roll_call(_)))
+}
+
+fn Desk.hear_present(edit self, nodes: [NodeId], started: Duration = 0s) -> List<Action> {
+  var actions = List<Action>()
+  for from in nodes { actions.append(@react(:heard(from, :present(started)))) }
+  actions
+}
+
+const everyone = three_by_three.nodes()
+
+test "a node calls the roll once it leads by the margin, and takes over when enough answer" {
+  var desk = Desk(node(1, 0))
+  expect not desk.submit([1, 2]) and desk.submit([3])
+  expect desk.hear_present(everyone, started: 5s) == []
+  expect desk.hear_present(everyone) == [:take_over(Standing { own: 3, rival: 0 })]
+}
+
+test "a silent region blocks a takeover before any vote is asked for" {
+  var desk = Desk(node(1, 0))
+  expect desk.submit([1, 2, 3])
+  expect desk.hear_present(everyone.filter(id => id.region != 2)) == []
+  expect desk.react(:woken, 1s) == [:give_up([2])]
+  expect desk.hear_present(everyone) == []
+}
+
+test "a node that loses its lead during the roll call doesn't take over" {
+  var desk = Desk(node(1, 0))
+  expect desk.submit([1, 2, 3])
+  _ = desk.learn_committed([edit_from(2, 4)])
+  expect desk.hear_present(everyone) == []
+}
+
+test "a node replaces a leader in its own region only if that leader is silent" {
+  var desk = Desk(node(0, 1))
+  expect not desk.submit([1, 2, 3]) and desk.submit([3], is_retry: true)
+  expect desk.hear_present(everyone) == []
+
+  expect desk.submit([3], is_retry: true)
+  expect desk.hear_present(everyone.filter(id => id != founder))
+    == [:take_over(Standing { own: 3, rival: 0 })]
 }
