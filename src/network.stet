@@ -1,0 +1,74 @@
+// The simulated network, which delays, reorders, loses and repeats messages, and has outages.
+import random
+import ./offices { Office, latency, node_name }
+import ./quorum { NodeId }
+
+pub type Percent = Int where 0 <= it <= 100
+
+// A region that's cut off still works inside. A node that's cut off can't even reach its staff.
+pub type Place = region(Office) | node(NodeId)
+
+Place is Shown {
+  fn text(self) -> Text {
+    match self {
+      :region(office) => office.name
+      :node(id) => node_name(id)
+    }
+  }
+}
+
+Place is FromText {
+  misfit = "must be asia, europe or americas, or a node such as europe-2"
+
+  fn read(text: Str) -> Place? {
+    (name, suffix) = text.cut('-')
+    office = try Office.from_name(name)
+    digits = suffix else return :region(office)
+    number = try digits.parse_digits(10)
+    if number < 1 { return none }
+    :node(NodeId { region: office.region(), index: try Size.of(number - 1) })
+  }
+}
+
+fn Place.has(self, node: NodeId) -> Bool {
+  match self {
+    :region(office) => node.region == office.region()
+    :node(id) => node == id
+  }
+}
+
+pub data Outage { place: Place, from: Duration, until: Duration }
+
+fn Outage.is_on(self, now: Duration) -> Bool { @from <= now < @until }
+
+pub data Network { loss: Percent = 0, duplicates: Percent = 0, outages: List<Outage> = [] }
+
+pub fn Network.serves_staff(self, node: NodeId, now: Duration) -> Bool {
+  not @outages.any(outage => outage.is_on(now) and outage.place == :node(node))
+}
+
+fn Network.is_cut(self, from: NodeId, to: NodeId, now: Duration) -> Bool {
+  @outages.any(outage => outage.is_on(now) and outage.place.has(from) != outage.place.has(to))
+}
+
+// The times at which the copies of a message arrive, if any do.
+pub fn Network.arrivals(
+  self,
+  from: NodeId,
+  to: NodeId,
+  now: Duration,
+  edit rng: random.Rng,
+) -> List<Duration> {
+  if from == to { return [now] }
+  var times = List<Duration>()
+  if @is_cut(from, to, now) or rng.below(100) < @loss { return times }
+
+  least = latency(Office.of_region(from.region), Office.of_region(to.region))
+  copies = if rng.below(100) < @duplicates { 2 } else { 1 }
+  for _ in 0..copies {
+    arrival = now + least + rng.between(0, (least / 10 + 500us).micros()) * 1us
+    if not @is_cut(from, to, arrival) { times.push(arrival) }
+  }
+
+  times
+}
