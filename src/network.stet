@@ -1,4 +1,4 @@
-// The simulated network, which delays, reorders, loses and repeats messages, and has outages.
+// The simulated network, which delays, loses and repeats messages, and has outages.
 import random
 import ./offices { Office, latency, node_name }
 import ./quorum { NodeId }
@@ -51,24 +51,24 @@ fn Network.is_cut(self, from: NodeId, to: NodeId, now: Duration) -> Bool {
   @outages.any(outage => outage.is_on(now) and outage.place.has(from) != outage.place.has(to))
 }
 
+// As over TCP, messages from one node to another arrive in order. Only a duplicate comes late.
+pub type Links { network: Network, rng: random.Rng, last_arrivals: Map<(NodeId, NodeId), Duration> }
+
+pub fn Links.new(network: Network, take rng: random.Rng) -> Links {
+  Links { network, rng, last_arrivals: Map() }
+}
+
 // The times at which the copies of a message arrive, if any do.
-pub fn Network.arrivals(
-  self,
-  from: NodeId,
-  to: NodeId,
-  now: Duration,
-  edit rng: random.Rng,
-) -> List<Duration> {
+pub fn Links.send(edit self, from: NodeId, to: NodeId, now: Duration) -> List<Duration> {
   if from == to { return [now] }
-  var times = List<Duration>()
-  if @is_cut(from, to, now) or rng.below(100) < @loss { return times }
+  if @network.is_cut(from, to, now) or @rng.below(100) < @network.loss { return [] }
 
   least = latency(Office.of_region(from.region), Office.of_region(to.region))
-  copies = if rng.below(100) < @duplicates { 2 } else { 1 }
-  for _ in 0..copies {
-    arrival = now + least + rng.between(0, (least / 10 + 500us).micros()) * 1us
-    if not @is_cut(from, to, arrival) { times.push(arrival) }
-  }
+  jitter = @rng.between(0, (least / 10 + 500us).micros()) * 1us
+  arrival = max(now + least + jitter, @last_arrivals.get((from, to)) else now)
+  @last_arrivals[(from, to)] = arrival
 
-  times
+  var times: List<Duration> = [arrival]
+  if @rng.below(100) < @network.duplicates { times.push(arrival + @rng.between(1, 2000) * 1ms) }
+  times.filter(time => not @network.is_cut(from, to, time))
 }

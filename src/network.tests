@@ -1,16 +1,21 @@
 import ./samples { node }
 
 fn count_arrivals(network: Network, from: NodeId, to: NodeId, now: Duration) -> Int {
-  var rng = random.new(1)
-  network.arrivals(from, to, now, edit rng).size
+  var links = Links(network, random.new(1))
+  links.send(from, to, now).size
 }
 
 test "a message takes its route's latency, and a little more" (seed: Int) {
-  var rng = random.new(seed)
-  expect Network {}.arrivals(node(0, 0), node(2, 1), 1h, edit rng) is [far]
-    and 100ms <= far - 1h <= 111ms
-  expect Network {}.arrivals(node(1, 0), node(1, 1), 1h, edit rng) is [near]
-    and 1ms <= near - 1h <= 2ms
+  var links = Links(Network {}, random.new(seed))
+  expect links.send(node(0, 0), node(2, 1), 1h) is [far] and 100ms <= far - 1h <= 111ms
+  expect links.send(node(1, 0), node(1, 1), 1h) is [near] and 1ms <= near - 1h <= 2ms
+}
+
+test "a link keeps its messages in order" (seed: Int) {
+  var links = Links(Network {}, random.new(seed))
+  var times = List<Duration>()
+  for turn in 0..10 { times.append(links.send(node(0, 0), node(1, 0), turn * 1ms)) }
+  expect times.is_sorted()
 }
 
 test "messages are lost and repeated, but not a node's own" {

@@ -1,0 +1,177 @@
+// Runs one deal's nodes on the simulated network, and records what happens. Deals share nothing but
+// the outages, so each is simulated by itself.
+import random
+import ./cluster { Cluster, Input, Post, Ticket }
+import ./edits { Edit }
+import ./margin { Policy, Standing }
+import ./network { Links, Network }
+import ./quorum { Layout, NodeId }
+import ./steward { Action, Steward, Stimulus, retry_delay }
+
+pub data Setup { layout: Layout, policy: Policy, network: Network, ends_at: Duration }
+
+pub data Request { entry: Edit, made_at: Duration }
+
+// A deal's first leader and its edits. An edit's id is its index in `requests`.
+pub data Work { founder: NodeId, requests: List<Request> }
+
+pub type Happening =
+  | committed(position: Size, entry: Edit)
+  | tried(Standing)
+  | won(recovered: Size, took: Duration)
+  | lost(to: NodeId)
+  | blocked(silent_regions: List<Size>)
+
+pub data Record { at: Duration, node: NodeId, happening: Happening }
+
+pub data Outcome {
+  timeline: List<Record>,
+  waits: List<Duration?>,  // For each edit, how long its author waited. None if that never ended.
+}
+
+type Event =
+  | submit(id: Int, attempt: Int)
+  | deliver(to: NodeId, ticket: Ticket)
+  | discard(Ticket)
+  | stimulate(node: NodeId, stimulus: Stimulus)
+
+data Planned { at: Duration, order: Int, event: Event }
+
+fn is_sooner(a: Planned, b: Planned) -> Bool { (a.at, a.order) < (b.at, b.order) }
+
+type Simulation {
+  setup: Setup,
+  work: Work,
+  links: Links,
+  cluster: Cluster,
+  stewards: Map<NodeId, Steward>,
+  outcome: Outcome,
+  now: Duration = 0s,
+  agenda: Heap<Planned> = Heap(),
+  planned_count: Int = 0,
+  committed_count: Size = 0,
+  campaign_starts: Map<NodeId, Duration> = Map(),
+}
+
+pub fn run(setup: Setup, work: Work, take rng: random.Rng) -> Outcome {
+  var simulation = Simulation(setup, work, rng)
+  while simulation.advance() {}
+  take simulation.outcome
+}
+
+fn Simulation.new(setup: Setup, work: Work, take rng: random.Rng) -> Simulation {
+  nodes = Cluster(setup.layout, work.founder)
+  stewards = Map.of(setup.layout.nodes(), id => (id, Steward(nodes.replicas[id], setup.policy)))
+  outcome = Outcome { timeline: [], waits: List.filled(work.requests.size, none) }
+  links = Links(setup.network, rng)
+  var simulation = Simulation { setup, work, links, cluster: nodes, stewards, outcome }
+  for id, request in work.requests { simulation.plan(request.made_at, :submit(id, 0)) }
+  simulation
+}
+
+fn Simulation.plan(edit self, at: Duration, take event: Event) {
+  @agenda.push(Planned { at, order: @planned_count, event }, is_sooner)
+  @planned_count += 1
+}
+
+// Handles the next event. Returns false if the run is over.
+fn Simulation.advance(edit self) -> Bool {
+  next = @agenda.pop(is_sooner) else return false
+  if next.at > @setup.ends_at { return false }
+  @now = next.at
+  match next.event {
+    :submit(id, attempt) => @submit(id, attempt)
+    :deliver(to, ticket) => @step(to, :deliver(ticket))
+    :discard(ticket) => @cluster.discard(ticket)
+    :stimulate(node, stimulus) => @stimulate(node, stimulus)
+  }
+
+  true
+}
+
+// Staff try their region's nodes in turn until the edit is confirmed, skipping any that's cut off.
+fn Simulation.submit(edit self, id: Int, attempt: Int) {
+  if @outcome.waits[id] is not none { return }
+  request = @work.requests[id]
+  @plan(@now + retry_delay(@now - request.made_at), :submit(id, attempt + 1))
+
+  count = @setup.layout.nodes_per_region
+  for skipped in 0..count {
+    index = (@work.founder.index + attempt + skipped) % count
+    node = NodeId { region: request.entry.region, index }
+    if @setup.network.serves_staff(node, @now) {
+      @stimulate(node, :submitted(request.entry, attempt > 0))
+      return
+    }
+  }
+}
+
+fn Simulation.stimulate(edit self, node: NodeId, stimulus: Stimulus) {
+  actions = @stewards[node].react(@cluster.replicas[node], stimulus, @now)
+  for action in actions { @perform(node, action) }
+}
+
+fn Simulation.perform(edit self, node: NodeId, action: Action) {
+  match action {
+    :step(input) => @step(node, input)
+    :send(to, note) => for at in @links.send(node, to, @now) {
+      @plan(at, :stimulate(to, :heard(node, note)))
+    }
+    :confirm(entry) => {
+      if @outcome.waits[entry.id] is none and @setup.network.serves_staff(node, @now) {
+        @outcome.waits[entry.id] = @now - @work.requests[entry.id].made_at
+      }
+    }
+    :wake_at(at) => @plan(at, :stimulate(node, :woken))
+    :take_over(standing) => {
+      @record(node, :tried(standing))
+      @campaign_starts[node] = @now
+      @step(node, :campaign)
+    }
+    :give_up(regions) => @record(node, :blocked(regions))
+  }
+}
+
+fn Simulation.step(edit self, node: NodeId, input: Input) {
+  if @cluster.step(node, input) is some(post) { @carry(node, post) }
+  @record_commits(node)
+  @record_campaign_end(node)
+  @stimulate(node, :replica_stepped)
+}
+
+fn Simulation.carry(edit self, from: NodeId, post: Post) {
+  var last = @now
+  recipients: List<NodeId> = if post.to is some(to) { [to] } else { @setup.layout.nodes() }
+  for to in recipients {
+    for at in @links.send(from, to, @now) {
+      @plan(at, :deliver(to, post.ticket))
+      last = max(last, at)
+    }
+  }
+
+  @plan(last, :discard(post.ticket))
+}
+
+fn Simulation.record_commits(edit self, node: NodeId) {
+  while @cluster.replicas[node].history().get(@committed_count) is some(entry) {
+    @record(node, :committed(@committed_count, entry))
+    @committed_count += 1
+  }
+}
+
+fn Simulation.record_campaign_end(edit self, node: NodeId) {
+  started = @campaign_starts.get(node) else return
+  member = @cluster.replicas[node]
+  happening: Happening = match member.role {
+    :candidate(_) => return
+    :leader(_) => :won(member.log.edits.size, @now - started)
+    :follower => :lost(member.promised.leader)
+  }
+
+  @record(node, happening)
+  _ = @campaign_starts.swap_remove(node)
+}
+
+fn Simulation.record(edit self, node: NodeId, take happening: Happening) {
+  @outcome.timeline.push(Record { at: @now, node, happening })
+}

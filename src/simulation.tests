@@ -1,0 +1,87 @@
+import ./network { Outage, Place }
+import ./offices { Office }
+import ./samples { edit_from, node, three_by_three }
+
+const usual_policy = Policy { window: 6, margin: 3 }
+
+// Each burst is an office's edits, all made at one time. The first leader is asia-1.
+fn work_of(bursts: [(Office, Duration, Int)]) -> Work {
+  var requests = List<Request>()
+  for (office, made_at, count) in bursts {
+    for _ in 0..count {
+      requests.push(Request { entry: edit_from(office.region(), requests.size), made_at })
+    }
+  }
+
+  Work { founder: node(0, 0), requests }
+}
+
+fn play(bursts: [(Office, Duration, Int)], outages: [Outage] = []) -> Outcome {
+  links = Network { outages }
+  setup = Setup { layout: three_by_three, policy: usual_policy, network: links, ends_at: 1h }
+  run(setup, work_of(bursts), random.new(1))
+}
+
+fn cut_off(place: Place, from: Duration, until: Duration) -> Outage {
+  Outage { place, from, until }
+}
+
+fn Outcome.winners(self) -> List<NodeId> {
+  @timeline.filter(record => record.happening is :won(_, _)).map(record => record.node)
+}
+
+fn Outcome.waited(self, id: Int, low: Duration, high: Duration) -> Bool {
+  @waits[id] is some(wait) and low <= wait <= high
+}
+
+test "an office waits for a distant leader until it has earned the deal" {
+  outcome = play([(:asia, 1s, 1), (:europe, 2s, 3), (:europe, 3s, 1), (:europe, 4s, 1)])
+  expect outcome.waited(0, 2ms, 4ms) and outcome.waited(3, 160ms, 185ms)
+  expect outcome.winners() == [node(1, 0)]
+  expect outcome.timeline.first_where(record => record.happening is :tried(_)) is some(attempt)
+    and attempt.happening == :tried(Standing { own: 4, rival: 1 })
+    and attempt.at > 3s
+  expect outcome.waited(5, 2ms, 4ms)
+}
+
+test "offices that take turns never move the deal" {
+  turns = List.filled_by(30, turn => (Office.all[1 + turn % 2], turn * 1s, 1))
+  expect play(turns).timeline.all(record => record.happening is :committed(_, _))
+}
+
+test "two offices compete, one wins, and the edits of both get in" {
+  outcome = play([(:europe, 1s, 5), (:americas, 1s, 5)])
+  expect outcome.timeline.count(record => record.happening is :tried(_)) == 2
+  expect outcome.timeline.count(record => record.happening is :lost(_)) == 1
+  expect outcome.winners().size == 1 and outcome.waits.all(wait => wait is some(took) and took < 1s)
+}
+
+test "an unreachable region blocks a takeover, while the leader goes on committing" {
+  outcome = play([(:europe, 1s, 5), (:asia, 3s, 1)], [cut_off(:region(:americas), 0s, 1h)])
+  expect outcome.timeline.any(record => record.happening == :blocked([2]))
+  expect not outcome.timeline.any(record => record.happening is :tried(_))
+  expect outcome.waited(4, 160ms, 185ms) and outcome.waited(5, 2ms, 4ms)
+}
+
+test "a leader's region that's cut off keeps the deal, and others wait for it to return" {
+  outcome = play([(:europe, 1s, 5), (:asia, 3s, 1)], [cut_off(:region(:asia), 0s, 101s)])
+  expect outcome.waited(5, 2ms, 4ms) and outcome.waited(0, 100s, 111s)
+  expect outcome.timeline.all(record => record.happening is not :tried(_) or record.at > 101s)
+}
+
+test "a failed leader is replaced once a region leads by the margin, and not before" {
+  office = each(Office.asia, :europe)
+  outcome = play([(office, 1s, 2), (office, 5s, 1)], [cut_off(:node(node(0, 0)), 0s, 1h)])
+  expect outcome.winners() is [winner] and winner.region == office.region()
+  expect outcome.waited(0, 4s, 7s) and outcome.waited(2, 0s, 3s)
+}
+
+test "a region that fails during the vote holds the takeover up until it's back" {
+  outcome = play([(:europe, 1s, 3), (:europe, 2s, 1)], [cut_off(:region(:americas), 1150ms, 5s)])
+  expect outcome.winners() == [node(1, 0)] and outcome.waited(3, 3s, 5s)
+}
+
+test "an edit that can't reach a majority is still waiting at the end" {
+  outages = [cut_off(:node(node(0, 1)), 0s, 2h), cut_off(:node(node(0, 2)), 0s, 2h)]
+  expect play([(:asia, 1s, 1)], outages) == Outcome { timeline: [], waits: [none] }
+}
