@@ -1,0 +1,89 @@
+import ./margin { Policy }
+import ./network { Network, Outage, Place }
+import ./quorum { Layout }
+import ./simulation { Outcome, Setup }
+
+test "without strays or rushes, each office edits only during its own hours" (seed: Int) {
+  var rng = random.new(seed)
+  work = plan(Habits { days: 2, edits_per_shift: 4, strays: 0, rushes_per_day: 0 }, 0, edit rng)
+  expect work.requests.size == 24 and work.requests.map(request => request.made_at).is_sorted()
+  for id, request in work.requests {
+    office = Office.of_region(request.entry.region)
+    time = request.made_at - request.made_at.round_down(24h)
+    expect request.entry.id == id and office.opens <= time < office.closes
+  }
+}
+
+test "a rush brings edits from two offices at almost the same time" (seed: Int) {
+  var rng = random.new(seed)
+  work = plan(Habits { days: 1, edits_per_shift: 0, strays: 0, rushes_per_day: 1 }, 0, edit rng)
+  expect work.requests is [first, .., last] and last.made_at - first.made_at < 30ms
+  expect work.requests.size == 10
+  expect Set.of(work.requests.map(request => request.entry.region)).size == 2
+}
+
+// Outages that start around an edit, since that's when they can interrupt something.
+fn outages_during(work: Work, layout: Layout, edit rng: random.Rng) -> List<Outage> {
+  nodes = layout.nodes()
+  List.filled_by(rng.below(8), _ => {
+    node = nodes[rng.below(nodes.size)]
+    place: Place = if rng.chance(0.5) {
+      :node(node)
+    } else {
+      :region(Office.of_region(node.region))
+    }
+
+    from = work.requests[rng.below(work.requests.size)].made_at + rng.between(-100, 500) * 1ms
+    Outage { place, from, until: from + [300ms, 5s, 2h][rng.below(3)] }
+  })
+}
+
+fn expect_each_edit_once(work: Work, outcome: Outcome) {
+  var history = List<Edit>()
+  for record in outcome.timeline {
+    if record.happening is :committed(_, entry) {
+      history.push(entry)
+
+      // Nobody is told that an edit is committed before it is.
+      made_at = work.requests[entry.id].made_at
+      expect outcome.waits[entry.id] is some(wait) and made_at <= record.at <= made_at + wait
+    }
+  }
+
+  expect history.sorted_by(entry => entry.id) == work.requests.map(request => request.entry)
+}
+
+fn expect_lawful_takeovers(setup: Setup, work: Work, outcome: Outcome) {
+  for record in outcome.timeline {
+    match record.happening {
+      :tried(standing) => {
+        made = work.requests.filter(request => request.made_at <= record.at)
+        expect standing.own <= made.count(request => request.entry.region == record.node.region)
+        expect standing.own - standing.rival >= setup.policy.margin
+        expect standing.own + standing.rival <= setup.policy.window
+      }
+      :won(_, took) => for outage in setup.network.outages {
+        is_throughout = outage.from <= record.at - took and record.at < outage.until
+        expect not (outage.place is :region(_) and is_throughout)
+      }
+      :committed(_, _) | :lost(_) | :blocked(_) => {}
+    }
+  }
+}
+
+test "on a day of outages and lost messages, every edit gets in exactly once" (seed: Int) {
+  var rng = random.new(seed)
+  layout = Layout { regions: 3, nodes_per_region: rng.between(1, 5) }
+  work = plan(Habits { days: 1, edits_per_shift: 6, strays: 20, rushes_per_day: 3 }, 0, edit rng)
+  outages = outages_during(work, layout, edit rng)
+  setup = Setup {
+    layout,
+    policy: Policy { window: rng.between(3, 6), margin: rng.between(1, 3) },
+    network: Network { loss: [0, 5, 30][rng.below(3)], duplicates: 20, outages },
+    ends_at: 30h,
+  }
+
+  outcome = simulation.run(setup, work, rng)
+  expect_each_edit_once(work, outcome)
+  expect_lawful_takeovers(setup, work, outcome)
+}
