@@ -1,0 +1,155 @@
+// Puts what happened into words: a history for each deal, and a summary of the waiting times.
+import unicode
+import ./edits { Change, Edit }
+import ./offices { Office, node_name }
+import ./simulation { Happening, Outcome, Record, Work }
+
+pub fn history(number: Int, work: Work, outcome: Outcome) -> Text {
+  var rows: List<List<Text>> = [["day", "time (UTC)", "node", "position", "wait", "event"]]
+  var is_committed = List.filled(work.requests.size, false)
+  for (record, times) in fold_repeats(outcome.timeline) {
+    var position = "", wait = "", event = describe(record.happening)
+    if record.happening is :committed(index, entry) {
+      is_committed[entry.id] = true
+      position = "{index + 1}"
+      wait = if outcome.waits[entry.id] is some(took) { span(took) } else { "unanswered" }
+    }
+
+    if times > 1 { event += " ({times} times)" }
+    rows.push(clock(record.at) + [node_name(record.node), position, wait, event])
+  }
+
+  for id, request in work.requests {
+    if is_committed[id] { continue }
+    event = "not committed: {describe_edit(request.entry)}"
+    rows.push(clock(request.made_at) + ["", "", "unanswered", event])
+  }
+
+  "Deal {number}, first led by {node_name(work.founder)}\n"
+    + unicode.format_table(rows, [:right, :left, :left, :right, :right])
+}
+
+// During an outage a region is blocked at every retry. Those share a line, until something happens.
+fn fold_repeats(timeline: [Record]) -> List<(Record, Int)> {
+  var lines = List<(Record, Int)>(), line_of = Map<(Size, List<Size>), Size>()
+  for record in timeline {
+    if record.happening is :blocked(silent) {
+      line = line_of.get_or_insert((record.node.region, silent), lines.size)
+      if line < lines.size {
+        lines[line].1 += 1
+        continue
+      }
+    } else {
+      line_of.clear()
+    }
+
+    lines.push((record, 1))
+  }
+
+  lines
+}
+
+fn describe(happening: Happening) -> Text {
+  match happening {
+    :committed(_, entry) => describe_edit(entry)
+    :tried(standing) =>
+      "* tries a takeover, leading recent edits {standing.own} to {standing.rival}"
+    :won(recovered, took) => {
+      "* takes over after {span(took)}, with {recovered.with_noun("edit", "edits")} recovered"
+    }
+    :lost(to) => "* gives way to {node_name(to)}"
+    :blocked(silent) => {
+      names = silent.map(region => Office.of_region(region).name).join(" or ")
+      "* is blocked from taking over: no majority answers in {names}"
+    }
+  }
+}
+
+fn describe_edit(entry: Edit) -> Text {
+  "{Office.of_region(entry.region).name} {describe_change(entry.change)}"
+}
+
+fn describe_change(change: Change) -> Text {
+  match change {
+    :price(dollars) => "prices it at ${dollars.with_commas()} a tonne"
+    :quantity(tonnes) => "sets the order to {tonnes} tonnes"
+    :payment(days) => "allows {days} days to pay"
+    :shipping(week) => "books shipping for week {week}"
+  }
+}
+
+// The day, from 1, and the time of day.
+fn clock(at: Duration) -> List<Text> {
+  time = at - at.round_down(24h)
+  ["{at / 24h + 1}", "{hours_minutes_seconds(time)}.{(time.ms() % 1000).zero_pad(3)}"]
+}
+
+fn hours_minutes_seconds(time: Duration) -> Text {
+  [time / 1h, time / 1m % 60, time / 1s % 60].map(part => part.zero_pad(2)).join(":")
+}
+
+fn span(time: Duration) -> Text {
+  if time < 1s { return "{(time.float_seconds() * 1000.0).to_fixed(1)} ms" }
+  if time < 1m { "{time.float_seconds().to_fixed(1)} s" } else { hours_minutes_seconds(time) }
+}
+
+// One edit's wait. It's local if a leader in its author's region committed it.
+data Sample { office: Office, is_local: Bool?, wait: Duration? }
+
+pub type Summary {
+  samples: List<Sample> = [],
+  takeover_times: List<Duration> = [],
+  tried: Int = 0,
+  lost: Int = 0,
+  blocked: Int = 0,
+}
+
+pub fn Summary.new() -> Summary { Summary {} }
+
+pub fn Summary.add(edit self, work: Work, outcome: Outcome) {
+  first = @samples.size
+  for id, request in work.requests {
+    office = Office.of_region(request.entry.region)
+    @samples.push(Sample { office, is_local: none, wait: outcome.waits[id] })
+  }
+
+  for record in outcome.timeline {
+    match record.happening {
+      :committed(_, entry) =>
+        @samples[first + entry.id].is_local = record.node.region == entry.region
+      :tried(_) => @tried += 1
+      :won(_, took) => @takeover_times.push(took)
+      :lost(_) => @lost += 1
+      :blocked(_) => @blocked += 1
+    }
+  }
+}
+
+pub fn Summary.text(self) -> Text {
+  var rows: List<List<Text>> = [["", "edits", "unanswered", "median", "95%", "longest"]]
+  for office in Office.all {
+    rows.push(wait_row("from {office.name}", @samples.filter(sample => sample.office == office)))
+  }
+
+  rows.push(wait_row("leader at home", @samples.filter(sample => sample.is_local == true)))
+  rows.push(wait_row("leader abroad", @samples.filter(sample => sample.is_local == false)))
+  rows.push(wait_row("all", @samples))
+
+  won = @takeover_times.size
+  "Waiting times\n"
+    + unicode.format_table(rows, [:left, :right, :right, :right, :right, :right])
+    + "\nTakeovers: {@tried} tried, {won} won, {@lost} lost, {@tried - won - @lost} undecided\n"
+    + "Median time to win the vote: {percentile(@takeover_times.sorted(), 50)}\n"
+    + "Times blocked before a vote: {@blocked}\n"
+}
+
+fn wait_row(title: Str, samples: [Sample]) -> List<Text> {
+  waits = samples.filter_map(sample => sample.wait).sorted()
+  counts: List<Text> = [title, "{samples.size}", "{samples.size - waits.size}"]
+  counts + [50, 95, 100].map(percent => percentile(waits, percent))
+}
+
+// The least of the sorted times that at least `percent` of them don't exceed.
+fn percentile(times: [Duration], percent: Int) -> Text {
+  if times.is_empty() { "-" } else { span(times[(times.size * percent).ceil_div(100) - 1]) }
+}
