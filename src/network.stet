@@ -8,7 +8,7 @@ pub type Percent = Int where 0 <= it <= 100
 // A region that's cut off still works inside. A node that's cut off can't even reach its staff.
 pub type Place = region(Office) | node(NodeId)
 
-Place is Shown {
+pub Place is Shown {
   fn text(self) -> Text {
     match self {
       :region(office) => office.name
@@ -17,7 +17,7 @@ Place is Shown {
   }
 }
 
-Place is FromText {
+pub Place is FromText {
   misfit = "must be asia, europe or americas, or a node such as europe-2"
 
   fn read(text: Str) -> Place? {

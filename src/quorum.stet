@@ -5,7 +5,7 @@ pub data NodeId { region: Size, index: Size }
 
 NodeId is Ordered
 
-pub type Count = Size where it >= 1
+pub type Count = Int where 1 <= it <= 1 << 56  // a Size other than 0
 
 // Regions, and the nodes in each, are numbered from 0.
 pub data Layout { regions: Count, nodes_per_region: Count }
