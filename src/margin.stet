@@ -9,12 +9,21 @@ pub data Standing { own: Size, rival: Size }
 
 // The last `window` edits of the history followed by those that are waiting to join it.
 pub fn Policy.recent(self, history: [Edit], waiting: [Edit]) -> List<Edit> {
+  spec known = history + waiting
+  claim result == known[max(known.size - @window, 0)..]
+
   newest = waiting.last_items(@window)
   history.last_items(@window - newest.size) + newest
 }
 
 // Returns the region's standing if it may try a takeover, and otherwise none.
 pub fn Policy.lead(self, layout: Layout, region: Size, recent: [Edit]) -> Standing? {
+  spec ours = recent.count(entry => entry.region == region)
+  claim (result is not none)
+    == (ours >= @margin and every other in 0..layout.regions {
+      other == region or ours >= recent.count(entry => entry.region == other) + @margin
+    })
+
   own = count_from(recent, region)
   var rival: Size = 0
   for other in 0..layout.regions {
@@ -25,3 +34,9 @@ pub fn Policy.lead(self, layout: Layout, region: Size, recent: [Edit]) -> Standi
 }
 
 fn count_from(edits: [Edit], region: Size) -> Size { edits.count(entry => entry.region == region) }
+
+// Nodes that see the same recent edits never fight over a deal: at most one region may try.
+pub proof fn one_region_leads(policy: Policy, layout: Layout, recent: [Edit], a: Size, b: Size) {
+  require a < layout.regions, b < layout.regions, a != b
+  claim policy.lead(layout, a, recent) is none or policy.lead(layout, b, recent) is none
+}

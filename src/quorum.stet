@@ -15,6 +15,8 @@ pub fn Layout.has(self, node: NodeId) -> Bool {
 }
 
 pub fn Layout.nodes(self) -> List<NodeId> {
+  claim every node in result { @has(node) }
+
   var nodes = List<NodeId>()
   for region in 0..@regions {
     for index in 0..@nodes_per_region { nodes.push(NodeId { region, index }) }
@@ -23,19 +25,61 @@ pub fn Layout.nodes(self) -> List<NodeId> {
   nodes
 }
 
-pub fn Layout.has_majority(self, voters: Set<NodeId>, region: Size) -> Bool {
+// More than half of the region's nodes agree.
+pub spec fn is_majority(layout: Layout, region: Size, agrees: fn(NodeId) -> Bool) -> Bool {
+  indexes = range_list(0, layout.nodes_per_region)
+  2 * indexes.count(index => agrees(NodeId { region, index })) > layout.nodes_per_region
+}
+
+pub spec fn is_wide_quorum(layout: Layout, voters: Set<NodeId>) -> Bool {
+  every region in 0..layout.regions { is_majority(layout, region, node => voters.has(node)) }
+}
+
+pub fn Layout.has_majority(self, region: Size, agrees: fn(NodeId) -> Bool) -> Bool {
+  claim result == is_majority(self, region, agrees)
+
   var count = 0
   for index in 0..@nodes_per_region {
-    if voters.has(NodeId { region, index }) { count += 1 }
+    invariant count == range_list(0, index).count(at => agrees(NodeId { region, index: at }))
+
+    if agrees(NodeId { region, index }) { count += 1 }
   }
 
   2 * count > @nodes_per_region
 }
 
 pub fn Layout.has_wide_quorum(self, voters: Set<NodeId>) -> Bool {
+  claim result == is_wide_quorum(self, voters)
+
   for region in 0..@regions {
-    if not @has_majority(voters, region) { return false }
+    if not @has_majority(region, node => voters.has(node)) { return false }
   }
 
   true
+}
+
+// A wide quorum has a node of every region, so one that's wholly unreachable blocks it.
+pub proof fn needs_every_region(layout: Layout, voters: Set<NodeId>, region: Size) {
+  require is_wide_quorum(layout, voters), region < layout.regions
+  claim any node in voters { node.region == region }
+
+  quorums_meet(layout, voters, region, node => voters.has(node))
+}
+
+pub proof fn quorums_meet(
+  layout: Layout,
+  voters: Set<NodeId>,
+  region: Size,
+  agrees: fn(NodeId) -> Bool,
+) {
+  require is_wide_quorum(layout, voters), region < layout.regions
+  require is_majority(layout, region, agrees)
+  claim any node in voters { node.region == region and agrees(node) }
+
+  prove is_majority(layout, region, node => voters.has(node))
+  counts_overlap(
+    range_list(0, layout.nodes_per_region),
+    index => voters.has(NodeId { region, index }),
+    index => agrees(NodeId { region, index }),
+  )
 }

@@ -2,7 +2,7 @@
 // and have no clock. Each step returns the message to send, if there's one.
 import ./edits { Edit, Log }
 import ./messages { Ballot, Mark, Message, Outgoing, Tail }
-import ./quorum { Layout, NodeId }
+import ./quorum { Layout, NodeId, is_majority }
 
 // What a leader has heard from the nodes under its own ballot.
 pub data Progress {
@@ -152,25 +152,20 @@ fn Replica.offer(self, from: Size) -> Message { :accept(@tail(from), @committed)
 
 // The longest prefix that a majority of the region holds, if that's more than is committed.
 fn commit_point(layout: Layout, region: Size, held: Map<NodeId, Size>, committed: Size) -> Size {
+  claim result == committed or (result > committed and is_held(layout, region, held, result))
+
   var longest = committed
   for node, length in held {
-    if node.region == region
-        and length > longest
-        and layout.has_majority(holders(held, length), region) {
-      longest = length
-    }
+    if node.region != region or length <= longest { continue }
+    if layout.has_majority(region, other => (held.get(other) else 0) >= length) { longest = length }
   }
 
   longest
 }
 
-fn holders(held: Map<NodeId, Size>, length: Size) -> Set<NodeId> {
-  var nodes = Set<NodeId>()
-  for node, own in held {
-    if own >= length { nodes.add(node) }
-  }
-
-  nodes
+// A majority of the region holds the first `length` edits.
+pub spec fn is_held(layout: Layout, region: Size, held: Map<NodeId, Size>, length: Size) -> Bool {
+  is_majority(layout, region, node => (held.get(node) else 0) >= length)
 }
 
 // Answers can arrive out of order, so a lower count is old news.

@@ -176,7 +176,10 @@ fn Steward.end_roll_call_if_due(edit self, replica: Replica, now: Duration) -> L
   call = @roll_call else return []
   if now < call.started + timeout { return [] }
   regions = List.filled_by(replica.layout.regions, region => Size(region))
-  silent = regions.filter(region => not replica.layout.has_majority(call.present, region))
+  silent = regions.filter(region => {
+    not replica.layout.has_majority(region, node => call.present.has(node))
+  })
+
   @roll_call = none
   [:give_up(silent)]
 }
