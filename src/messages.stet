@@ -13,10 +13,10 @@ pub data Mark { ballot: Ballot, length: Size }
 
 Mark is Ordered
 
-// The sender's log, from position `from` to its end.
-pub data Tail { ballot: Ballot, from: Size, edits: List<Edit> }
+// The last edits of the sender's log, and where that log ends.
+pub data Tail { edits: List<Edit>, end: Mark } where edits.size <= end.length
 
-pub fn Tail.end(self) -> Mark { Mark { ballot: @ballot, length: @from + @edits.size } }
+pub fn Tail.from(self) -> Size { @end.length - @edits.size }
 
 pub type Message =
   | prepare(ballot: Ballot, from: Size)    // a candidate asks for votes, and for logs from there on

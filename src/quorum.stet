@@ -77,6 +77,7 @@ pub proof fn quorums_meet(
   claim any node in voters { node.region == region and agrees(node) }
 
   prove is_majority(layout, region, node => voters.has(node))
+
   counts_overlap(
     range_list(0, layout.nodes_per_region),
     index => voters.has(NodeId { region, index }),

@@ -1,16 +1,19 @@
 // The rules by which one node keeps one deal's log. They keep the log safe whenever they're called,
 // and have no clock. Each step returns the message to send, if there's one.
-import ./edits { Edit, Log }
+import ./edits { Edit, Log, has_no_repeats }
 import ./messages { Ballot, Mark, Message, Outgoing, Tail }
+import ./moves
 import ./quorum { Layout, NodeId, is_majority }
 
-// What a leader has heard from the nodes under its own ballot.
-pub data Progress {
+// How a leader came to lead, and what it has heard from the nodes under its own ballot.
+pub data Term {
+  voters: Set<NodeId>,
+  recovered: Mark,                      // its log when it won
   held: Map<NodeId, Size> = Map(),      // how many edits each one holds
   informed: Map<NodeId, Size> = Map(),  // how many of those it knows to be committed
 }
 
-pub type Role = follower | candidate(voters: Set<NodeId>) | leader(Progress)
+pub type Role = follower | candidate(voters: Set<NodeId>) | leader(Term)
 
 pub type Replica {
   pub readonly id: NodeId,
@@ -21,11 +24,13 @@ pub type Replica {
   pub readonly committed: Size,  // This many edits, from the start of the log, are final.
   pub readonly role: Role,
 }
+  claim @accepted <= @promised
 
 // Every node starts out agreeing that `founder` leads the deal, so that takes no vote.
 pub fn Replica.new(id: NodeId, layout: Layout, founder: NodeId) -> Replica {
   first = Ballot { round: 0, leader: founder }
-  role: Role = if id == founder { :leader(Progress {}) } else { :follower }
+  term = Term { voters: Set(), recovered: Mark { ballot: first, length: 0 } }
+  role: Role = if id == founder { :leader(term) } else { :follower }
   Replica { id, layout, promised: first, accepted: first, log: Log(), committed: 0, role }
 }
 
@@ -35,9 +40,16 @@ pub fn Replica.mark(self) -> Mark { Mark { ballot: @accepted, length: @log.edits
 
 // A leader adds those of the edits that its log doesn't have yet.
 pub fn Replica.append(edit self, edits: [Edit]) -> Outgoing? {
+  claim moves.is_same_node(old self, self)
+  claim moves.waits(old self, self) or moves.appends(old self, self)
+  claim if result is some(sent) { moves.describes(self, sent.message) }
+
   if @role is not :leader(_) { return none }
   from = @log.edits.size
   for entry in edits {
+    invariant (old @log.edits).is_prefix_of(@log.edits)
+    invariant if has_no_repeats(old @log.edits) { has_no_repeats(@log.edits) }
+
     if @log.find(entry.id) is none { @log.push(entry) }
   }
 
@@ -47,6 +59,9 @@ pub fn Replica.append(edit self, edits: [Edit]) -> Outgoing? {
 
 // Starts a takeover, with a ballot above all that this node has seen.
 pub fn Replica.campaign(edit self) -> Outgoing {
+  claim moves.is_same_node(old self, self)
+  claim moves.campaigns(old self, self) and moves.describes(self, result.message)
+
   @promised = Ballot { round: @promised.round + 1, leader: @id }
   @role = :candidate(Set())
   to_everyone(:prepare(@promised, @committed))
@@ -54,17 +69,23 @@ pub fn Replica.campaign(edit self) -> Outgoing {
 
 // Asks again for the answers that are missing, in case a message was lost.
 pub fn Replica.reminder(self) -> Outgoing? {
+  claim if result is some(sent) { moves.describes(self, sent.message) }
+
   match @role {
     :follower => none
     :candidate(_) => to_everyone(:prepare(@promised, @committed))
-    :leader(progress) => {
-      is_done = @layout.nodes().all(node => (progress.informed.get(node) else 0) == @log.edits.size)
+    :leader(term) => {
+      is_done = @layout.nodes().all(node => (term.informed.get(node) else 0) == @log.edits.size)
       if is_done { none } else { to_everyone(@offer(@log.edits.size)) }
     }
   }
 }
 
 pub fn Replica.receive(edit self, from: NodeId, message: Message) -> Outgoing? {
+  claim moves.is_same_node(old self, self)
+  claim moves.responds(old self, self, from, message)
+  claim if result is some(sent) { moves.describes(self, sent.message) }
+
   match message {
     :prepare(ballot, start) => to_sender(@on_prepare(ballot, start))
     :promise(ballot, tail) => @on_promise(from, ballot, tail)
@@ -81,6 +102,9 @@ pub fn Replica.receive(edit self, from: NodeId, message: Message) -> Outgoing? {
 }
 
 fn Replica.on_prepare(edit self, ballot: Ballot, from: Size) -> Message {
+  claim moves.is_same_node(old self, self)
+  claim moves.waits(old self, self) and moves.describes(self, result)
+
   if ballot < @promised { return :refused(@promised) }
   @follow(ballot)
   :promise(ballot, @tail(from))
@@ -89,32 +113,52 @@ fn Replica.on_prepare(edit self, ballot: Ballot, from: Size) -> Message {
 // A vote counts only once this log is as far on as the voter's. So the winner holds the furthest
 // log of a wide quorum, which has every edit that an earlier ballot has committed or ever can.
 fn Replica.on_promise(edit self, from: NodeId, ballot: Ballot, tail: Tail) -> Outgoing? {
+  claim moves.is_same_node(old self, self)
+  claim moves.waits(old self, self)
+    or (ballot == old @promised and moves.counts_vote(old self, self, from, tail))
+  claim if result is some(sent) { moves.describes(self, sent.message) }
+
   if ballot != @promised or @role is not :candidate(_) { return none }
+  if tail.end.ballot > ballot {
+    panic("a voter holds a log from a later ballot than it promised")
+  }
+
   if not @catch_up(tail) { return none }
   :candidate(voters) = edit @role else return none
   voters.add(from)
   if not @layout.has_wide_quorum(voters) { return none }
 
+  @role = :leader(Term { voters, recovered: @mark() })
   @accepted = ballot
-  @role = :leader(Progress {})
   to_everyone(@offer(@committed))
 }
 
 fn Replica.on_accept(edit self, tail: Tail, committed: Size) -> Message {
-  if tail.ballot < @promised { return :refused(@promised) }
-  @follow(tail.ballot)
-  if not @catch_up(tail) { return :behind(tail.ballot, @shared_with(tail.ballot)) }
+  claim moves.is_same_node(old self, self)
+  claim moves.waits(old self, self) or moves.accepts(old self, self, tail, committed)
+  claim moves.describes(self, result)
+
+  if tail.end.ballot < @promised { return :refused(@promised) }
+  @follow(tail.end.ballot)
+  if not @catch_up(tail) {
+    return :behind(tail.end.ballot, @shared_with(tail.end.ballot))
+  }
+
   @committed = max(@committed, committed)
   :accepted(@mark(), @committed)
 }
 
 fn Replica.on_accepted(edit self, from: NodeId, mark: Mark, committed: Size) -> Outgoing? {
-  if mark.ballot != @promised { return none }
-  :leader(progress) = edit @role else return none
-  raise(edit progress.held, from, mark.length)
-  raise(edit progress.informed, from, committed)
+  claim moves.is_same_node(old self, self)
+  claim moves.waits(old self, self) or moves.counts_answer(old self, self, from, mark)
+  claim if result is some(sent) { moves.describes(self, sent.message) }
 
-  length = commit_point(@layout, @id.region, progress.held, @committed)
+  if mark.ballot != @promised { return none }
+  :leader(term) = edit @role else return none
+  raise(edit term.held, from, mark.length)
+  raise(edit term.informed, from, committed)
+
+  length = commit_point(@layout, @id.region, term.held, @committed)
   if length == @committed { return none }
   @committed = length
   to_everyone(@offer(@log.edits.size))
@@ -135,17 +179,26 @@ fn Replica.shared_with(self, ballot: Ballot) -> Size {
 
 // Brings the log at least as far as the tail's end. Returns false if that would leave a gap.
 fn Replica.catch_up(edit self, tail: Tail) -> Bool {
-  if tail.end() <= @mark() { return true }
-  kept = @shared_with(tail.ballot)
-  if tail.from > kept { return false }
-  @log.replace_from(kept, tail.edits[kept - tail.from..])
-  @accepted = tail.ballot
+  proved require tail.end.ballot <= @promised
+  claim identical(self, Replica { ..old self, log: @log, accepted: @accepted })
+  claim if result {
+    moves.merges(old self, tail, @log.edits, @mark())
+  } else {
+    moves.keeps_log(old self, self)
+  }
+
+  if tail.end <= @mark() { return true }
+  kept = @shared_with(tail.end.ballot)
+  if tail.from() > kept { return false }
+  @log.replace_from(kept, tail.edits[kept - tail.from()..])
+  @accepted = tail.end.ballot
   true
 }
 
 fn Replica.tail(self, from: Size) -> Tail {
-  start = min(from, @log.edits.size)
-  Tail { ballot: @accepted, from: start, edits: @log.edits[start..] }
+  claim moves.is_tail_of(self, result)
+
+  Tail { edits: @log.edits[min(from, @log.edits.size)..], end: @mark() }
 }
 
 fn Replica.offer(self, from: Size) -> Message { :accept(@tail(from), @committed) }

@@ -164,7 +164,7 @@ fn Simulation.record_campaign_end(edit self, node: NodeId) {
   member = @cluster.replicas[node]
   happening: Happening = match member.role {
     :candidate(_) => return
-    :leader(_) => :won(member.log.edits.size, @now - started)
+    :leader(term) => :won(term.recovered.length, @now - started)
     :follower => :lost(member.promised.leader)
   }
 

@@ -21,7 +21,8 @@ fn Desk.receive(edit self, from: NodeId, message: Message) -> List<Action> {
 }
 
 fn Desk.learn_committed(edit self, edits: List<Edit>) -> List<Action> {
-  tail = Tail { ballot: Ballot { round: 0, leader: founder }, from: 0, edits }
+  end = Mark { ballot: Ballot { round: 0, leader: founder }, length: edits.size }
+  tail = Tail { edits, end }
   @receive(founder, :accept(tail, edits.size))
 }
 
