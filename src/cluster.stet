@@ -2,9 +2,12 @@
 // decides when nodes act. It only holds tickets, so it can lose, delay, repeat or misdirect a
 // message, but it can't forge one.
 import ./edits { Edit }
-import ./messages { Message }
+import ./messages { Message, Outgoing }
+import ./past { Holding, Past, Promise }
 import ./quorum { Layout, NodeId }
+import ./recording { founded, recorded }
 import ./replica { Replica }
+import ./safety { fits, is_recordable, is_true }
 
 pub type Ticket = Int
 
@@ -20,33 +23,85 @@ pub type Cluster {
   pub readonly replicas: Map<NodeId, Replica>,
   letters: Map<Ticket, Letter> = Map(),
   next_ticket: Ticket = 0,
+  pub readonly past: ProofOnly<Past>,
 }
+  // guarantees.stet derives the rules of the deal from these.
+  claim @past.is_sound() and @past.layout == @layout
+  claim every id, member in @replicas { member.id == id and fits(@past, member) }
+  claim every _, letter in @letters { is_true(@past, letter.from, letter.message) }
+  claim every promise: Promise {
+    if @past.promises.has(promise) { @replicas.has(promise.node) }
+  }
+  claim every holding: Holding {
+    if @past.holdings.has(holding) { @replicas.has(holding.node) }
+  }
 
 pub fn Cluster.new(layout: Layout, founder: NodeId) -> Cluster {
   require layout.has(founder)
 
+  spec start = founded(layout, founder)
   var replicas = Map<NodeId, Replica>()
-  for id in layout.nodes() { replicas[id] = Replica(id, layout, founder) }
-  Cluster { layout, replicas }
+  for id in layout.nodes() {
+    invariant every key, member in replicas { member.id == key and fits(start, member) }
+
+    replicas[id] = Replica(id, layout, founder)
+  }
+
+  Cluster { layout, replicas, past: proof_only(start) }
 }
 
 // Has one node take one step. A letter can be delivered any number of times, until it's discarded.
 pub fn Cluster.step(edit self, at: NodeId, input: Input) -> Post? {
   require @replicas.has(at)
 
+  // What a node has committed is never changed or taken back.
+  claim every id, before in old @replicas {
+    @replicas.get(id) is some(after) and before.history().is_prefix_of(after.history())
+  }
+
+  spec past = @past
+  spec before = @replicas[at]
+  prove every id, other in @replicas { id == at or (other.id != at and fits(past, other)) }
+
   var sender: NodeId? = none
-  outgoing = match input {
-    :append(edits) => @replicas[at].append(edits)
-    :campaign => @replicas[at].campaign()
-    :remind => @replicas[at].reminder()
+  var outgoing: Outgoing? = none
+  match input {
+    :append(edits) => {
+      outgoing = @replicas[at].append(edits)
+      proof safety.appending_is_safe(past, before, @replicas[at])
+    }
+    :campaign => {
+      outgoing = @replicas[at].campaign()
+      proof safety.campaigning_is_safe(past, before, @replicas[at])
+    }
+    :remind => {
+      outgoing = @replicas[at].reminder()
+      proof safety.waiting_is_safe(past, before, before)
+    }
     :deliver(ticket) => {
       letter = @letters.get(ticket) else panic("a letter was delivered after it was discarded")
       sender = letter.from
-      @replicas[at].receive(letter.from, letter.message)
+      outgoing = @replicas[at].receive(letter.from, letter.message)
+      proof safety.responding_is_safe(past, before, @replicas[at], letter.from, letter.message)
     }
   }
 
+  spec after = @replicas[at]
+  prove is_recordable(past, after)
+  prove before.history().is_prefix_of(after.history())
+  @past = proof_only(recorded(past, after))
+  proof recording.record_stays_sound(past, after)
+  proof recording.replica_fits_its_record(past, after)
+  prove every id, member in @replicas { member.id == id and fits(@past, member) } by {
+    if id != at { recording.others_still_fit(past, after, member) }
+  }
+
+  prove every _, letter in @letters { is_true(@past, letter.from, letter.message) } by {
+    recording.messages_stay_true(past, after, letter.from, letter.message)
+  }
+
   sent = try outgoing
+  proof recording.new_message_is_true(past, after, sent.message)
   ticket = @next_ticket
   @next_ticket += 1
   @letters[ticket] = Letter { from: at, message: sent.message }

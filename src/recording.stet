@@ -3,9 +3,23 @@
 import ./messages { Ballot, Mark, Message }
 import ./moves
 import ./past { Holding, Past, Promise, Reign }
-import ./quorum { NodeId }
+import ./quorum { Layout, NodeId }
 import ./replica { Replica }
 import ./safety { fits, is_recordable, is_true, reign_of, stands_by }
+
+// The record of a new deal. No votes are needed for its first ballot, since none is lower.
+pub spec fn founded(layout: Layout, founder: NodeId) -> Past {
+  first = Ballot { round: 0, leader: founder }
+  reign = Reign { voters: Set(), recovered: Mark { ballot: first, length: 0 }, edits: [] }
+  Past {
+    layout,
+    first,
+    reigns: SpecMap<Ballot, Reign>().with_entry(first, reign),
+    promises: SpecSet<Promise>(),
+    holdings: SpecSet<Holding>(),
+    commits: SpecMap<Mark, Map<NodeId, Size>>(),
+  }
+}
 
 pub spec fn recorded(past: Past, replica: Replica) -> Past {
   var next = past

@@ -132,9 +132,11 @@ pub proof fn campaigning_is_safe(past: Past, before: Replica, after: Replica) {
 
 pub proof fn appending_is_safe(past: Past, before: Replica, after: Replica) {
   require past.is_sound(), fits(past, before)
-  require moves.is_same_node(before, after), moves.appends(before, after)
+  require moves.is_same_node(before, after),
+    moves.waits(before, after) or moves.appends(before, after)
   claim is_recordable(past, after)
 
+  if moves.waits(before, after) { waiting_is_safe(past, before, after) }
   fitting_is_recordable(past, before)
 }
 
