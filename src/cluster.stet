@@ -2,7 +2,7 @@
 // decides when nodes act. It only holds tickets, so it can lose, delay, repeat or misdirect a
 // message, but it can't forge one.
 import ./edits { Edit }
-import ./messages { Message, Outgoing }
+import ./messages { Ballot, Message, Outgoing }
 import ./past { Holding, Past, Promise }
 import ./quorum { Layout, NodeId }
 import ./recording { founded, recorded }
@@ -20,6 +20,7 @@ pub data Post { ticket: Ticket, to: NodeId? }
 
 pub type Cluster {
   pub readonly layout: Layout,
+  pub readonly founder: NodeId,
   pub readonly replicas: Map<NodeId, Replica>,
   letters: Map<Ticket, Letter> = Map(),
   next_ticket: Ticket = 0,
@@ -27,6 +28,7 @@ pub type Cluster {
 }
   // guarantees.stet derives the rules of the deal from these.
   claim @past.is_sound() and @past.layout == @layout
+  claim @past.first == Ballot { round: 0, leader: @founder }
   claim every id, member in @replicas { member.id == id and fits(@past, member) }
   claim every _, letter in @letters { is_true(@past, letter.from, letter.message) }
   claim every promise: Promise {
@@ -47,7 +49,7 @@ pub fn Cluster.new(layout: Layout, founder: NodeId) -> Cluster {
     replicas[id] = Replica(id, layout, founder)
   }
 
-  Cluster { layout, replicas, past: proof_only(start) }
+  Cluster { layout, founder, replicas, past: proof_only(start) }
 }
 
 // Has one node take one step. A letter can be delivered any number of times, until it's discarded.

@@ -84,3 +84,13 @@ pub proof fn quorums_meet(
     index => agrees(NodeId { region, index }),
   )
 }
+
+pub proof fn majority_grows(
+  layout: Layout,
+  region: Size,
+  few: fn(NodeId) -> Bool,
+  more: fn(NodeId) -> Bool,
+) {
+  require is_majority(layout, region, few), every node: NodeId { not few(node) or more(node) }
+  claim is_majority(layout, region, more)
+}
