@@ -56,12 +56,21 @@ pub fn Steward.new(replica: Replica, policy: Policy) -> Steward {
 // Retries slow down during a long outage, but add at most a tenth to a wait of over ten seconds.
 pub fn retry_delay(waited: Duration) -> Duration { (waited / 10).clamp(timeout, 1m) }
 
+spec fn starts_no_takeover(actions: [Action]) -> Bool {
+  every action in actions {
+    action is not :take_over(_) and action is not :step(:campaign)
+  }
+}
+
 pub fn Steward.react(
   edit self,
   replica: Replica,
   stimulus: Stimulus,
   now: Duration,
 ) -> List<Action> {
+  // A node tries a takeover only while its region leads by the margin.
+  claim starts_no_takeover(result) or (old self).lead(replica) is not none
+
   match stimulus {
     :submitted(entry, is_retry) => @on_submitted(replica, entry, is_retry, now)
     :heard(_, :forward(edits)) => @take_on(replica, edits)
@@ -98,6 +107,8 @@ fn Steward.take_on(edit self, replica: Replica, edits: [Edit]) -> List<Action> {
 }
 
 fn Steward.on_replica_stepped(edit self, replica: Replica, now: Duration) -> List<Action> {
+  claim starts_no_takeover(result)
+
   var actions = List<Action>()
   position = position_of(replica)
   if position == @seen { return actions }
@@ -143,6 +154,8 @@ fn Steward.lead(self, replica: Replica) -> Standing? {
 }
 
 fn Steward.call_roll_if_ahead(edit self, replica: Replica, now: Duration) -> List<Action> {
+  claim starts_no_takeover(result)
+
   if replica.role is not :follower or @roll_call is not none or @lead(replica) is none { return [] }
   @roll_call = RollCall { started: now, present: Set() }
   var actions: List<Action> = [:wake_at(now + timeout)]
