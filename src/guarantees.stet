@@ -4,7 +4,7 @@ import ./cluster { Cluster }
 import ./edits { Edit, has_no_repeats }
 import ./messages { Ballot, Mark }
 import ./past { Holding, Past, agree, commit_survives, committed_edits_survive }
-import ./quorum { NodeId, is_majority, is_wide_quorum, majority_grows }
+import ./quorum { NodeId, is_majority, is_wide_quorum }
 import ./replica { Replica }
 import ./safety { fits }
 
@@ -38,7 +38,6 @@ pub proof fn takeover_recovers_everything(cluster: Cluster, leader: NodeId, othe
 
   if winner.role is :leader(term) and witness.accepted < winner.promised {
     won_with = Mark { ballot: winner.promised, length: term.recovered.length }
-    prove fits(cluster.past, winner) and fits(cluster.past, witness)
     committed_edits_survive(cluster.past, witness.accepted, witness.committed, won_with)
   }
 }
@@ -75,7 +74,6 @@ pub proof fn committed_edits_are_stored(cluster: Cluster, id: NodeId) {
   spec member = cluster.replicas[id]
   claim any region in 0..cluster.layout.regions { is_stored(cluster, region, member.history()) }
 
-  prove fits(cluster.past, member)
   prove every commit: Mark {
     if cluster.past.commits.has(commit)
         and commit.ballot <= member.accepted
@@ -93,9 +91,6 @@ pub proof fn no_edit_appears_twice(cluster: Cluster, id: NodeId) {
 
   spec member = cluster.replicas[id]
   claim has_no_repeats(member.log.edits)
-
-  prove fits(cluster.past, member)
-  prove cluster.past.allows_reign(member.accepted, cluster.past.reigns[member.accepted])
 }
 
 proof fn logs_agree(past: Past, earlier: Replica, later: Replica) {
@@ -118,7 +113,6 @@ proof fn commit_is_stored(cluster: Cluster, member: Replica, commit: Mark) {
   past = cluster.past
   held = past.commits[commit]
   prove past.allows_commit(commit, held)
-  prove past.allows_reign(commit.ballot, past.reigns[commit.ballot])
   commit_survives(past, commit, Mark {
     ballot: member.accepted,
     length: past.written(member.accepted).size,
@@ -127,15 +121,7 @@ proof fn commit_is_stored(cluster: Cluster, member: Replica, commit: Mark) {
   prove every node, length in held {
     if length >= commit.length { stores(cluster, node, member.history()) }
   } by {
-    prove past.holdings.has(Holding { node, mark: Mark { ballot: commit.ballot, length } })
     prove fits(past, cluster.replicas[node])
     commit_survives(past, commit, cluster.replicas[node].mark())
   }
-
-  majority_grows(
-    cluster.layout,
-    commit.ballot.leader.region,
-    node => (held.get(node) else 0) >= commit.length,
-    node => stores(cluster, node, member.history()),
-  )
 }

@@ -105,6 +105,8 @@ pub proof fn commit_survives(past: Past, commit: Mark, mark: Mark) {
       commit.ballot.leader.region,
       node => (held.get(node) else 0) >= commit.length,
     )
+
+    // The shared node held the commit before it voted, and the winner caught up with each voter.
     prove commit <= reign.recovered
     commit_survives(past, commit, reign.recovered)
   }
@@ -116,13 +118,11 @@ pub proof fn committed_edits_survive(past: Past, ballot: Ballot, length: Size, m
   require past.has_mark(mark), ballot < mark.ballot
   claim length <= mark.length and agree(past.written(ballot), past.written(mark.ballot), length)
 
-  prove past.allows_reign(ballot, past.reigns[ballot])
   prove every commit: Mark {
     if past.commits.has(commit) and commit.ballot <= ballot and commit.length >= length {
       length <= mark.length and agree(past.written(ballot), past.written(mark.ballot), length)
     }
   } by {
-    prove past.allows_commit(commit, past.commits[commit])
     commit_survives(past, commit, Mark { ballot, length: past.written(ballot).size })
     commit_survives(past, commit, mark)
   }

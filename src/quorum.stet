@@ -40,8 +40,6 @@ pub fn Layout.has_majority(self, region: Size, agrees: fn(NodeId) -> Bool) -> Bo
 
   var count = 0
   for index in 0..@nodes_per_region {
-    invariant count == range_list(0, index).count(at => agrees(NodeId { region, index: at }))
-
     if agrees(NodeId { region, index }) { count += 1 }
   }
 
@@ -83,14 +81,4 @@ pub proof fn quorums_meet(
     index => voters.has(NodeId { region, index }),
     index => agrees(NodeId { region, index }),
   )
-}
-
-pub proof fn majority_grows(
-  layout: Layout,
-  region: Size,
-  few: fn(NodeId) -> Bool,
-  more: fn(NodeId) -> Bool,
-) {
-  require is_majority(layout, region, few), every node: NodeId { not few(node) or more(node) }
-  claim is_majority(layout, region, more)
 }

@@ -64,8 +64,6 @@ spec fn grows(past: Past, next: Past) -> Bool {
 proof fn recording_grows(past: Past, replica: Replica) {
   require is_recordable(past, replica)
   claim grows(past, recorded(past, replica))
-
-  prove stands_by(past, replica)
 }
 
 proof fn reign_stays_allowed(past: Past, next: Past, ballot: Ballot, reign: Reign) {
@@ -101,14 +99,7 @@ pub proof fn replica_fits_its_record(past: Past, replica: Replica) {
   require is_recordable(past, replica)
   claim fits(recorded(past, replica), replica)
 
-  next = recorded(past, replica)
   recording_grows(past, replica)
-  prove stands_by(next, replica)
-  if replica.role is :leader(_) and not past.has_committed(replica.promised, replica.committed) {
-    prove next.commits.has(Mark { ballot: replica.promised, length: replica.committed })
-  }
-
-  prove next.has_committed(replica.accepted, replica.committed)
 }
 
 pub proof fn others_still_fit(past: Past, replica: Replica, other: Replica) {
@@ -116,7 +107,6 @@ pub proof fn others_still_fit(past: Past, replica: Replica, other: Replica) {
   claim fits(recorded(past, replica), other)
 
   next = recorded(past, replica)
-  recording_grows(past, replica)
   prove stands_by(next, other)
   prove next.has_committed(other.accepted, other.committed)
 }
@@ -124,13 +114,9 @@ pub proof fn others_still_fit(past: Past, replica: Replica, other: Replica) {
 pub proof fn messages_stay_true(past: Past, replica: Replica, from: NodeId, message: Message) {
   require is_recordable(past, replica), is_true(past, from, message)
   claim is_true(recorded(past, replica), from, message)
-
-  recording_grows(past, replica)
 }
 
 pub proof fn new_message_is_true(past: Past, sender: Replica, message: Message) {
   require is_recordable(past, sender), moves.describes(sender, message)
   claim is_true(recorded(past, sender), sender.id, message)
-
-  replica_fits_its_record(past, sender)
 }

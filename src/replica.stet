@@ -47,9 +47,6 @@ pub fn Replica.append(edit self, edits: [Edit]) -> Outgoing? {
   if @role is not :leader(_) { return none }
   from = @log.edits.size
   for entry in edits {
-    invariant (old @log.edits).is_prefix_of(@log.edits)
-    invariant if has_no_repeats(old @log.edits) { has_no_repeats(@log.edits) }
-
     if @log.find(entry.id) is none { @log.push(entry) }
   }
 

@@ -96,13 +96,6 @@ pub spec fn is_recordable(past: Past, replica: Replica) -> Bool {
   if replica.role is :leader(_) { leads_on(past, replica) } else { fits(past, replica) }
 }
 
-proof fn fitting_is_recordable(past: Past, replica: Replica) {
-  require past.is_sound(), fits(past, replica)
-  claim is_recordable(past, replica)
-
-  prove past.allows_reign(replica.accepted, past.reigns[replica.accepted])
-}
-
 // Merging a true tail gives a true log, and leaves the committed edits as they were.
 proof fn merge_is_safe(past: Past, before: Replica, tail: Tail, edits: [Edit], reached: Mark) {
   require past.is_sound(), fits(past, before), has_tail(past, tail)
@@ -121,8 +114,6 @@ pub proof fn waiting_is_safe(past: Past, before: Replica, after: Replica) {
   require past.is_sound(), fits(past, before)
   require moves.is_same_node(before, after), moves.waits(before, after)
   claim is_recordable(past, after)
-
-  fitting_is_recordable(past, after)
 }
 
 pub proof fn campaigning_is_safe(past: Past, before: Replica, after: Replica) {
@@ -135,25 +126,6 @@ pub proof fn appending_is_safe(past: Past, before: Replica, after: Replica) {
   require moves.is_same_node(before, after),
     moves.waits(before, after) or moves.appends(before, after)
   claim is_recordable(past, after)
-
-  if moves.waits(before, after) { waiting_is_safe(past, before, after) }
-  fitting_is_recordable(past, before)
-}
-
-proof fn accepting_is_safe(
-  past: Past,
-  before: Replica,
-  after: Replica,
-  from: NodeId,
-  tail: Tail,
-  committed: Size,
-) {
-  require past.is_sound(), fits(past, before), is_true(past, from, :accept(tail, committed))
-  require moves.is_same_node(before, after), moves.accepts(before, after, tail, committed)
-  claim is_recordable(past, after)
-
-  merge_is_safe(past, before, tail, after.log.edits, after.mark())
-  fitting_is_recordable(past, after)
 }
 
 proof fn counting_a_vote_is_safe(
@@ -171,9 +143,6 @@ proof fn counting_a_vote_is_safe(
     merge_is_safe(past, before, tail, after.log.edits, term.recovered)
     prove past.allows_reign(term.recovered.ballot, past.reigns[term.recovered.ballot])
     prove every node in term.voters { past.vouches(node, after.promised, term.recovered) }
-    prove past.allows_reign(after.promised, reign_of(after, term))
-  } else {
-    merge_is_safe(past, before, tail, after.log.edits, after.mark())
   }
 }
 
@@ -188,7 +157,6 @@ proof fn counting_an_answer_is_safe(
   require moves.is_same_node(before, after), moves.counts_answer(before, after, from, mark)
   claim is_recordable(past, after)
 
-  fitting_is_recordable(past, before)
   if after.role is :leader(term) {
     prove past.has_answers(after.promised, term.held)
     prove every node, length in term.held { length <= after.log.edits.size }
@@ -208,14 +176,13 @@ pub proof fn responding_is_safe(
   claim before.committed <= after.committed
     and agree(before.log.edits, after.log.edits, before.committed)
 
-  if moves.waits(before, after) {
-    waiting_is_safe(past, before, after)
-    return
-  }
+  if moves.waits(before, after) { return }
 
   if message is :promise(_, tail) { counting_a_vote_is_safe(past, before, after, from, tail) }
-  if message is :accept(tail, committed) {
-    accepting_is_safe(past, before, after, from, tail, committed)
+
+  // A follower may replace the end of its log, but never what it has committed.
+  if message is :accept(tail, _) {
+    merge_is_safe(past, before, tail, after.log.edits, after.mark())
   }
 
   if message is :accepted(mark, _) { counting_an_answer_is_safe(past, before, after, from, mark) }
