@@ -19,3 +19,26 @@
 5. A region tries to take a deal only when it leads the recent edits by the margin.
 6. No edit is in a history twice, however often it's sent, and once the network works, every edit
    gets in.
+
+## Other rules
+- A deal starts with a leader in Asia, which takes no vote. Deals take turns among Asia's nodes.
+- Before it asks for votes, a node checks that a majority in every region answers within a second.
+  If not, the takeover is reported as blocked, and the leader is left alone.
+- If a region fails after that check and before it votes, the deal takes no edits until it's back,
+  since the old leader has been deposed. Votes that arrived before an outage still count.
+- A node considers a takeover when its staff submit or retry an edit. It drops the attempt if its
+  lead is gone by the end of the check. Once it has asked for votes, it goes on until it wins or
+  meets a higher ballot.
+- If two takeovers tie, the deal ends up in the later region of Asia, Europe and the Americas.
+- A leader is replaced from its own region only if an edit is overdue and the leader doesn't answer.
+- Edits commit in the order that they reach the leader, which may not be the order they were made.
+  A takeover may also commit edits that its predecessor had only begun to.
+- Staff retry an unconfirmed edit at their region's next node after a second. Retries slow to a
+  tenth of the time waited so far, and at most a minute apart.
+- A wait runs from when an edit is made until a node in its region confirms it.
+- A region that's cut off still works inside. A node that's cut off reaches nobody, not even its
+  staff, and keeps all its state. Outage times count from midnight UTC on day 1.
+- Shifts are 00:00 to 09:00, 08:00 to 17:00 and 15:00 to 24:00 UTC. In a rush, the two offices that
+  aren't on duty each make five edits at once.
+- A run ends an hour after its last day. Edits that are unconfirmed then are shown as unanswered and
+  left out of the percentiles, and the exit code is still 0.
