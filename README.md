@@ -30,6 +30,9 @@ waited. Lines with a star are takeovers:
     1  08:04:45.224  americas-2                      * takes over after 208.0 ms, with 20 edits recovered
     1  08:27:09.268  americas-2        21   95.0 ms  europe allows 45 days to pay
 
+Only memory limits a run's size. Each deal is simulated whole, at about 1 KB an edit, and a deal with
+900,000 edits takes about 15 seconds.
+
 ## What's proved
 
 These hold for any number of regions and nodes, however messages are lost, delayed, reordered or
