@@ -16,6 +16,24 @@ pub fn Policy.recent(self, history: [Edit], waiting: [Edit]) -> List<Edit> {
   history.last_items(@window - newest.size) + newest
 }
 
+// The standing is the region's true one among these edits, and puts it ahead by the margin.
+pub spec fn Policy.is_lead(
+  self,
+  layout: Layout,
+  region: Size,
+  recent: [Edit],
+  standing: Standing,
+) -> Bool {
+  standing.own >= standing.rival + @margin
+    and standing.own == recent.count(entry => entry.region == region)
+    and (every other in 0..layout.regions {
+      other == region or recent.count(entry => entry.region == other) <= standing.rival
+    })
+    and (standing.rival == 0 or any other in 0..layout.regions {
+      other != region and recent.count(entry => entry.region == other) == standing.rival
+    })
+}
+
 // Returns the region's standing if it may try a takeover, and otherwise none.
 pub fn Policy.lead(self, layout: Layout, region: Size, recent: [Edit]) -> Standing? {
   spec ours = recent.count(entry => entry.region == region)
@@ -23,6 +41,8 @@ pub fn Policy.lead(self, layout: Layout, region: Size, recent: [Edit]) -> Standi
     == (ours >= @margin and every other in 0..layout.regions {
       other == region or ours >= recent.count(entry => entry.region == other) + @margin
     })
+
+  claim if result is some(standing) { @is_lead(layout, region, recent, standing) }
 
   own = count_from(recent, region)
   var rival: Size = 0

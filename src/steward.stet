@@ -48,6 +48,9 @@ pub type Steward {
   next_reminder: Duration? = none,
   roll_call: RollCall? = none,
 }
+  // Waiting edits are kept by id, which is the order that they were made in.
+  claim @waiting.is_valid()
+  claim every item in @waiting.entries() { item.key == item.value.id }
 
 pub fn Steward.new(replica: Replica, policy: Policy) -> Steward {
   Steward { policy, seen: position_of(replica) }
@@ -55,6 +58,18 @@ pub fn Steward.new(replica: Replica, policy: Policy) -> Steward {
 
 // Retries slow down during a long outage, but add at most a tenth to a wait of over ten seconds.
 pub fn retry_delay(waited: Duration) -> Duration { (waited / 10).clamp(timeout, 1m) }
+
+spec fn Steward.waiting_edits(self) -> [Edit] { @waiting.entries().map(item => item.value) }
+
+// The last edits that the node knows of: its history, and then those that it's waiting on.
+spec fn Steward.recent(self, replica: Replica) -> [Edit] {
+  known = replica.history() + @waiting_edits()
+  known[max(known.size - @policy.window, 0)..]
+}
+
+spec fn Steward.has_lead(self, replica: Replica, standing: Standing) -> Bool {
+  @policy.is_lead(replica.layout, replica.id.region, @recent(replica), standing)
+}
 
 spec fn starts_no_takeover(actions: [Action]) -> Bool {
   every action in actions {
@@ -68,8 +83,11 @@ pub fn Steward.react(
   stimulus: Stimulus,
   now: Duration,
 ) -> List<Action> {
-  // A node tries a takeover only while its region leads by the margin.
-  claim starts_no_takeover(result) or (old self).lead(replica) is not none
+  // A node tries a takeover only while its own region leads the recent edits by the margin.
+  claim starts_no_takeover(result)
+    or (result is [:take_over(standing)] and (old self).has_lead(replica, standing))
+
+  claim @policy == old @policy
 
   match stimulus {
     :submitted(entry, is_retry) => @on_submitted(replica, entry, is_retry, now)
@@ -143,14 +161,29 @@ fn Steward.plan_reminder(edit self, replica: Replica, now: Duration) -> List<Act
 
 // This region's standing, if it leads the recent edits by the margin.
 fn Steward.lead(self, replica: Replica) -> Standing? {
+  claim if result is some(standing) { @has_lead(replica, standing) }
+
+  recent = @policy.recent(replica.history(), @newest_waiting())
+  prove recent == @recent(replica)
+  @policy.lead(replica.layout, replica.id.region, recent)
+}
+
+// An outage can leave very many edits waiting, so this reads only those that fit in the window.
+fn Steward.newest_waiting(self) -> List<Edit> {
+  spec all = @waiting_edits()
+  claim result == all[max(all.size - @policy.window, 0)..]
+
   var newest = List<Edit>()
   for (_, entry) in @waiting.iter().descending().pairs() {
+    invariant newest.size <= @policy.window and newest.size + _rest.remaining().size == all.size
+    invariant every at, kept in newest { kept == all[all.size - 1 - at] }
+    invariant every at, pair in _rest.remaining() { pair.1 == all[all.size - 1 - newest.size - at] }
+
     if newest.size == @policy.window { break }
     newest.push(entry)
   }
 
-  recent = @policy.recent(replica.history(), newest.reversed())
-  @policy.lead(replica.layout, replica.id.region, recent)
+  newest.reversed()
 }
 
 fn Steward.call_roll_if_ahead(edit self, replica: Replica, now: Duration) -> List<Action> {

@@ -108,3 +108,26 @@ test "a node replaces a leader in its own region only if that leader is silent" 
   expect desk.hear_present(everyone.filter(id => id != founder))
     == [:take_over(Standing { own: 3, rival: 0 })]
 }
+
+test "of more waiting edits than the window holds, the newest count, whenever they arrived" {
+  older = List.filled_by(6, id => edit_from(2, id))
+  var ahead = Desk(node(1, 0))
+  _ = ahead.react(:heard(node(2, 0), :forward(older)))
+  expect not ahead.submit([11, 12, 13, 14]) and ahead.submit([15])
+  expect ahead.hear_present(everyone) == [:take_over(Standing { own: 5, rival: 1 })]
+
+  newer = List.filled_by(2, id => edit_from(2, 20 + id))
+  var overtaken = Desk(node(1, 0))
+  _ = overtaken.react(:heard(node(2, 0), :forward(newer)))
+  for id in 0..10 { expect not overtaken.submit([id]) }
+}
+
+test "an edit counts once, however often it arrives before and after it's committed" {
+  var desk = Desk(node(1, 0))
+  edits: List<Edit> = [edit_from(1, 1), edit_from(1, 2)]
+  expect not desk.submit([1, 2, 2, 1])
+  _ = desk.learn_committed(edits)
+  expect desk.react(:heard(node(1, 1), :forward(edits))) == []
+  expect desk.submit([1, 2, 3])
+  expect desk.hear_present(everyone) == [:take_over(Standing { own: 3, rival: 0 })]
+}
