@@ -25,6 +25,10 @@ pub spec fn has_no_repeats(edits: [Edit]) -> Bool {
   }
 }
 
+pub spec fn has_id(edits: [Edit], id: Int) -> Bool {
+  any entry in edits { entry.id == id }
+}
+
 pub fn Log.new() -> Log { Log {} }
 
 pub fn Log.find(self, id: Int) -> Size? {

@@ -3,7 +3,7 @@
 // mistake here can corrupt a log. Times are measured from the start of the run.
 import sorted { SortedMap }
 import ./cluster { Input }
-import ./edits { Edit }
+import ./edits { Edit, has_id }
 import ./margin { Policy, Standing }
 import ./messages { Ballot, Mark }
 import ./quorum { NodeId }
@@ -77,17 +77,43 @@ spec fn starts_no_takeover(actions: [Action]) -> Bool {
   }
 }
 
+pub spec fn confirms_only(actions: [Action], history: [Edit]) -> Bool {
+  every action in actions {
+    if action is :confirm(entry) { has_id(history, entry.id) }
+  }
+}
+
+spec fn brings(stimulus: Stimulus, id: Int) -> Bool {
+  (stimulus is :submitted(entry, _) and entry.id == id)
+    or (stimulus is :heard(_, :forward(edits)) and has_id(edits, id))
+}
+
 pub fn Steward.react(
   edit self,
   replica: Replica,
   stimulus: Stimulus,
   now: Duration,
 ) -> List<Action> {
+  proved require replica.committed <= replica.log.edits.size
+
   // A node tries a takeover only while its own region leads the recent edits by the margin.
   claim starts_no_takeover(result)
     or (result is [:take_over(standing)] and (old self).has_lead(replica, standing))
 
   claim @policy == old @policy
+
+  // Staff are told only of edits that are in this node's history.
+  claim confirms_only(result, replica.history())
+
+  // An edit waits from when it reaches this node until the node sees it committed.
+  claim every id: Int {
+    @waiting.has(id)
+      == if stimulus is :replica_stepped {
+        (old @waiting).has(id) and not has_id(replica.history()[old @seen.committed..], id)
+      } else {
+        (old @waiting).has(id) or (brings(stimulus, id) and not has_id(replica.history(), id))
+      }
+  }
 
   match stimulus {
     :submitted(entry, is_retry) => @on_submitted(replica, entry, is_retry, now)
@@ -106,6 +132,9 @@ fn Steward.on_submitted(
   is_retry: Bool,
   now: Duration,
 ) -> List<Action> {
+  proved require replica.committed <= replica.log.edits.size
+  claim confirms_only(result, replica.history())
+
   if is_committed(replica, entry) { return [:confirm(entry)] }
   @owed.add(entry.id)
   actions = @take_on(replica, [entry])
@@ -119,19 +148,45 @@ fn Steward.on_submitted(
 
 // Passes the edits on, and keeps them in case the leader changes before they're committed.
 fn Steward.take_on(edit self, replica: Replica, edits: [Edit]) -> List<Action> {
+  proved require replica.committed <= replica.log.edits.size
+  claim every action in result { action is :step(:append(_)) | :send(_, _) }
+  claim identical(self, Steward { ..old self, waiting: @waiting })
+  claim every id: Int {
+    @waiting.has(id)
+      == ((old @waiting).has(id) or (has_id(edits, id) and not has_id(replica.history(), id)))
+  }
+
   open = edits.filter(entry => not is_committed(replica, entry))
-  for entry in open { _ = @waiting.put(entry.id, entry) }
+  for at, entry in open {
+    invariant every id: Int {
+      @waiting.has(id) == ((old @waiting).has(id) or has_id(open[..at], id))
+    }
+
+    _ = @waiting.put(entry.id, entry)
+  }
+
   pass_on(replica, open)
 }
 
 fn Steward.on_replica_stepped(edit self, replica: Replica, now: Duration) -> List<Action> {
-  claim starts_no_takeover(result)
+  proved require replica.committed <= replica.log.edits.size
+  claim starts_no_takeover(result) and confirms_only(result, replica.history())
+  claim every id: Int {
+    @waiting.has(id)
+      == ((old @waiting).has(id) and not has_id(replica.history()[old @seen.committed..], id))
+  }
 
   var actions = List<Action>()
   position = position_of(replica)
   if position == @seen { return actions }
 
-  for entry in replica.history()[@seen.committed..] {
+  news = replica.history()[@seen.committed..]
+  for at, entry in news {
+    invariant confirms_only(actions, replica.history())
+    invariant every id: Int {
+      @waiting.has(id) == ((old @waiting).has(id) and not has_id(news[..at], id))
+    }
+
     _ = @waiting.remove(entry.id)
     if @owed.has(entry.id) {
       _ = @owed.swap_remove(entry.id)
@@ -187,7 +242,7 @@ fn Steward.newest_waiting(self) -> List<Edit> {
 }
 
 fn Steward.call_roll_if_ahead(edit self, replica: Replica, now: Duration) -> List<Action> {
-  claim starts_no_takeover(result)
+  claim every action in result { action is :wake_at(_) | :send(_, _) }
 
   if replica.role is not :follower or @roll_call is not none or @lead(replica) is none { return [] }
   @roll_call = RollCall { started: now, present: Set() }

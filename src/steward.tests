@@ -35,6 +35,17 @@ test "a follower forwards an edit, and confirms it to its own staff once it's co
   expect desk.react(:submitted(ours, false)) == [:confirm(ours)]
 }
 
+test "an edit that's in the log isn't confirmed until it's committed, even on a retry" {
+  var desk = Desk(founder)
+  entry = edit_from(0, 1)
+  _ = desk.replica.append([entry])
+  expect desk.react(:submitted(entry, true)) == [:step(:append([entry]))]
+
+  answer = Message.accepted(desk.replica.mark(), 0)
+  expect desk.receive(founder, answer) == [:wake_at(1s)]
+  expect desk.receive(node(0, 1), answer) == [:confirm(entry), :wake_at(1s)]
+}
+
 test "waiting edits follow the deal to its next leader" {
   var desk = Desk(node(1, 0))
   for id in [1, 2] { _ = desk.react(:submitted(edit_from(1, id), false)) }
