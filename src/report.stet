@@ -1,8 +1,9 @@
 // Puts what happened into words: a history for each deal, and a summary of the waiting times.
 import unicode
+import ./chronicle { Happening, Record }
 import ./edits { Change, Edit }
 import ./offices { Office, node_name }
-import ./simulation { Happening, Outcome, Record, Work }
+import ./simulation { Outcome, Work }
 
 pub fn history(number: Int, work: Work, outcome: Outcome) -> Text {
   var rows: List<List<Text>> = [["day", "time (UTC)", "node", "position", "wait", "event"]]

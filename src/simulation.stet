@@ -1,9 +1,10 @@
 // Runs one deal's nodes on the simulated network, and records what happens. Deals share nothing but
 // the outages, so each is simulated by itself.
 import random
+import ./chronicle { Chronicle, Record }
 import ./cluster { Cluster, Input, Post, Ticket }
 import ./edits { Edit }
-import ./margin { Policy, Standing }
+import ./margin { Policy }
 import ./network { Links, Network }
 import ./quorum { Layout, NodeId }
 import ./steward { Action, Steward, Stimulus, retry_delay }
@@ -14,15 +15,6 @@ pub data Request { entry: Edit, made_at: Duration }
 
 // A deal's first leader and its edits. An edit's id is its index in `requests`.
 pub data Work { founder: NodeId, requests: List<Request> }
-
-pub type Happening =
-  | committed(position: Size, entry: Edit)
-  | tried(Standing)
-  | won(recovered: Size, took: Duration)
-  | lost(to: NodeId)
-  | blocked(silent_regions: List<Size>)
-
-pub data Record { at: Duration, node: NodeId, happening: Happening }
 
 pub data Outcome {
   timeline: List<Record>,
@@ -45,26 +37,25 @@ type Simulation {
   links: Links,
   cluster: Cluster,
   stewards: Map<NodeId, Steward>,
-  outcome: Outcome,
+  waits: List<Duration?>,
+  chronicle: Chronicle = Chronicle(),
   now: Duration = 0s,
   agenda: Heap<Planned> = Heap(),
   planned_count: Int = 0,
-  committed_count: Size = 0,
-  campaign_starts: Map<NodeId, Duration> = Map(),
 }
 
 pub fn run(setup: Setup, work: Work, take rng: random.Rng) -> Outcome {
   var simulation = Simulation(setup, work, rng)
   while simulation.advance() {}
-  take simulation.outcome
+  Outcome { timeline: (take simulation.chronicle).into_records(), waits: take simulation.waits }
 }
 
 fn Simulation.new(setup: Setup, work: Work, take rng: random.Rng) -> Simulation {
   nodes = Cluster(setup.layout, work.founder)
   stewards = Map.of(setup.layout.nodes(), id => (id, Steward(nodes.replicas[id], setup.policy)))
-  outcome = Outcome { timeline: [], waits: List.filled(work.requests.size, none) }
+  waits: List<Duration?> = List.filled(work.requests.size, none)
   links = Links(setup.network, rng)
-  var simulation = Simulation { setup, work, links, cluster: nodes, stewards, outcome }
+  var simulation = Simulation { setup, work, links, cluster: nodes, stewards, waits }
   for id, request in work.requests { simulation.plan(request.made_at, :submit(id, 0)) }
   simulation
 }
@@ -91,7 +82,7 @@ fn Simulation.advance(edit self) -> Bool {
 
 // Staff try their region's nodes in turn until the edit is confirmed, skipping any that's cut off.
 fn Simulation.submit(edit self, id: Int, attempt: Int) {
-  if @outcome.waits[id] is not none { return }
+  if @waits[id] is not none { return }
   request = @work.requests[id]
   @plan(@now + retry_delay(@now - request.made_at), :submit(id, attempt + 1))
 
@@ -118,24 +109,24 @@ fn Simulation.perform(edit self, node: NodeId, action: Action) {
       @plan(at, :stimulate(to, :heard(node, note)))
     }
     :confirm(entry) => {
-      if @outcome.waits[entry.id] is none and @setup.network.serves_staff(node, @now) {
-        @outcome.waits[entry.id] = @now - @work.requests[entry.id].made_at
+      if @waits[entry.id] is none and @setup.network.serves_staff(node, @now) {
+        @waits[entry.id] = @now - @work.requests[entry.id].made_at
       }
     }
     :wake_at(at) => @plan(at, :stimulate(node, :woken))
     :take_over(standing) => {
-      @record(node, :tried(standing))
-      @campaign_starts[node] = @now
+      @chronicle.note_attempt(node, standing, @now)
       @step(node, :campaign)
     }
-    :give_up(regions) => @record(node, :blocked(regions))
+    :give_up(regions) => @chronicle.note_blocked(node, regions, @now)
   }
 }
 
 fn Simulation.step(edit self, node: NodeId, input: Input) {
-  if @cluster.step(node, input) is some(post) { @carry(node, post) }
-  @record_commits(node)
-  @record_campaign_end(node)
+  sent = @cluster.step(node, input)
+  @chronicle.note_commits(@cluster.replicas[node], @now)
+  @chronicle.note_campaign_end(@cluster.replicas[node], @now)
+  if sent is some(post) { @carry(node, post) }
   @stimulate(node, :replica_stepped)
 }
 
@@ -150,28 +141,4 @@ fn Simulation.carry(edit self, from: NodeId, post: Post) {
   }
 
   @plan(last, :discard(post.ticket))
-}
-
-fn Simulation.record_commits(edit self, node: NodeId) {
-  while @cluster.replicas[node].history().get(@committed_count) is some(entry) {
-    @record(node, :committed(@committed_count, entry))
-    @committed_count += 1
-  }
-}
-
-fn Simulation.record_campaign_end(edit self, node: NodeId) {
-  started = @campaign_starts.get(node) else return
-  member = @cluster.replicas[node]
-  happening: Happening = match member.role {
-    :candidate(_) => return
-    :leader(term) => :won(term.recovered.length, @now - started)
-    :follower => :lost(member.promised.leader)
-  }
-
-  @record(node, happening)
-  _ = @campaign_starts.swap_remove(node)
-}
-
-fn Simulation.record(edit self, node: NodeId, take happening: Happening) {
-  @outcome.timeline.push(Record { at: @now, node, happening })
 }

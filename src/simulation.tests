@@ -1,3 +1,4 @@
+import ./margin { Standing }
 import ./network { Outage, Place }
 import ./offices { Office }
 import ./samples { edit_from, node, three_by_three }
@@ -54,6 +55,18 @@ test "two offices compete, one wins, and the edits of both get in" {
   expect outcome.timeline.count(record => record.happening is :tried(_)) == 2
   expect outcome.timeline.count(record => record.happening is :lost(_)) == 1
   expect outcome.winners().size == 1 and outcome.waits.all(wait => wait is some(took) and took < 1s)
+}
+
+test "a history says who gave way to whom, what the winner recovered and how long it took" {
+  outcome = play([(:asia, 0s, 2), (:europe, 1s, 5), (:americas, 1s, 5)])
+  lines = outcome.timeline.filter(record => record.happening is not :committed(_, _))
+  (loser, winner) = (node(1, 0), node(2, 0))
+  expect lines.map(record => record.node) == [loser, winner, loser, winner]
+  expect lines[2].happening == :lost(winner)
+
+  // Asia commits all twelve edits during the roll calls. The vote is one round trip to Asia.
+  took = lines[3].at - lines[1].at
+  expect lines[3].happening == :won(12, took) and 200ms <= took <= 221ms
 }
 
 test "an unreachable region blocks a takeover, while the leader goes on committing" {

@@ -71,6 +71,27 @@ fn expect_lawful_takeovers(setup: Setup, work: Work, outcome: Outcome) {
   }
 }
 
+// Each attempt ends once: in a win that's timed from its start, or by giving way to a real rival.
+fn expect_true_endings(outcome: Outcome) {
+  var open = Map<NodeId, Duration>(), contenders = Set<NodeId>()
+  for record in outcome.timeline {
+    match record.happening {
+      :tried(_) => {
+        expect open.put(record.node, record.at) is none
+        contenders.add(record.node)
+      }
+      :won(_, took) => expect open.swap_remove(record.node) == record.at - took
+      :lost(to) => {
+        expect open.swap_remove(record.node) is not none
+        expect to != record.node and contenders.has(to)
+      }
+      :committed(_, _) | :blocked(_) => {}
+    }
+  }
+
+  expect open.is_empty()
+}
+
 test "on a day of outages and lost messages, every edit gets in exactly once" (seed: Int) {
   var rng = random.new(seed)
   layout = Layout { regions: 3, nodes_per_region: rng.between(1, 5) }
@@ -86,4 +107,5 @@ test "on a day of outages and lost messages, every edit gets in exactly once" (s
   outcome = simulation.run(setup, work, rng)
   expect_each_edit_once(work, outcome)
   expect_lawful_takeovers(setup, work, outcome)
+  expect_true_endings(outcome)
 }

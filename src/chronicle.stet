@@ -1,0 +1,91 @@
+// The record of one deal's commits and takeovers, from which its history is printed.
+import ./edits { Edit }
+import ./margin { Standing }
+import ./quorum { NodeId }
+import ./replica { Replica }
+
+pub type Happening =
+  | committed(position: Size, entry: Edit)
+  | tried(Standing)
+  | won(recovered: Size, took: Duration)
+  | lost(to: NodeId)
+  | blocked(silent_regions: List<Size>)
+
+pub data Record { at: Duration, node: NodeId, happening: Happening }
+
+pub type Chronicle {
+  pub readonly records: List<Record> = [],
+  committed_count: Size = 0,
+  campaign_starts: Map<NodeId, Duration> = Map(),
+}
+  claim @committed_count == commits(@records).size
+  claim every node: NodeId { @campaign_starts.get(node) == campaign_start(@records, node) }
+
+// The edits that are recorded as committed, in order.
+pub spec fn commits(records: [Record]) -> [Edit] {
+  last = records.last() else return []
+  earlier = commits(records[..records.size - 1])
+  if last.happening is :committed(_, entry) { earlier + [entry] } else { earlier }
+}
+
+// When the node last tried a takeover, unless it has won or lost since.
+pub spec fn campaign_start(records: [Record], node: NodeId) -> Duration? {
+  last = records.last() else return none
+  if last.node == node and last.happening is :tried(_) { return last.at }
+  if last.node == node and last.happening is :won(_, _) | :lost(_) { return none }
+  campaign_start(records[..records.size - 1], node)
+}
+
+pub fn Chronicle.new() -> Chronicle { Chronicle {} }
+
+pub fn Chronicle.into_records(take self) -> List<Record> { take @records }
+
+pub fn Chronicle.note_attempt(edit self, node: NodeId, standing: Standing, now: Duration) {
+  @records.push(Record { at: now, node, happening: :tried(standing) })
+  @campaign_starts[node] = now
+}
+
+pub fn Chronicle.note_blocked(edit self, node: NodeId, take silent: List<Size>, now: Duration) {
+  @records.push(Record { at: now, node, happening: :blocked(silent) })
+}
+
+// Records the edits that this replica is the first to commit.
+pub fn Chronicle.note_commits(edit self, member: Replica, now: Duration) {
+  while member.history().get(@committed_count) is some(entry) {
+    @records.push(Record {
+      at: now,
+      node: member.id,
+      happening: :committed(@committed_count, entry),
+    })
+
+    @committed_count += 1
+  }
+}
+
+// Records how this replica's takeover ended, if it just has.
+pub fn Chronicle.note_campaign_end(edit self, member: Replica, now: Duration) {
+  claim if campaign_start(old @records, member.id) is some(tried_at)
+      and member.role is not :candidate(_) {
+    @records.last() is some(end)
+      and @records == old @records + [end]
+      and end.at == now
+      and end.node == member.id
+      and if member.role is :leader(term) {
+        end.happening == :won(term.recovered.length, end.at - tried_at)
+      } else {
+        end.happening == :lost(member.promised.leader)
+      }
+  } else {
+    @records == old @records
+  }
+
+  started = @campaign_starts.get(member.id) else return
+  happening: Happening = match member.role {
+    :candidate(_) => return
+    :leader(term) => :won(term.recovered.length, now - started)
+    :follower => :lost(member.promised.leader)
+  }
+
+  @records.push(Record { at: now, node: member.id, happening })
+  _ = @campaign_starts.swap_remove(member.id)
+}
