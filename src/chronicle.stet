@@ -1,5 +1,5 @@
 // The record of one deal's commits and takeovers, from which its history is printed.
-import ./edits { Edit }
+import ./edits { Edit, has_id }
 import ./margin { Standing }
 import ./quorum { NodeId }
 import ./replica { Replica }
@@ -20,12 +20,21 @@ pub type Chronicle {
 }
   claim @committed_count == commits(@records).size
   claim every node: NodeId { @campaign_starts.get(node) == campaign_start(@records, node) }
+  claim is_numbered(@records)
 
 // The edits that are recorded as committed, in order.
 pub spec fn commits(records: [Record]) -> [Edit] {
   last = records.last() else return []
   earlier = commits(records[..records.size - 1])
   if last.happening is :committed(_, entry) { earlier + [entry] } else { earlier }
+}
+
+// Commits have the positions 0, 1, 2 and so on.
+pub spec fn is_numbered(records: [Record]) -> Bool {
+  last = records.last() else return true
+  earlier = records[..records.size - 1]
+  is_numbered(earlier)
+    and (last.happening is not :committed(position, _) or position == commits(earlier).size)
 }
 
 // When the node last tried a takeover, unless it has won or lost since.
@@ -41,17 +50,33 @@ pub fn Chronicle.new() -> Chronicle { Chronicle {} }
 pub fn Chronicle.into_records(take self) -> List<Record> { take @records }
 
 pub fn Chronicle.note_attempt(edit self, node: NodeId, standing: Standing, now: Duration) {
+  claim @records == old @records + [Record { at: now, node, happening: :tried(standing) }]
+  claim commits(@records) == commits(old @records)
+
   @records.push(Record { at: now, node, happening: :tried(standing) })
   @campaign_starts[node] = now
 }
 
 pub fn Chronicle.note_blocked(edit self, node: NodeId, take silent: List<Size>, now: Duration) {
+  claim commits(@records) == commits(old @records)
+
   @records.push(Record { at: now, node, happening: :blocked(silent) })
 }
 
 // Records the edits that this replica is the first to commit.
 pub fn Chronicle.note_commits(edit self, member: Replica, now: Duration) {
+  proved require member.committed <= member.log.edits.size
+  spec known = commits(old @records)
+  claim commits(@records) == known + member.history()[min(known.size, member.committed)..]
+
   while member.history().get(@committed_count) is some(entry) {
+    invariant known.size <= @committed_count <= max(known.size, member.committed)
+    invariant commits(@records)
+      == known
+        + member.history()[
+          min(known.size, member.committed)..min(@committed_count, member.committed)
+        ]
+
     @records.push(Record {
       at: now,
       node: member.id,
@@ -78,6 +103,8 @@ pub fn Chronicle.note_campaign_end(edit self, member: Replica, now: Duration) {
   } else {
     @records == old @records
   }
+
+  claim commits(@records) == commits(old @records)
 
   started = @campaign_starts.get(member.id) else return
   happening: Happening = match member.role {

@@ -61,6 +61,10 @@ pub fn Cluster.step(edit self, at: NodeId, input: Input) -> Post? {
     @replicas.get(id) is some(after) and before.history().is_prefix_of(after.history())
   }
 
+  claim every id: NodeId {
+    id == at or identical(@replicas.get(id), (old @replicas).get(id))
+  }
+
   spec past = @past
   spec before = @replicas[at]
   prove every id, other in @replicas { id == at or (other.id != at and fits(past, other)) }

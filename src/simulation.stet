@@ -1,12 +1,14 @@
 // Runs one deal's nodes on the simulated network, and records what happens. Deals share nothing but
 // the outages, so each is simulated by itself.
 import random
-import ./chronicle { Chronicle, Record }
+import ./chronicle { Chronicle, Record, commits, is_numbered }
 import ./cluster { Cluster, Input, Post, Ticket }
-import ./edits { Edit }
+import ./edits { Edit, has_no_repeats }
+import ./guarantees
 import ./margin { Policy }
 import ./network { Links, Network }
 import ./quorum { Layout, NodeId }
+import ./replica { Replica }
 import ./steward { Action, Steward, Stimulus, retry_delay }
 
 pub data Setup { layout: Layout, policy: Policy, network: Network, ends_at: Duration }
@@ -43,10 +45,23 @@ type Simulation {
   agenda: Heap<Planned> = Heap(),
   planned_count: Int = 0,
 }
+  // The recorded commits are exactly the history of the node that's furthest on.
+  claim is_longest_history(@cluster.replicas, commits(@chronicle.records))
+
+spec fn is_longest_history(replicas: Map<NodeId, Replica>, edits: [Edit]) -> Bool {
+  (every _, member in replicas { member.history().is_prefix_of(edits) })
+    and (edits.is_empty() or any _, member in replicas { member.history() == edits })
+}
 
 pub fn run(setup: Setup, work: Work, take rng: random.Rng) -> Outcome {
+  claim is_numbered(result.timeline) and has_no_repeats(commits(result.timeline))
+
   var simulation = Simulation(setup, work, rng)
   while simulation.advance() {}
+  prove every id, member in simulation.cluster.replicas { has_no_repeats(member.history()) } by {
+    guarantees.no_edit_appears_twice(simulation.cluster, id)
+  }
+
   Outcome { timeline: (take simulation.chronicle).into_records(), waits: take simulation.waits }
 }
 
@@ -123,9 +138,21 @@ fn Simulation.perform(edit self, node: NodeId, action: Action) {
 }
 
 fn Simulation.step(edit self, node: NodeId, input: Input) {
+  spec known = commits(@chronicle.records)
   sent = @cluster.step(node, input)
+  spec ours = @cluster.replicas[node].history()
+  prove every id, other in @cluster.replicas {
+    ours.is_prefix_of(other.history()) or other.history().is_prefix_of(ours)
+  } by {
+    guarantees.histories_agree(@cluster, node, id)
+  }
+
+  prove ours.is_prefix_of(known) or known.is_prefix_of(ours)
+  spec longest = if known.is_prefix_of(ours) { ours } else { known }
+  prove is_longest_history(@cluster.replicas, longest)
   @chronicle.note_commits(@cluster.replicas[node], @now)
   @chronicle.note_campaign_end(@cluster.replicas[node], @now)
+  prove commits(@chronicle.records) == longest
   if sent is some(post) { @carry(node, post) }
   @stimulate(node, :replica_stepped)
 }
