@@ -44,6 +44,10 @@ fn Outage.is_on(self, now: Duration) -> Bool { @from <= now < @until }
 pub data Network { loss: Percent = 0, duplicates: Percent = 0, outages: List<Outage> = [] }
 
 pub fn Network.serves_staff(self, node: NodeId, now: Duration) -> Bool {
+  claim result == every outage in @outages {
+    outage.place != :node(node) or now < outage.from or now >= outage.until
+  }
+
   not @outages.any(outage => outage.is_on(now) and outage.place == :node(node))
 }
 

@@ -3,13 +3,13 @@
 import random
 import ./chronicle { Chronicle, Record, commits, is_numbered }
 import ./cluster { Cluster, Input, Post, Ticket }
-import ./edits { Edit, has_no_repeats }
+import ./edits { Edit, has_id, has_no_repeats }
 import ./guarantees
 import ./margin { Policy }
 import ./network { Links, Network }
 import ./quorum { Layout, NodeId }
 import ./replica { Replica }
-import ./steward { Action, Steward, Stimulus, retry_delay }
+import ./steward { Action, Steward, Stimulus, confirms_only, retry_delay }
 
 pub data Setup { layout: Layout, policy: Policy, network: Network, ends_at: Duration }
 
@@ -47,6 +47,23 @@ type Simulation {
 }
   // The recorded commits are exactly the history of the node that's furthest on.
   claim is_longest_history(@cluster.replicas, commits(@chronicle.records))
+  claim waits_outlast_commits(@work, @waits, @chronicle.records)
+
+  // Time never runs backward.
+  claim every record in @chronicle.records { record.at <= @now }
+  claim every planned in @agenda.items() { @now <= planned.at }
+  claim is_heap(@agenda.items(), is_sooner)
+
+// Nobody stops waiting for an edit before it's committed.
+spec fn waits_outlast_commits(work: Work, waits: [Duration?], timeline: [Record]) -> Bool {
+  waits.size == work.requests.size and every id, wait in waits {
+    if wait is some(waited) {
+      any record in timeline {
+        record.is_commit_of(id) and record.at - work.requests[id].made_at <= waited
+      }
+    }
+  }
+}
 
 spec fn is_longest_history(replicas: Map<NodeId, Replica>, edits: [Edit]) -> Bool {
   (every _, member in replicas { member.history().is_prefix_of(edits) })
@@ -55,6 +72,7 @@ spec fn is_longest_history(replicas: Map<NodeId, Replica>, edits: [Edit]) -> Boo
 
 pub fn run(setup: Setup, work: Work, take rng: random.Rng) -> Outcome {
   claim is_numbered(result.timeline) and has_no_repeats(commits(result.timeline))
+  claim waits_outlast_commits(work, result.waits, result.timeline)
 
   var simulation = Simulation(setup, work, rng)
   while simulation.advance() {}
@@ -76,12 +94,17 @@ fn Simulation.new(setup: Setup, work: Work, take rng: random.Rng) -> Simulation 
 }
 
 fn Simulation.plan(edit self, at: Duration, take event: Event) {
+  require at >= @now
+  claim identical(self, Simulation { ..old self, agenda: @agenda, planned_count: @planned_count })
+
   @agenda.push(Planned { at, order: @planned_count, event }, is_sooner)
   @planned_count += 1
 }
 
 // Handles the next event. Returns false if the run is over.
 fn Simulation.advance(edit self) -> Bool {
+  claim @work == old @work
+
   next = @agenda.pop(is_sooner) else return false
   if next.at > @setup.ends_at { return false }
   @now = next.at
@@ -112,12 +135,37 @@ fn Simulation.submit(edit self, id: Int, attempt: Int) {
   }
 }
 
+// A later moment of the same run.
+spec fn continues(before: Simulation, after: Simulation) -> Bool {
+  after.work == before.work
+    and commits(before.chronicle.records).is_prefix_of(commits(after.chronicle.records))
+}
+
 fn Simulation.stimulate(edit self, node: NodeId, stimulus: Stimulus) {
+  claim continues(old self, self)
+
   actions = @stewards[node].react(@cluster.replicas[node], stimulus, @now)
-  for action in actions { @perform(node, action) }
+  for action in actions {
+    invariant continues(old self, self) and confirms_only(actions, commits(@chronicle.records))
+
+    @perform(node, action)
+  }
 }
 
 fn Simulation.perform(edit self, node: NodeId, action: Action) {
+  proved require if action is :confirm(entry) { has_id(commits(@chronicle.records), entry.id) }
+  claim continues(old self, self)
+
+  // A node that's cut off tells its staff nothing, and only the first word ends a wait.
+  claim if action is :confirm(entry) {
+    @waits
+      == if (old @setup).network.serves_staff(node, @now) and (old @waits)[entry.id] is none {
+        (old @waits).with_item_at(entry.id, @now - @work.requests[entry.id].made_at)
+      } else {
+        old @waits
+      }
+  }
+
   match action {
     :step(input) => @step(node, input)
     :send(to, note) => for at in @links.send(node, to, @now) {
@@ -138,6 +186,8 @@ fn Simulation.perform(edit self, node: NodeId, action: Action) {
 }
 
 fn Simulation.step(edit self, node: NodeId, input: Input) {
+  claim continues(old self, self)
+
   spec known = commits(@chronicle.records)
   sent = @cluster.step(node, input)
   spec ours = @cluster.replicas[node].history()
@@ -158,6 +208,13 @@ fn Simulation.step(edit self, node: NodeId, input: Input) {
 }
 
 fn Simulation.carry(edit self, from: NodeId, post: Post) {
+  claim identical(self, Simulation {
+    ..old self,
+    links: @links,
+    agenda: @agenda,
+    planned_count: @planned_count,
+  })
+
   var last = @now
   recipients: List<NodeId> = if post.to is some(to) { [to] } else { @setup.layout.nodes() }
   for to in recipients {

@@ -17,10 +17,12 @@ fn work_of(bursts: [(Office, Duration, Int)]) -> Work {
   Work { founder: node(0, 0), requests }
 }
 
+fn setup_with(outages: [Outage]) -> Setup {
+  Setup { layout: three_by_three, policy: usual_policy, network: Network { outages }, ends_at: 1h }
+}
+
 fn play(bursts: [(Office, Duration, Int)], outages: [Outage] = []) -> Outcome {
-  links = Network { outages }
-  setup = Setup { layout: three_by_three, policy: usual_policy, network: links, ends_at: 1h }
-  run(setup, work_of(bursts), random.new(1))
+  run(setup_with(outages), work_of(bursts), random.new(1))
 }
 
 fn cut_off(place: Place, from: Duration, until: Duration) -> Outage {
@@ -97,4 +99,32 @@ test "a region that fails during the vote holds the takeover up until it's back"
 test "an edit that can't reach a majority is still waiting at the end" {
   outages = [cut_off(:node(node(0, 1)), 0s, 2h), cut_off(:node(node(0, 2)), 0s, 2h)]
   expect play([(:asia, 1s, 1)], outages) == Outcome { timeline: [], waits: [none] }
+}
+
+// No news reaches a node that's cut off, so this test has to prompt it to confirm.
+test "a node that's cut off confirms nothing, and the first confirmation ends the wait" {
+  setup = setup_with([cut_off(:node(node(1, 0)), 1010ms, 1h)])
+  var simulation = Simulation(setup, work_of([(:europe, 1s, 1)]), random.new(1))
+  while simulation.chronicle.records.is_empty() { expect simulation.advance() }
+  confirmation = Action.confirm(edit_from(1, 0))
+  simulation.perform(node(1, 0), confirmation)
+  expect simulation.waits == [none]
+
+  waited = simulation.now - 1s
+  simulation.perform(node(1, 1), confirmation)
+  while simulation.advance() {}
+  simulation.perform(node(1, 2), confirmation)
+  expect simulation.waits == [waited]
+}
+
+test "staff whose node is cut off before it answers hear from the next one, a second later" {
+  outcome = play([(:europe, 1s, 1)], [cut_off(:node(node(1, 0)), 1100ms, 1500ms)])
+  expect outcome.timeline is [commit] and commit.at < 1100ms
+  expect outcome.waits == [1s]
+}
+
+test "staff skip a node that's cut off, and can't submit while all of theirs are" {
+  outages = List.filled_by(3, index => cut_off(:node(node(1, index)), 0s, 5s))
+  expect play([(:europe, 1s, 1)], outages[..2]).waited(0, 160ms, 185ms)
+  expect play([(:europe, 1s, 1)], outages).waited(0, 4160ms, 4185ms)
 }
