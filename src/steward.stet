@@ -31,7 +31,7 @@ pub type Action =
 
 // Votes depose the leader even if there are too few of them to elect another. So before a node asks
 // for any, it checks that enough nodes answer. A blocked takeover then leaves the leader working.
-data RollCall { started: Duration, present: Set<NodeId> }
+data RollCall { started: Duration, is_for_retry: Bool, present: Set<NodeId> }
 
 // Where a node sends edits: to the owner of the highest ballot that it knows, who may be itself.
 data Route { ballot: Ballot, is_leading: Bool }
@@ -100,6 +100,15 @@ pub fn Steward.react(
   claim starts_no_takeover(result)
     or (result is [:take_over(standing)] and (old self).has_lead(replica, standing))
 
+  // It replaces a leader in its own region only for an overdue edit, and if that leader is silent.
+  claim if result is [:take_over(_)] and replica.promised.leader.region == replica.id.region {
+    old @roll_call is some(call)
+      and call.is_for_retry
+      and not call.present.has(replica.promised.leader)
+      and stimulus is :heard(from, _)
+      and from != replica.promised.leader
+  }
+
   claim @policy == old @policy
 
   // Staff are told only of edits that are in this node's history.
@@ -141,9 +150,8 @@ fn Steward.on_submitted(
 
   // A leader in this region is as close as one can be, so it's only replaced if it seems to be
   // gone.
-  is_leader_nearby = replica.promised.leader.region == replica.id.region
-  if is_leader_nearby and not is_retry { return actions }
-  actions + @call_roll_if_ahead(replica, now)
+  if is_leader_nearby(replica) and not is_retry { return actions }
+  actions + @call_roll_if_ahead(replica, is_retry, now)
 }
 
 // Passes the edits on, and keeps them in case the leader changes before they're committed.
@@ -241,11 +249,16 @@ fn Steward.newest_waiting(self) -> List<Edit> {
   newest.reversed()
 }
 
-fn Steward.call_roll_if_ahead(edit self, replica: Replica, now: Duration) -> List<Action> {
+fn Steward.call_roll_if_ahead(
+  edit self,
+  replica: Replica,
+  is_retry: Bool,
+  now: Duration,
+) -> List<Action> {
   claim every action in result { action is :wake_at(_) | :send(_, _) }
 
   if replica.role is not :follower or @roll_call is not none or @lead(replica) is none { return [] }
-  @roll_call = RollCall { started: now, present: Set() }
+  @roll_call = RollCall { started: now, is_for_retry: is_retry, present: Set() }
   var actions: List<Action> = [:wake_at(now + timeout)]
   for to in replica.layout.nodes() { actions.push(:send(to, :roll_call(now))) }
   actions
@@ -259,12 +272,15 @@ fn Steward.on_present(
 ) -> List<Action> {
   edit call = @roll_call else return []
   if call.started != started { return [] }
-  if from == replica.promised.leader and from.region == replica.id.region {
+  call.present.add(from)
+
+  // The deal may have come to this region since the roll call began.
+  seems_gone = call.is_for_retry and not call.present.has(replica.promised.leader)
+  if is_leader_nearby(replica) and not seems_gone {
     @roll_call = none
     return []
   }
 
-  call.present.add(from)
   if not replica.layout.has_wide_quorum(call.present) { return [] }
   @roll_call = none
 
@@ -293,6 +309,10 @@ fn pass_on(replica: Replica, take edits: List<Edit>) -> List<Action> {
     :candidate(_) => []
     :follower => [:send(replica.promised.leader, :forward(edits))]
   }
+}
+
+fn is_leader_nearby(replica: Replica) -> Bool {
+  replica.promised.leader.region == replica.id.region
 }
 
 fn is_committed(replica: Replica, entry: Edit) -> Bool {

@@ -142,3 +142,25 @@ test "an edit counts once, however often it arrives before and after it's commit
   expect desk.submit([1, 2, 3])
   expect desk.hear_present(everyone) == [:take_over(Standing { own: 3, rival: 0 })]
 }
+
+fn Desk.learn_leader(edit self, leader: NodeId) {
+  end = Mark { ballot: Ballot { round: 1, leader }, length: 0 }
+  _ = @receive(leader, :accept(Tail { edits: [], end }, 0))
+}
+
+test "a neighbor that answers the roll call and then wins the deal isn't replaced" {
+  var desk = Desk(node(1, 0))
+  neighbor = node(1, 1)
+  expect desk.submit([1, 2, 3], is_retry: true)
+  expect desk.hear_present([neighbor]) == []
+  desk.learn_leader(neighbor)
+  expect desk.hear_present(everyone.filter(id => id != neighbor)) == []
+}
+
+test "a silent neighbor that wins during the roll call is replaced only for an overdue edit" {
+  var desk = Desk(node(1, 0))
+  (neighbor, is_retry) = (node(1, 1), each(false, true))
+  expect desk.submit([1, 2, 3], is_retry)
+  desk.learn_leader(neighbor)
+  expect desk.hear_present(everyone.filter(id => id != neighbor)).is_empty() == not is_retry
+}
