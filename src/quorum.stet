@@ -16,10 +16,23 @@ pub fn Layout.has(self, node: NodeId) -> Bool {
 
 pub fn Layout.nodes(self) -> List<NodeId> {
   claim every node in result { @has(node) }
+  claim every node: NodeId {
+    if @has(node) { result.has(node) }
+  }
 
   var nodes = List<NodeId>()
   for region in 0..@regions {
-    for index in 0..@nodes_per_region { nodes.push(NodeId { region, index }) }
+    invariant every node: NodeId {
+      if @has(node) and node.region < region { nodes.has(node) }
+    }
+
+    for index in 0..@nodes_per_region {
+      invariant every node: NodeId {
+        if @has(node) and node < NodeId { region, index } { nodes.has(node) }
+      }
+
+      nodes.push(NodeId { region, index })
+    }
   }
 
   nodes

@@ -1,9 +1,9 @@
 // The rules by which one node keeps one deal's log. They keep the log safe whenever they're called,
 // and have no clock. Each step returns the message to send, if there's one.
-import ./edits { Edit, Log, has_no_repeats }
+import ./edits { Edit, Log, has_id, has_no_repeats }
 import ./messages { Ballot, Mark, Message, Outgoing, Tail }
 import ./moves
-import ./quorum { Layout, NodeId, is_majority }
+import ./quorum { Layout, NodeId, is_majority, is_wide_quorum }
 
 // How a leader came to lead, and what it has heard from the nodes under its own ballot.
 pub data Term {
@@ -44,6 +44,13 @@ pub fn Replica.append(edit self, edits: [Edit]) -> Outgoing? {
   claim moves.waits(old self, self) or moves.appends(old self, self)
   claim if result is some(sent) { moves.describes(self, sent.message) }
 
+  // A leader turns no edit away, and tells everyone of any that's new.
+  claim if @role is :leader(_) {
+    every entry in edits { has_id(@log.edits, entry.id) }
+  }
+
+  claim @log.edits == old @log.edits or result?.to == :everyone
+
   if @role is not :leader(_) { return none }
   from = @log.edits.size
   for entry in edits {
@@ -83,6 +90,29 @@ pub fn Replica.receive(edit self, from: NodeId, message: Message) -> Outgoing? {
   claim moves.responds(old self, self, from, message)
   claim if result is some(sent) { moves.describes(self, sent.message) }
 
+  // A leader commits all that a majority of its region has answered for, and needs no other region.
+  claim if message is :accepted(mark, _) and mark.ballot == old @promised {
+    commits_what_is_held(old self, self, from, mark.length)
+  }
+
+  // A candidate counts each vote that leaves no gap in its log, and wins once it has a wide quorum.
+  claim if message is :promise(ballot, tail)
+      and ballot == old @promised
+      and tail.from() <= (old self).shared_with(tail.end.ballot) {
+    wins_when_elected(old self, self, from)
+  }
+
+  // A node votes for any ballot that isn't below its promise, and stores what that leader sends.
+  claim if message is :prepare(ballot, start) and ballot >= old @promised {
+    result?.message is some(:promise(vote, tail)) and vote == ballot and tail.from() <= start
+  }
+
+  claim if message is :accept(tail, _)
+      and tail.end.ballot >= old @promised
+      and tail.from() <= (old self).shared_with(tail.end.ballot) {
+    result?.message is some(:accepted(mark, _)) and mark >= tail.end
+  }
+
   match message {
     :prepare(ballot, start) => to_sender(@on_prepare(ballot, start))
     :promise(ballot, tail) => @on_promise(from, ballot, tail)
@@ -96,6 +126,22 @@ pub fn Replica.receive(edit self, from: NodeId, message: Message) -> Outgoing? {
       none
     }
   }
+}
+
+spec fn commits_what_is_held(before: Replica, after: Replica, from: NodeId, length: Size) -> Bool {
+  :leader(earlier) = before.role else return true
+  :leader(term) = after.role else return false
+  (term.held.get(from) else 0) >= length
+    and (every node, count in earlier.held { (term.held.get(node) else 0) >= count })
+    and every count: Size {
+      if is_held(after.layout, after.id.region, term.held, count) { count <= after.committed }
+    }
+}
+
+spec fn wins_when_elected(before: Replica, after: Replica, from: NodeId) -> Bool {
+  :candidate(earlier) = before.role else return true
+  :candidate(voters) = after.role else return after.role is :leader(_)
+  voters.has(from) and voters.has_all(earlier) and not is_wide_quorum(after.layout, voters)
 }
 
 fn Replica.on_prepare(edit self, ballot: Ballot, from: Size) -> Message {
@@ -114,6 +160,9 @@ fn Replica.on_promise(edit self, from: NodeId, ballot: Ballot, tail: Tail) -> Ou
   claim moves.waits(old self, self)
     or (ballot == old @promised and moves.counts_vote(old self, self, from, tail))
   claim if result is some(sent) { moves.describes(self, sent.message) }
+  claim if ballot == old @promised and tail.from() <= (old self).shared_with(tail.end.ballot) {
+    wins_when_elected(old self, self, from)
+  }
 
   if ballot != @promised or @role is not :candidate(_) { return none }
   if tail.end.ballot > ballot {
@@ -149,6 +198,7 @@ fn Replica.on_accepted(edit self, from: NodeId, mark: Mark, committed: Size) -> 
   claim moves.is_same_node(old self, self)
   claim moves.waits(old self, self) or moves.counts_answer(old self, self, from, mark)
   claim if result is some(sent) { moves.describes(self, sent.message) }
+  claim if mark.ballot == old @promised { commits_what_is_held(old self, self, from, mark.length) }
 
   if mark.ballot != @promised { return none }
   :leader(term) = edit @role else return none
@@ -181,7 +231,7 @@ fn Replica.catch_up(edit self, tail: Tail) -> Bool {
   claim if result {
     moves.merges(old self, tail, @log.edits, @mark())
   } else {
-    moves.keeps_log(old self, self)
+    moves.keeps_log(old self, self) and tail.from() > @shared_with(tail.end.ballot)
   }
 
   if tail.end <= @mark() { return true }
@@ -203,9 +253,21 @@ fn Replica.offer(self, from: Size) -> Message { :accept(@tail(from), @committed)
 // The longest prefix that a majority of the region holds, if that's more than is committed.
 fn commit_point(layout: Layout, region: Size, held: Map<NodeId, Size>, committed: Size) -> Size {
   claim result == committed or (result > committed and is_held(layout, region, held, result))
+  claim every length: Size {
+    if is_held(layout, region, held, length) { length <= result }
+  } by {
+    if length > 0 { some_node_holds_the_point(layout, region, held, length) }
+  }
 
   var longest = committed
   for node, length in held {
+    invariant every other, count in held {
+      _rest.has(other)
+        or other.region != region
+        or count <= longest
+        or not is_held(layout, region, held, count)
+    }
+
     if node.region != region or length <= longest { continue }
     if layout.has_majority(region, other => (held.get(other) else 0) >= length) { longest = length }
   }
@@ -216,6 +278,26 @@ fn commit_point(layout: Layout, region: Size, held: Map<NodeId, Size>, committed
 // A majority of the region holds the first `length` edits.
 pub spec fn is_held(layout: Layout, region: Size, held: Map<NodeId, Size>, length: Size) -> Bool {
   is_majority(layout, region, node => (held.get(node) else 0) >= length)
+}
+
+// So it's enough to try the lengths that the region's nodes have answered with.
+proof fn some_node_holds_the_point(
+  layout: Layout,
+  region: Size,
+  held: Map<NodeId, Size>,
+  length: Size,
+) {
+  require length > 0, is_held(layout, region, held, length)
+  decreases (1 << 56) - length
+  claim any node, count in held {
+    node.region == region and count >= length and is_held(layout, region, held, count)
+  }
+
+  if not (any node, count in held { node.region == region and count == length }) {
+    prove length < 1 << 56
+    prove is_held(layout, region, held, length + 1)
+    some_node_holds_the_point(layout, region, held, length + 1)
+  }
 }
 
 // Answers can arrive out of order, so a lower count is old news.
