@@ -45,9 +45,11 @@ pub spec fn campaign_start(records: [Record], node: NodeId) -> Duration? {
   campaign_start(records[..records.size - 1], node)
 }
 
-// `after` is `before` with any number of records added, all at this time.
-pub spec fn adds_at(before: [Record], after: [Record], now: Duration) -> Bool {
-  before.is_prefix_of(after) and every index in before.size..after.size { after[index].at == now }
+// `after` is `before` with any number of records added, all at this node and time.
+pub spec fn adds_at(before: [Record], after: [Record], node: NodeId, now: Duration) -> Bool {
+  before.is_prefix_of(after) and every index in before.size..after.size {
+    after[index].node == node and after[index].at == now
+  }
 }
 
 pub spec fn Record.is_commit_of(self, id: Int) -> Bool {
@@ -75,7 +77,8 @@ pub fn Chronicle.note_attempt(edit self, node: NodeId, standing: Standing, now: 
 }
 
 pub fn Chronicle.note_blocked(edit self, node: NodeId, take silent: List<Size>, now: Duration) {
-  claim adds_at(old @records, @records, now) and commits(@records) == commits(old @records)
+  claim @records == old @records + [Record { at: now, node, happening: :blocked(old silent) }]
+  claim commits(@records) == commits(old @records)
 
   @records.push(Record { at: now, node, happening: :blocked(silent) })
 }
@@ -85,10 +88,10 @@ pub fn Chronicle.note_commits(edit self, member: Replica, now: Duration) {
   proved require member.committed <= member.log.edits.size
   spec known = commits(old @records)
   claim commits(@records) == known + member.history()[min(known.size, member.committed)..]
-  claim adds_at(old @records, @records, now)
+  claim adds_at(old @records, @records, member.id, now)
 
   while member.history().get(@committed_count) is some(entry) {
-    invariant adds_at(old @records, @records, now)
+    invariant adds_at(old @records, @records, member.id, now)
     invariant known.size <= @committed_count <= max(known.size, member.committed)
     invariant commits(@records)
       == known
@@ -123,7 +126,8 @@ pub fn Chronicle.note_campaign_end(edit self, member: Replica, now: Duration) {
     @records == old @records
   }
 
-  claim adds_at(old @records, @records, now) and commits(@records) == commits(old @records)
+  claim adds_at(old @records, @records, member.id, now)
+    and commits(@records) == commits(old @records)
 
   started = @campaign_starts.get(member.id) else return
   happening: Happening = match member.role {

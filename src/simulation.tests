@@ -128,3 +128,50 @@ test "staff skip a node that's cut off, and can't submit while all of theirs are
   expect play([(:europe, 1s, 1)], outages[..2]).waited(0, 160ms, 185ms)
   expect play([(:europe, 1s, 1)], outages).waited(0, 4160ms, 4185ms)
 }
+
+// Holds a line that was just recorded against the replicas. `before` is its node a moment ago.
+fn Simulation.expect_true(self, record: Record, before: Replica) {
+  replicas = @cluster.replicas
+  member = replicas[record.node]
+  expect record.at == @now
+  match record.happening {
+    :committed(position, entry) => {
+      expect member.role is :leader(_) and before.committed <= position < member.committed
+      holders = replicas.count((id, other) => {
+        id.region == member.id.region and other.log.edits.get(position) == entry
+      })
+
+      expect holders >= 2
+    }
+    :tried(_) => expect before.role is :follower and member.role is :candidate(_)
+    :won(recovered, _) => {
+      expect before.role is :candidate(_) and member.role is :leader(_)
+      expect recovered <= member.log.edits.size
+      expect replicas.all(
+        (_, other) => other.accepted > member.promised or other.committed <= recovered
+      )
+    }
+    :lost(to) => {
+      expect before.role is :candidate(_) and member.role is :follower
+      expect to != member.id and replicas[to].promised > before.promised
+    }
+    :blocked(silent) => expect member.role is :follower and not silent.is_empty()
+  }
+}
+
+test "on a bad network, each line of a history is true of the nodes as it's written" (seed: Int) {
+  var rng = random.new(seed)
+  bursts = List.filled_by(12, turn => (Office.all[rng.below(3)], turn / 2 * 1500ms, 5))
+  setup = Setup { ..setup_with([]), network: Network { loss: 10, duplicates: 30 } }
+  var simulation = Simulation(setup, work_of(bursts), rng)
+  loop {
+    before = simulation.cluster.replicas
+    written = simulation.chronicle.records.size
+    if not simulation.advance() { break }
+    for record in simulation.chronicle.records[written..] {
+      simulation.expect_true(record, before[record.node])
+    }
+  }
+
+  expect simulation.waits.all(wait => wait is not none)
+}
