@@ -64,3 +64,10 @@ test "histories agree whatever the network does, and all nodes catch up afterwar
   expect chaos.agreed.last()?.id == 1000
   expect chaos.cluster.replicas.all((_, member) => member.history() == chaos.agreed)
 }
+
+test "a request goes to everyone, and an answer only to the node that asked" {
+  var cluster = Cluster(Layout { regions: 2, nodes_per_region: 1 }, node(0, 0))
+  request = cluster.step(node(1, 0), :campaign) else panic("no votes were asked for")
+  expect request.to is none
+  expect cluster.step(node(0, 0), :deliver(request.ticket)) is some(vote) and vote.to == node(1, 0)
+}

@@ -120,3 +120,12 @@ test "of two takeovers at once, the higher ballot wins, whichever is heard first
   for (id, request) in requests { bench.spread(id, request, everyone) }
   expect bench.leaders() == [node(2, 0)]
 }
+
+test "a tie goes to the later region, whatever the nodes' numbers" {
+  var bench = Bench()
+  (earlier, later) = (node(each(0, 1), 2), node(2, 0))
+  request = bench.replicas[later].campaign()
+  bench.campaign(earlier, everyone)
+  bench.spread(later, request, everyone)
+  expect bench.leaders() == [later]
+}

@@ -175,3 +175,25 @@ test "on a bad network, each line of a history is true of the nodes as it's writ
 
   expect simulation.waits.all(wait => wait is not none)
 }
+
+test "staff retry after a second, and later after a tenth of their wait" {
+  // Each is when the nodes are back and when the next retry is, measured from the edit.
+  (back, retry) = each((1ms, 1s), (10500ms, 11s), (11500ms, 12100ms), (12500ms, 13310ms))
+  outages = List.filled_by(3, index => cut_off(:node(node(1, index)), 0s, 5m + back))
+  expect play([(:europe, 5m, 1)], outages).waited(0, retry + 160ms, retry + 185ms)
+}
+
+test "staff start at the node with the first leader's number" {
+  work = Work { ..work_of([(:europe, 1s, 3)]), founder: node(0, 2) }
+  expect run(setup_with([]), work, random.new(1)).winners() == [node(1, 2)]
+}
+
+test "a failed leader's own region waits for the first retry before it calls the roll" {
+  outcome = play([(:asia, 1s, 3)], [cut_off(:node(node(0, 0)), 0s, 1h)])
+  expect outcome.timeline[0].happening is :tried(_) and 2200ms <= outcome.timeline[0].at <= 2221ms
+}
+
+test "a run goes on until its end, and no longer" {
+  outcome = play([(:asia, 1h - 5ms, 1), (:asia, 1h - 1ms, 1)])
+  expect outcome.waited(0, 2ms, 4ms) and outcome.waits[1] is none
+}

@@ -64,6 +64,23 @@ test "a leader appends an edit, and sends reminders while nobody answers" {
   expect desk.react(:woken, 1s) == [:wake_at(2s), :step(:remind)]
 }
 
+test "reminders slow down with the time since the last progress, and stop once all have answered" {
+  var desk = Desk(founder)
+  _ = desk.replica.append([edit_from(0, 1)])
+  expect desk.react(:replica_stepped, 1h) == [:wake_at(1h + 1s)]
+  for second in 1..=10 {
+    now = 1h + second * 1s
+    expect desk.react(:woken, now) == [:wake_at(now + 1s), :step(:remind)]
+  }
+
+  expect desk.react(:woken, 1h + 11s) == [:wake_at(1h + 12100ms), :step(:remind)]
+  for from in everyone {
+    _ = desk.replica.receive(from, :accepted(desk.replica.mark(), 1))
+  }
+
+  expect desk.react(:woken, 1h + 12100ms) == []
+}
+
 test retry_delay {
   0s  => 1s
   50s => 5s
@@ -101,6 +118,36 @@ test "a silent region blocks a takeover before any vote is asked for" {
   expect desk.hear_present(everyone.filter(id => id.region != 2)) == []
   expect desk.react(:woken, 1s) == [:give_up([2])]
   expect desk.hear_present(everyone) == []
+}
+
+test "a roll call lasts a second, and a region with only a minority present counts as silent" {
+  var desk = Desk(node(1, 0))
+  _ = desk.submit([1, 2])
+  expect desk.react(:submitted(edit_from(1, 3), false)).has(:wake_at(1s))
+  expect desk.hear_present(everyone.filter(id => id.region == 1 or id.index == 0)) == []
+  expect desk.react(:woken, 999ms) == []
+  expect desk.react(:woken, 1s) == [:give_up([0, 2])]
+}
+
+test "a node calls no roll during another, or while it campaigns or leads" {
+  var caller = Desk(node(1, 0)), candidate = Desk(node(1, 0)), leader = Desk(founder)
+  _ = candidate.replica.campaign()
+  expect caller.submit([1, 2, 3]) and not caller.submit([4])
+  expect not candidate.submit([1, 2, 3], is_retry: true)
+  expect not leader.submit([1, 2, 3], is_retry: true)
+}
+
+test "a candidate holds its edits, and appends them as soon as it wins" {
+  var desk = Desk(node(1, 0))
+  _ = desk.replica.campaign()
+  _ = desk.react(:replica_stepped)
+  entry = edit_from(1, 1)
+  expect desk.react(:submitted(entry, false)) == []
+
+  vote = Message.promise(desk.replica.promised, Tail { edits: [], end: desk.replica.mark() })
+  var actions = List<Action>()
+  for from in everyone { actions.append(desk.receive(from, vote)) }
+  expect actions == [:step(:append([entry])), :wake_at(1s)]
 }
 
 test "a node that loses its lead during the roll call doesn't take over" {
