@@ -22,6 +22,37 @@ test "a rush brings edits from two offices at almost the same time" (seed: Int) 
   expect Set.of(work.requests.map(request => request.entry.region)).size == 2
 }
 
+// The offices that are open in each hour of the day, as NOTES.md gives them.
+table open_offices(hour: Int) -> List<Office> {
+  0..=7   => [:asia]
+  8       => [:asia, :europe]
+  9..=14  => [:europe]
+  15..=16 => [:europe, :americas]
+  else    => [:americas]
+}
+
+// Each hour of the run in which an office makes an edit.
+fn busy_hours(habits: Habits) -> Set<(Int, Office)> {
+  var rng = random.new(1)
+  requests = plan(habits, 0, edit rng).requests
+  Set.of(requests.map(request => (request.made_at / 1h, Office.of_region(request.entry.region))))
+}
+
+test "a busy office edits in every hour of its shift, on every day" {
+  busy = busy_hours(Habits { days: 2, edits_per_shift: 100, strays: 0, rushes_per_day: 0 })
+  for hour in 0..48 {
+    expect Office.all.filter(office => busy.has((hour, office))) == open_offices(hour % 24)
+  }
+}
+
+test "strays and rushes come on every day, and never from the one office that's on duty" {
+  strays = Habits { days: 3, edits_per_shift: 20, strays: 100, rushes_per_day: 0 }
+  rushes = Habits { days: 3, edits_per_shift: 0, strays: 0, rushes_per_day: 20 }
+  busy = busy_hours(each(strays, rushes))
+  expect Set.of(busy.map(((hour, _)) => hour / 24)) == Set.of([0, 1, 2])
+  expect busy.all(((hour, office)) => open_offices(hour % 24) != [office])
+}
+
 // Outages that start around an edit, since that's when they can interrupt something.
 fn outages_during(work: Work, layout: Layout, edit rng: random.Rng) -> List<Outage> {
   nodes = layout.nodes()
