@@ -62,3 +62,61 @@ test "the summary adds up every deal" {
 
     """
 }
+
+test "blocked attempts share a line only for one region and one cause, with nothing in between" {
+  timeline: List<Record> = [
+    Record { at: 1s, node: node(1, 0), happening: :blocked([0]) },
+    Record { at: 2s, node: node(2, 0), happening: :blocked([0]) },
+    Record { at: 3s, node: node(1, 0), happening: :blocked([2]) },
+    Record { at: 4s, node: node(1, 1), happening: :blocked([0]) },
+    Record { at: 5s, node: node(0, 0), happening: :committed(0, edit_from(0, 0)) },
+    Record { at: 6s, node: node(1, 0), happening: :blocked([0]) },
+  ]
+
+  expect fold_repeats(timeline).map(((record, times)) => (record.at, times))
+    == [(1s, 2), (2s, 1), (3s, 1), (5s, 1), (6s, 1)]
+}
+
+test "an edit that's committed but never confirmed has a position and no wait" {
+  outcome = Outcome { ..sample_outcome(), waits: [3ms, none, 61s, none] }
+  expect history(1, sample_work(), outcome).lines()[3]
+    == "  1  09:00:00.082  asia-1           2  unanswered  europe prices it at $1 a tonne"
+}
+
+expect describe(:lost(node(2, 1))) == "* gives way to americas-2"
+
+test describe_change {
+  :price(1000)   => "prices it at $1,000 a tonne"
+  :quantity(140) => "sets the order to 140 tonnes"
+  :payment(45)   => "allows 45 days to pay"
+  :shipping(12)  => "books shipping for week 12"
+}
+
+test span {
+  2460us  => "2.5 ms"
+  999ms   => "999.0 ms"
+  1s      => "1.0 s"
+  59900ms => "59.9 s"
+  1m      => "00:01:00"
+  93784s  => "26:03:04"
+}
+
+test "the median, 95% and longest waits are found in any order, and leave out the unanswered" {
+  var samples = List.filled_by(200, turn => {
+    Sample { office: :asia, is_local: true, wait: (turn * 37 % 200 + 1) * 1ms }
+  })
+
+  samples.grow_by(50, Sample { office: :asia, is_local: none, wait: none })
+  expect wait_row("all", samples) == ["all", "250", "50", "100.0 ms", "190.0 ms", "200.0 ms"]
+}
+
+test "the summary counts how each takeover ended" {
+  var happenings = List.filled(6, Happening.tried(Standing { own: 3, rival: 0 }))
+  happenings.extend([:won(0, 200ms), :won(0, 300ms), :won(0, 100ms)])
+  happenings.grow_by(2, :lost(node(2, 0)))
+  timeline = happenings.map(happening => Record { at: 1h, node: node(1, 0), happening })
+  var summary = Summary()
+  summary.add(Work { founder: node(0, 0), requests: [] }, Outcome { timeline, waits: [] })
+  expect summary.text().contains("Takeovers: 6 tried, 3 won, 2 lost, 1 undecided\n")
+  expect summary.text().contains("Median time to win the vote: 200.0 ms\n")
+}
