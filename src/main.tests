@@ -100,6 +100,12 @@ test "a region that's unreachable all day blocks every takeover" with scenarios 
   })
 }
 
+test "an outage can name a region's last node" with scenarios {
+  with_tool(() => {
+    expect totals("--deals 1 --edits 1 --rushes 0 --outage asia-3 0h 25h") == "3 0"
+  })
+}
+
 test "a day with no edits has an empty summary" with scenarios {
   with_tool(() => {
     expect output_of("--summary --edits 0 --rushes 0").contains("Median time to win the vote: -\n")

@@ -173,7 +173,9 @@ test "on a bad network, each line of a history is true of the nodes as it's writ
     }
   }
 
-  expect simulation.waits.all(wait => wait is not none)
+  // The deal goes quiet, with no message or timer left over.
+  expect simulation.waits.all(wait => wait is not none) and simulation.agenda.is_empty()
+  expect simulation.now < 10m
 }
 
 test "staff retry after a second, and later after a tenth of their wait" {
