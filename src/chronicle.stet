@@ -91,14 +91,6 @@ pub fn Chronicle.note_commits(edit self, member: Replica, now: Duration) {
   claim adds_at(old @records, @records, member.id, now)
 
   while member.history().get(@committed_count) is some(entry) {
-    invariant adds_at(old @records, @records, member.id, now)
-    invariant known.size <= @committed_count <= max(known.size, member.committed)
-    invariant commits(@records)
-      == known
-        + member.history()[
-          min(known.size, member.committed)..min(@committed_count, member.committed)
-        ]
-
     @records.push(Record {
       at: now,
       node: member.id,

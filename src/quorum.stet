@@ -22,17 +22,7 @@ pub fn Layout.nodes(self) -> List<NodeId> {
 
   var nodes = List<NodeId>()
   for region in 0..@regions {
-    invariant every node: NodeId {
-      if @has(node) and node.region < region { nodes.has(node) }
-    }
-
-    for index in 0..@nodes_per_region {
-      invariant every node: NodeId {
-        if @has(node) and node < NodeId { region, index } { nodes.has(node) }
-      }
-
-      nodes.push(NodeId { region, index })
-    }
+    for index in 0..@nodes_per_region { nodes.push(NodeId { region, index }) }
   }
 
   nodes

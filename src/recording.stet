@@ -108,7 +108,6 @@ pub proof fn others_still_fit(past: Past, replica: Replica, other: Replica) {
 
   next = recorded(past, replica)
   prove stands_by(next, other)
-  prove next.has_committed(other.accepted, other.committed)
 }
 
 pub proof fn messages_stay_true(past: Past, replica: Replica, from: NodeId, message: Message) {

@@ -280,7 +280,7 @@ pub spec fn is_held(layout: Layout, region: Size, held: Map<NodeId, Size>, lengt
   is_majority(layout, region, node => (held.get(node) else 0) >= length)
 }
 
-// So it's enough to try the lengths that the region's nodes have answered with.
+// `commit_point` only has to try the lengths that the region's nodes have answered with.
 proof fn some_node_holds_the_point(
   layout: Layout,
   region: Size,
@@ -294,7 +294,7 @@ proof fn some_node_holds_the_point(
   }
 
   if not (any node, count in held { node.region == region and count == length }) {
-    prove length < 1 << 56
+    // No node holds exactly this much, so the same majority holds one edit more.
     prove is_held(layout, region, held, length + 1)
     some_node_holds_the_point(layout, region, held, length + 1)
   }

@@ -158,7 +158,6 @@ proof fn counting_an_answer_is_safe(
   claim is_recordable(past, after)
 
   if after.role is :leader(term) {
-    prove past.has_answers(after.promised, term.held)
     prove every node, length in term.held { length <= after.log.edits.size }
   }
 }

@@ -190,6 +190,8 @@ fn Simulation.step(edit self, node: NodeId, input: Input) {
 
   spec known = commits(@chronicle.records)
   sent = @cluster.step(node, input)
+
+  // The record is some node's history, and histories agree, so this node can only extend it.
   spec ours = @cluster.replicas[node].history()
   prove every id, other in @cluster.replicas {
     ours.is_prefix_of(other.history()) or other.history().is_prefix_of(ours)

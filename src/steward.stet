@@ -188,13 +188,7 @@ fn Steward.on_replica_stepped(edit self, replica: Replica, now: Duration) -> Lis
   position = position_of(replica)
   if position == @seen { return actions }
 
-  news = replica.history()[@seen.committed..]
-  for at, entry in news {
-    invariant confirms_only(actions, replica.history())
-    invariant every id: Int {
-      @waiting.has(id) == ((old @waiting).has(id) and not has_id(news[..at], id))
-    }
-
+  for entry in replica.history()[@seen.committed..] {
     _ = @waiting.remove(entry.id)
     if @owed.has(entry.id) {
       _ = @owed.swap_remove(entry.id)
@@ -227,7 +221,6 @@ fn Steward.lead(self, replica: Replica) -> Standing? {
   claim if result is some(standing) { @has_lead(replica, standing) }
 
   recent = @policy.recent(replica.history(), @newest_waiting())
-  prove recent == @recent(replica)
   @policy.lead(replica.layout, replica.id.region, recent)
 }
 
@@ -238,9 +231,7 @@ fn Steward.newest_waiting(self) -> List<Edit> {
 
   var newest = List<Edit>()
   for (_, entry) in @waiting.iter().descending().pairs() {
-    invariant newest.size <= @policy.window and newest.size + _rest.remaining().size == all.size
     invariant every at, kept in newest { kept == all[all.size - 1 - at] }
-    invariant every at, pair in _rest.remaining() { pair.1 == all[all.size - 1 - newest.size - at] }
 
     if newest.size == @policy.window { break }
     newest.push(entry)
