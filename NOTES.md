@@ -31,6 +31,7 @@
   meets a higher ballot.
 - If two takeovers tie, the deal ends up in the later region of Asia, Europe and the Americas.
 - A leader is replaced from its own region only if an edit is overdue and the leader doesn't answer.
+  That also protects a neighbor that asked for votes, or won them, during the check.
 - Edits commit in the order that they reach the leader, which may not be the order they were made.
   A takeover may also commit edits that its predecessor had only begun to.
 - Staff retry an unconfirmed edit at their region's next node after a second. Retries slow to a

@@ -47,25 +47,57 @@ and assume that no node forgets its state or forges a message. Most are in src/g
 - Every leader but a deal's first was elected by a majority in every region. So none is elected
   without a vote from each region.
 - No edit is in a log twice.
-- The margin's test passes exactly when a region leads every other by the margin, and a node decides
-  to try a takeover only when its own test passes. That it gives the test its own region and the
-  right edits is only tested.
+- A replica acts on what reaches it. A leader adds every edit that it's given, and commits as soon
+  as a majority of its own region has answered, with no other region. A node votes for any ballot
+  that isn't below its promise, and a candidate wins as soon as it has counted a majority in every
+  region. These claims, in src/replica.stet, are each about one step. That the steps happen is only
+  tested.
+
+These hold for each decision of a node's steward, in src/steward.stet:
+
+- It tries a takeover only when its own region leads every other by the margin, and the score that
+  it reports is the true count. The edits that count are the last `--window` of the node's history
+  followed by those that it's waiting on, in the order of their numbers. An edit waits from when it
+  reaches the node until the steward is shown that it's committed.
+- It tries to replace a leader in its own region only if a retry started the roll call, and that
+  leader hasn't answered it.
+- It confirms an edit only if that edit is in the node's history.
+
+These hold for every simulated run, in src/simulation.stet and src/chronicle.stet. They stop at the
+run's record, before it's put into words.
+
+- The recorded commits are exactly the history of the node that's furthest on, numbered in order,
+  with no edit twice.
+- Staff are told of a commit only after it happens: no wait ends before the time recorded for its
+  edit's commit. A confirmation by a node that's cut off ends no wait.
+- A takeover's end is recorded only after its attempt, and at most once. A win has the number of
+  edits that the winner recovered and the time since its attempt. A loss names the owner of the
+  ballot that the loser now follows.
 
 ## What's only tested
 
-- That anything gets done: that edits commit without the other regions, that takeovers finish, and
-  that every edit gets in once the network works again.
-- That a blocked takeover leaves the present leader working.
-- That staff are told of a commit only after it happens.
-- The simulated network and staff, the waiting times, the report and the options.
+- That anything gets done from end to end: that a region with a lead does try, that takeovers
+  finish, and that every edit gets in and is confirmed once the network works again.
+- That a blocked takeover leaves the present leader working, and names the silent regions.
+- That an edit keeps its contents on the way to the leader. The proofs about confirming it know it
+  only by its number, and that numbers follow the order of making is tested too.
+- That the simulator gives each steward its own replica and the chosen policy, and shows it each
+  commit at once, so that no edit counts as both committed and waiting.
+- That the simulator records each event at the node and the time where it happened, and that a loser
+  gives way to some other node that really tried.
+- When staff retry and nodes send reminders, and who wins a tie.
+- The simulated network and staff, the report's words and percentiles, and the options.
 
-Indexes and arithmetic are checked as the program runs, and it isn't proved never to stop on one.
+## What's checked as it runs
+
+Indexes and arithmetic are checked, and so is that no event is planned for a time that has passed.
+It isn't proved that the program never stops on such a check.
 
 ## Where things are in src/
 
 | Part | Modules |
 |-|-|
 | A node's rules | `replica` keeps the log, `steward` routes edits and decides on takeovers, with `quorum`, `margin`, `edits` and `messages` |
-| The simulation | `cluster`, `network`, `offices`, `workday`, `simulation` |
+| The simulation | `cluster`, `network`, `offices`, `workday`, `simulation`, `chronicle` |
 | The command | `main`, `report` |
 | The proof, in reading order | `moves`, `past`, `safety`, `recording`, `guarantees` |
