@@ -20,7 +20,7 @@ pub type Chronicle {
 }
   claim @committed_count == commits(@records).size
   claim every node: NodeId { @campaign_starts.get(node) == campaign_start(@records, node) }
-  claim is_numbered(@records)
+  claim is_numbered(@records) and endings_match_attempts(@records)
 
 // The edits that are recorded as committed, in order.
 pub spec fn commits(records: [Record]) -> [Edit] {
@@ -45,6 +45,17 @@ pub spec fn campaign_start(records: [Record], node: NodeId) -> Duration? {
   campaign_start(records[..records.size - 1], node)
 }
 
+// Each win or loss ends an attempt that was open, and a win is timed from that attempt.
+pub spec fn endings_match_attempts(records: [Record]) -> Bool {
+  last = records.last() else return true
+  earlier = records[..records.size - 1]
+  endings_match_attempts(earlier) and match last.happening {
+    :won(_, took) => campaign_start(earlier, last.node) is some(start) and took == last.at - start
+    :lost(_) => campaign_start(earlier, last.node) is not none
+    :committed(_, _) | :tried(_) | :blocked(_) => true
+  }
+}
+
 // `after` is `before` with any number of records added, all at this node and time.
 pub spec fn adds_at(before: [Record], after: [Record], node: NodeId, now: Duration) -> Bool {
   before.is_prefix_of(after) and every index in before.size..after.size {
@@ -66,7 +77,11 @@ pub proof fn commit_has_a_record(records: [Record], id: Int) {
 
 pub fn Chronicle.new() -> Chronicle { Chronicle {} }
 
-pub fn Chronicle.into_records(take self) -> List<Record> { take @records }
+pub fn Chronicle.into_records(take self) -> List<Record> {
+  claim result == old @records
+
+  take @records
+}
 
 pub fn Chronicle.note_attempt(edit self, node: NodeId, standing: Standing, now: Duration) {
   claim @records == old @records + [Record { at: now, node, happening: :tried(standing) }]

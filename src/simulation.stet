@@ -1,7 +1,7 @@
 // Runs one deal's nodes on the simulated network, and records what happens. Deals share nothing but
 // the outages, so each is simulated by itself.
 import random
-import ./chronicle { Chronicle, Record, commits, is_numbered }
+import ./chronicle { Chronicle, Record, commits, endings_match_attempts, is_numbered }
 import ./cluster { Cluster, Input, Post, Ticket }
 import ./edits { Edit, has_id, has_no_repeats }
 import ./guarantees
@@ -72,6 +72,7 @@ spec fn is_longest_history(replicas: Map<NodeId, Replica>, edits: [Edit]) -> Boo
 
 pub fn run(setup: Setup, work: Work, take rng: random.Rng) -> Outcome {
   claim is_numbered(result.timeline) and has_no_repeats(commits(result.timeline))
+  claim endings_match_attempts(result.timeline)
   claim waits_outlast_commits(work, result.waits, result.timeline)
 
   var simulation = Simulation(setup, work, rng)

@@ -109,6 +109,20 @@ pub fn Steward.react(
       and from != replica.promised.leader
   }
 
+  // A roll call remembers whether a retry started it, and everyone who has answered it.
+  claim if @roll_call is some(call) {
+    if old @roll_call is some(earlier) {
+      call.is_for_retry == earlier.is_for_retry
+        and call.started == earlier.started
+        and call.present.has_all(earlier.present)
+        and (stimulus is not :heard(from, :present(started))
+          or started != call.started
+          or call.present.has(from))
+    } else {
+      stimulus is :submitted(_, is_retry) and call.is_for_retry == is_retry
+    }
+  }
+
   claim @policy == old @policy
 
   // Staff are told only of edits that are in this node's history.
