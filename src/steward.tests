@@ -211,3 +211,10 @@ test "a silent neighbor that wins during the roll call is replaced only for an o
   desk.learn_leader(neighbor)
   expect desk.hear_present(everyone.filter(id => id != neighbor)).is_empty() == not is_retry
 }
+
+test "a neighbor that commits the overdue edit during the roll call isn't replaced" {
+  var desk = Desk(node(0, 1))
+  expect desk.submit([1, 2, 3], is_retry: true)
+  _ = desk.learn_committed(List.filled_by(3, index => edit_from(0, index + 1)))
+  expect desk.hear_present(everyone.filter(id => id != founder)) == []
+}
