@@ -129,6 +129,15 @@ test "staff skip a node that's cut off, and can't submit while all of theirs are
   expect play([(:europe, 1s, 1)], outages).waited(0, 4160ms, 4185ms)
 }
 
+// The node's region made an edit at least a second ago, which the node hasn't seen committed.
+fn Simulation.has_overdue_edit(self, member: Replica) -> Bool {
+  @work.requests.any(request => {
+    request.entry.region == member.id.region
+      and request.made_at + 1s <= @now
+      and not member.history().has(request.entry)
+  })
+}
+
 // Holds a line that was just recorded against the replicas. `before` is its node a moment ago.
 fn Simulation.expect_true(self, record: Record, before: Replica) {
   replicas = @cluster.replicas
@@ -143,7 +152,10 @@ fn Simulation.expect_true(self, record: Record, before: Replica) {
 
       expect holders >= 2
     }
-    :tried(_) => expect before.role is :follower and member.role is :candidate(_)
+    :tried(_) => {
+      expect before.role is :follower and member.role is :candidate(_)
+      expect before.promised.leader.region != member.id.region or @has_overdue_edit(before)
+    }
     :won(recovered, _) => {
       expect before.role is :candidate(_) and member.role is :leader(_)
       expect recovered <= member.log.edits.size
@@ -159,11 +171,8 @@ fn Simulation.expect_true(self, record: Record, before: Replica) {
   }
 }
 
-test "on a bad network, each line of a history is true of the nodes as it's written" (seed: Int) {
-  var rng = random.new(seed)
-  bursts = List.filled_by(12, turn => (Office.all[rng.below(3)], turn / 2 * 1500ms, 5))
-  setup = Setup { ..setup_with([]), network: Network { loss: 10, duplicates: 30 } }
-  var simulation = Simulation(setup, work_of(bursts), rng)
+fn expect_true_history(network: Network, work: Work, rng: random.Rng) {
+  var simulation = Simulation(Setup { ..setup_with([]), network }, work, rng)
   loop {
     before = simulation.cluster.replicas
     written = simulation.chronicle.records.size
@@ -176,6 +185,17 @@ test "on a bad network, each line of a history is true of the nodes as it's writ
   // The deal goes quiet, with no message or timer left over.
   expect simulation.waits.all(wait => wait is not none) and simulation.agenda.is_empty()
   expect simulation.now < 10m
+}
+
+test "on a bad network, each line of a history is true of the nodes as it's written" (seed: Int) {
+  var rng = random.new(seed)
+  bursts = List.filled_by(12, turn => (Office.all[rng.below(3)], turn / 2 * 1500ms, 5))
+  expect_true_history(Network { loss: 10, duplicates: 30 }, work_of(bursts), rng)
+}
+
+test "lost messages move a deal within its region only for an overdue edit" (seed: Int) {
+  bursts = List.filled_by(20, turn => (Office.asia, turn * 10s, 1))
+  expect_true_history(Network { loss: 20 }, work_of(bursts), random.new(seed))
 }
 
 test "staff retry after a second, and later after a tenth of their wait" {
