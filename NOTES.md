@@ -30,8 +30,9 @@
   lead is gone by the end of the check. Once it has asked for votes, it goes on until it wins or
   meets a higher ballot.
 - If two takeovers tie, the deal ends up in the later region of Asia, Europe and the Americas.
-- A leader is replaced from its own region only if an edit is overdue and the leader doesn't answer.
-  That also protects a neighbor that asked for votes, or won them, during the check.
+- A leader is replaced from its own region only if a retried edit is still unconfirmed at the end of
+  the check, and the leader hasn't answered. That also protects a neighbor that asked for votes, or
+  won them, during the check.
 - Edits commit in the order that they reach the leader, which may not be the order they were made.
   A takeover may also commit edits that its predecessor had only begun to.
 - Staff retry an unconfirmed edit at their region's next node after a second. Retries slow to a

@@ -59,8 +59,8 @@ These hold for each decision of a node's steward, in src/steward.stet:
   it reports is the true count. The edits that count are the last `--window` of the node's history
   followed by those that it's waiting on, in the order of their numbers. An edit waits from when it
   reaches the node until the steward is shown that it's committed.
-- It tries to replace a leader in its own region only if a retry started the roll call, and that
-  leader hasn't answered it.
+- It tries to replace a leader in its own region only if a retry started the roll call, the retried
+  edit still isn't in the node's history, and that leader hasn't answered.
 - It confirms an edit only if that edit is in the node's history.
 
 These hold for every simulated run, in src/simulation.stet and src/chronicle.stet. They stop at the

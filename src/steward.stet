@@ -31,7 +31,11 @@ pub type Action =
 
 // Votes depose the leader even if there are too few of them to elect another. So before a node asks
 // for any, it checks that enough nodes answer. A blocked takeover then leaves the leader working.
-data RollCall { started: Duration, is_for_retry: Bool, present: Set<NodeId> }
+data RollCall {
+  started: Duration,
+  retried: Edit?,  // The edit whose retry started it, if one did.
+  present: Set<NodeId>,
+}
 
 // Where a node sends edits: to the owner of the highest ballot that it knows, who may be itself.
 data Route { ballot: Ballot, is_leading: Bool }
@@ -103,23 +107,25 @@ pub fn Steward.react(
   // It replaces a leader in its own region only for an overdue edit, and if that leader is silent.
   claim if result is [:take_over(_)] and replica.promised.leader.region == replica.id.region {
     old @roll_call is some(call)
-      and call.is_for_retry
+      and call.retried is some(entry)
+      and not has_id(replica.history(), entry.id)
       and not call.present.has(replica.promised.leader)
       and stimulus is :heard(from, _)
       and from != replica.promised.leader
   }
 
-  // A roll call remembers whether a retry started it, and everyone who has answered it.
+  // A roll call remembers the retry that started it, and everyone who has answered it.
   claim if @roll_call is some(call) {
     if old @roll_call is some(earlier) {
-      call.is_for_retry == earlier.is_for_retry
+      call.retried == earlier.retried
         and call.started == earlier.started
         and call.present.has_all(earlier.present)
         and (stimulus is not :heard(from, :present(started))
           or started != call.started
           or call.present.has(from))
     } else {
-      stimulus is :submitted(_, is_retry) and call.is_for_retry == is_retry
+      stimulus is :submitted(entry, is_retry)
+        and if is_retry { call.retried == entry } else { call.retried is none }
     }
   }
 
@@ -165,7 +171,7 @@ fn Steward.on_submitted(
   // A leader in this region is as close as one can be, so it's only replaced if it seems to be
   // gone.
   if is_leader_nearby(replica) and not is_retry { return actions }
-  actions + @call_roll_if_ahead(replica, is_retry, now)
+  actions + @call_roll_if_ahead(replica, if is_retry { entry } else { none }, now)
 }
 
 // Passes the edits on, and keeps them in case the leader changes before they're committed.
@@ -257,13 +263,13 @@ fn Steward.newest_waiting(self) -> List<Edit> {
 fn Steward.call_roll_if_ahead(
   edit self,
   replica: Replica,
-  is_retry: Bool,
+  retried: Edit?,
   now: Duration,
 ) -> List<Action> {
   claim every action in result { action is :wake_at(_) | :send(_, _) }
 
   if replica.role is not :follower or @roll_call is not none or @lead(replica) is none { return [] }
-  @roll_call = RollCall { started: now, is_for_retry: is_retry, present: Set() }
+  @roll_call = RollCall { started: now, retried, present: Set() }
   var actions: List<Action> = [:wake_at(now + timeout)]
   for to in replica.layout.nodes() { actions.push(:send(to, :roll_call(now))) }
   actions
@@ -279,8 +285,9 @@ fn Steward.on_present(
   if call.started != started { return [] }
   call.present.add(from)
 
-  // The deal may have come to this region since the roll call began.
-  seems_gone = call.is_for_retry and not call.present.has(replica.promised.leader)
+  // Since the roll call began, the edit may have been committed, or the deal come to this region.
+  is_overdue = call.retried is some(entry) and not is_committed(replica, entry)
+  seems_gone = is_overdue and not call.present.has(replica.promised.leader)
   if is_leader_nearby(replica) and not seems_gone {
     @roll_call = none
     return []
