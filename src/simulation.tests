@@ -219,3 +219,9 @@ test "a run goes on until its end, and no longer" {
   outcome = play([(:asia, 1h - 5ms, 1), (:asia, 1h - 1ms, 1)])
   expect outcome.waited(0, 2ms, 4ms) and outcome.waits[1] is none
 }
+
+test "a region that's back from an outage doesn't take the deal on the lead that it had before" {
+  bursts = [(Office.europe, 1s, 2), (Office.asia, 3s, 6), (Office.europe, 100s, 1)]
+  outcome = play(bursts, [cut_off(:region(:europe), 2s, 100s)])
+  expect outcome.timeline.filter(record => record.happening is not :committed(_, _)) == []
+}
