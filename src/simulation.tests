@@ -171,15 +171,43 @@ fn Simulation.expect_true(self, record: Record, before: Replica) {
   }
 }
 
+// The longest history that a majority of some region has. Any roll call that passes meets it.
+fn Simulation.common_history(self) -> List<Edit> {
+  replicas = @cluster.replicas
+  middles = Office.all.map(office => {
+    members = List.filled_by(3, index => node(office.region(), index))
+    members.sorted_by(id => replicas[id].committed)[1]
+  })
+
+  replicas[middles.sorted_by(id => replicas[id].committed)[2]].history()
+}
+
+// The most recent edits that the region could have, if no other had made any since `history`.
+fn Simulation.best_score(self, region: Size, history: [Edit]) -> Size {
+  made = @work.requests.filter(request => request.made_at <= @now).map(request => request.entry)
+  known = history + made.filter(entry => entry.region == region and not history.has(entry))
+  known.last_items(@setup.policy.window).count(entry => entry.region == region)
+}
+
 fn expect_true_history(network: Network, work: Work, rng: random.Rng) {
   var simulation = Simulation(Setup { ..setup_with([]), network }, work, rng)
+  var common = List<(Duration, List<Edit>)>()
   loop {
     before = simulation.cluster.replicas
     written = simulation.chronicle.records.size
     if not simulation.advance() { break }
     for record in simulation.chronicle.records[written..] {
       simulation.expect_true(record, before[record.node])
+
+      // No attempt overlooks what was commonly known before its roll call began.
+      if record.happening is :tried(standing)
+          and common.last_where(((since, _)) => since + 1s < record.at) is some((_, history)) {
+        expect standing.own <= simulation.best_score(record.node.region, history)
+      }
     }
+
+    latest = simulation.common_history()
+    if common.last()?.1 != latest { common.push((simulation.now, latest)) }
   }
 
   // The deal goes quiet, with no message or timer left over.
@@ -196,6 +224,19 @@ test "on a bad network, each line of a history is true of the nodes as it's writ
 test "lost messages move a deal within its region only for an overdue edit" (seed: Int) {
   bursts = List.filled_by(20, turn => (Office.asia, turn * 10s, 1))
   expect_true_history(Network { loss: 20 }, work_of(bursts), random.new(seed))
+}
+
+test "each line of a history is true when staff edit just as an outage ends" (seed: Int) {
+  var rng = random.new(seed)
+  away = Office.all[rng.below(3)]
+  place: Place = if rng.chance(0.5) { :region(away) } else { :node(node(away.region(), 0)) }
+  var bursts: List<(Office, Duration, Int)> = [(away, 1s, rng.between(0, 2))]
+  for turn in 1..=3 {
+    bursts.push((Office.all[rng.below(3)], turn * 10s, rng.between(1, 5)))
+  }
+
+  bursts.push((away, 1m, rng.between(1, 5)))
+  expect_true_history(Network { outages: [cut_off(place, 5s, 1m)] }, work_of(bursts), rng)
 }
 
 test "staff retry after a second, and later after a tenth of their wait" {
