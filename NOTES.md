@@ -24,6 +24,8 @@
 - A deal starts with a leader in Asia, which takes no vote. Deals take turns among Asia's nodes.
 - Before it asks for votes, a node checks that a majority in every region answers within a second.
   If not, the takeover is reported as blocked, and the leader is left alone.
+- The answers to that check tell the node of commits that it has missed, and those count as recent
+  edits. So a lead from before an outage doesn't take a deal.
 - If a region fails after that check and before it votes, the deal takes no edits until it's back,
   since the old leader has been deposed. Votes that arrived before an outage still count.
 - A node considers a takeover when its staff submit or retry an edit. It drops the attempt if its

@@ -56,9 +56,11 @@ and assume that no node forgets its state or forges a message. Most are in src/g
 These hold for each decision of a node's steward, in src/steward.stet:
 
 - It tries a takeover only when its own region leads every other by the margin, and the score that
-  it reports is the true count. The edits that count are the last `--window` of the node's history
-  followed by those that it's waiting on, in the order of their numbers. An edit waits from when it
-  reaches the node until the steward is shown that it's committed.
+  it reports is the true count. The edits that count are the last `--window` of these: the
+  node's history, the later commits that the answers to its roll call told of, and the other edits
+  that it's waiting on, in the order of their numbers. An edit waits from when it reaches the node
+  until the steward is shown that it's committed.
+- It answers a roll call with all the commits that it has and the caller lacks.
 - It tries to replace a leader in its own region only if a retry started the roll call, the retried
   edit still isn't in the node's history, and that leader hasn't answered.
 - It confirms an edit only if that edit is in the node's history.

@@ -13,7 +13,16 @@ import ./replica { Replica }
 pub const timeout = 1s
 
 // What stewards say to each other.
-pub type Note = forward(List<Edit>) | roll_call(started: Duration) | present(started: Duration)
+pub type Note =
+  | forward(List<Edit>)
+  | roll_call(started: Duration, committed: Size)  // with the length of the caller's history
+  | present(Answer)
+
+// The caller may have been cut off for hours, so an answer says what has happened without it.
+pub data Answer {
+  started: Duration,
+  missed: List<Edit>,  // The sender's history, from where the caller's ended.
+}
 
 pub type Stimulus =
   | submitted(entry: Edit, is_retry: Bool)  // by this region's staff
@@ -34,7 +43,8 @@ pub type Action =
 data RollCall {
   started: Duration,
   retried: Edit?,  // The edit whose retry started it, if one did.
-  present: Set<NodeId>,
+  present: Set<NodeId> = Set(),
+  missed: List<Edit> = [],  // The longest that any answer has had.
 }
 
 // Where a node sends edits: to the owner of the highest ballot that it knows, who may be itself.
@@ -65,14 +75,21 @@ pub fn retry_delay(waited: Duration) -> Duration { (waited / 10).clamp(timeout, 
 
 spec fn Steward.waiting_edits(self) -> [Edit] { @waiting.entries().map(item => item.value) }
 
-// The last edits that the node knows of: its history, and then those that it's waiting on.
-spec fn Steward.recent(self, replica: Replica) -> [Edit] {
-  known = replica.history() + @waiting_edits()
+// The last edits that the node knows of: its history, the commits that it has missed, and then the
+// others that it's waiting on.
+spec fn Steward.recent(self, replica: Replica, missed: [Edit]) -> [Edit] {
+  unseen = missed.filter(entry => not has_id(replica.history(), entry.id))
+  open = @waiting_edits().filter(entry => not has_id(unseen, entry.id))
+  known = replica.history() + (unseen + open)
   known[max(known.size - @policy.window, 0)..]
 }
 
-spec fn Steward.has_lead(self, replica: Replica, standing: Standing) -> Bool {
-  @policy.is_lead(replica.layout, replica.id.region, @recent(replica), standing)
+spec fn Steward.has_lead(self, replica: Replica, missed: [Edit], standing: Standing) -> Bool {
+  @policy.is_lead(replica.layout, replica.id.region, @recent(replica, missed), standing)
+}
+
+spec fn longer(a: [Edit], b: [Edit]) -> [Edit] {
+  if b.size > a.size { b } else { a }
 }
 
 spec fn starts_no_takeover(actions: [Action]) -> Bool {
@@ -102,7 +119,10 @@ pub fn Steward.react(
 
   // A node tries a takeover only while its own region leads the recent edits by the margin.
   claim starts_no_takeover(result)
-    or (result is [:take_over(standing)] and (old self).has_lead(replica, standing))
+    or (result is [:take_over(standing)]
+      and old @roll_call is some(call)
+      and stimulus is :heard(_, :present(answer))
+      and (old self).has_lead(replica, longer(call.missed, answer.missed), standing))
 
   // It replaces a leader in its own region only for an overdue edit, and if that leader is silent.
   claim if result is [:take_over(_)] and replica.promised.leader.region == replica.id.region {
@@ -114,19 +134,30 @@ pub fn Steward.react(
       and from != replica.promised.leader
   }
 
-  // A roll call remembers the retry that started it, and everyone who has answered it.
+  // A roll call remembers the retry that started it, who has answered it and what they said.
   claim if @roll_call is some(call) {
     if old @roll_call is some(earlier) {
       call.retried == earlier.retried
         and call.started == earlier.started
         and call.present.has_all(earlier.present)
-        and (stimulus is not :heard(from, :present(started))
-          or started != call.started
-          or call.present.has(from))
+        and if stimulus is :heard(from, :present(answer)) and answer.started == call.started {
+          call.present.has(from) and call.missed == longer(earlier.missed, answer.missed)
+        } else {
+          call.missed == earlier.missed
+        }
     } else {
       stimulus is :submitted(entry, is_retry)
+        and call.missed.is_empty()
         and if is_retry { call.retried == entry } else { call.retried is none }
     }
+  }
+
+  // A node answers a roll call with all the commits that the caller lacks.
+  claim if stimulus is :heard(from, :roll_call(started, committed)) {
+    result is [:send(to, :present(answer))]
+      and to == from
+      and answer.started == started
+      and answer.missed == replica.history()[min(committed, replica.committed)..]
   }
 
   claim @policy == old @policy
@@ -147,8 +178,11 @@ pub fn Steward.react(
   match stimulus {
     :submitted(entry, is_retry) => @on_submitted(replica, entry, is_retry, now)
     :heard(_, :forward(edits)) => @take_on(replica, edits)
-    :heard(from, :roll_call(started)) => [:send(from, :present(started))]
-    :heard(from, :present(started)) => @on_present(replica, from, started)
+    :heard(from, :roll_call(started, committed)) => {
+      missed = replica.history()[min(committed, replica.committed)..]
+      [:send(from, :present(Answer { started, missed }))]
+    }
+    :heard(from, :present(answer)) => @on_present(replica, from, answer)
     :replica_stepped => @on_replica_stepped(replica, now)
     :woken => @end_roll_call_if_due(replica, now) + @remind_if_due(replica, now)
   }
@@ -237,11 +271,26 @@ fn Steward.plan_reminder(edit self, replica: Replica, now: Duration) -> List<Act
 }
 
 // This region's standing, if it leads the recent edits by the margin.
-fn Steward.lead(self, replica: Replica) -> Standing? {
-  claim if result is some(standing) { @has_lead(replica, standing) }
+fn Steward.lead(self, replica: Replica, missed: [Edit]) -> Standing? {
+  proved require replica.committed <= replica.log.edits.size
+  claim if result is some(standing) { @has_lead(replica, missed, standing) }
 
-  recent = @policy.recent(replica.history(), @newest_waiting())
+  unseen = missed.filter(entry => not is_committed(replica, entry))
+  prove unseen == missed.filter(entry => not has_id(replica.history(), entry.id))
+  unseen_ids = Set.of(unseen.map(entry => entry.id))
+  open = @waiting.values().filter(entry => not unseen_ids.has(entry.id))
+  prove every id: Int { unseen_ids.has(id) == has_id(unseen, id) }
+  prove @waiting.values() == @waiting_edits()
+  prove open == @waiting_edits().filter(entry => not has_id(unseen, entry.id))
+  recent = @policy.recent(replica.history(), unseen + open)
+  prove recent == @recent(replica, missed)
   @policy.lead(replica.layout, replica.id.region, recent)
+}
+
+// Whether the region leads as far as this node knows, so that a roll call is worth making.
+fn Steward.seems_ahead(self, replica: Replica) -> Bool {
+  recent = @policy.recent(replica.history(), @newest_waiting())
+  @policy.lead(replica.layout, replica.id.region, recent) is not none
 }
 
 // An outage can leave very many edits waiting, so this reads only those that fit in the window.
@@ -268,22 +317,23 @@ fn Steward.call_roll_if_ahead(
 ) -> List<Action> {
   claim every action in result { action is :wake_at(_) | :send(_, _) }
 
-  if replica.role is not :follower or @roll_call is not none or @lead(replica) is none { return [] }
-  @roll_call = RollCall { started: now, retried, present: Set() }
+  if replica.role is not :follower or @roll_call is not none or not @seems_ahead(replica) {
+    return []
+  }
+
+  @roll_call = RollCall { started: now, retried }
   var actions: List<Action> = [:wake_at(now + timeout)]
-  for to in replica.layout.nodes() { actions.push(:send(to, :roll_call(now))) }
+  for to in replica.layout.nodes() { actions.push(:send(to, :roll_call(now, replica.committed))) }
   actions
 }
 
-fn Steward.on_present(
-  edit self,
-  replica: Replica,
-  from: NodeId,
-  started: Duration,
-) -> List<Action> {
+fn Steward.on_present(edit self, replica: Replica, from: NodeId, answer: Answer) -> List<Action> {
+  proved require replica.committed <= replica.log.edits.size
+
   edit call = @roll_call else return []
-  if call.started != started { return [] }
+  if call.started != answer.started { return [] }
   call.present.add(from)
+  if answer.missed.size > call.missed.size { call.missed = answer.missed }
 
   // Since the roll call began, the edit may have been committed, or the deal come to this region.
   is_overdue = call.retried is some(entry) and not is_committed(replica, entry)
@@ -294,10 +344,11 @@ fn Steward.on_present(
   }
 
   if not replica.layout.has_wide_quorum(call.present) { return [] }
+  missed = call.missed
   @roll_call = none
 
-  // Other regions may have made edits in the meantime.
-  standing = @lead(replica) else return []
+  // Other regions may have made edits in the meantime, or while this node was out of touch.
+  standing = @lead(replica, missed) else return []
   [:take_over(standing)]
 }
 

@@ -94,12 +94,20 @@ fn Desk.submit(edit self, ids: [Int], is_retry: Bool = false) -> Bool {
     actions = @react(:submitted(edit_from(@replica.id.region, id), is_retry))
   }
 
-  actions.any(action => action is :send(_, :roll_call(_)))
+  actions.any(action => action is :send(_, :roll_call(_, _)))
 }
 
-fn Desk.hear_present(edit self, nodes: [NodeId], started: Duration = 0s) -> List<Action> {
+fn Desk.hear_present(
+  edit self,
+  nodes: [NodeId],
+  started: Duration = 0s,
+  missed: [Edit] = [],
+) -> List<Action> {
   var actions = List<Action>()
-  for from in nodes { actions.append(@react(:heard(from, :present(started)))) }
+  for from in nodes {
+    actions.append(@react(:heard(from, :present(Answer { started, missed }))))
+  }
+
   actions
 }
 
@@ -217,4 +225,19 @@ test "a neighbor that commits the overdue edit during the roll call isn't replac
   expect desk.submit([1, 2, 3], is_retry: true)
   _ = desk.learn_committed(List.filled_by(3, index => edit_from(0, index + 1)))
   expect desk.hear_present(everyone.filter(id => id != founder)) == []
+}
+
+test "commits that only an answer to the roll call has count against a lead" {
+  var desk = Desk(node(1, 0))
+  expect desk.submit([1, 2, 3])
+  expect desk.hear_present([founder], missed: [edit_from(2, 4)]) == []
+  expect desk.hear_present(everyone) == []
+}
+
+test "a missed commit counts once, even if the node is waiting on it or has learned it since" {
+  var desk = Desk(node(1, 0))
+  expect desk.submit([1, 2, 3])
+  _ = desk.learn_committed([edit_from(1, 1)])
+  expect desk.hear_present(everyone, missed: [1, 2, 4].map(id => edit_from(1, id)))
+    == [:take_over(Standing { own: 4, rival: 0 })]
 }
