@@ -266,3 +266,9 @@ test "a region that's back from an outage doesn't take the deal on the lead that
   outcome = play(bursts, [cut_off(:region(:europe), 2s, 100s)])
   expect outcome.timeline.filter(record => record.happening is not :committed(_, _)) == []
 }
+
+test "a node that's back from an outage leaves the deal with a neighbor that won it meanwhile" {
+  outages = [cut_off(:node(node(1, 2)), 0s, 100s), cut_off(:node(node(0, 2)), 50s, 1h)]
+  work = Work { ..work_of([(:europe, 1s, 3), (:europe, 100s, 3)]), founder: node(0, 2) }
+  expect run(setup_with(outages), work, random.new(1)).winners() == [node(1, 0)]
+}
