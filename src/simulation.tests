@@ -138,6 +138,17 @@ fn Simulation.has_overdue_edit(self, member: Replica) -> Bool {
   })
 }
 
+// The latest leader is another node of this region, and has been within reach for a second.
+fn Simulation.has_working_neighbor(self, id: NodeId) -> Bool {
+  replicas = @cluster.replicas
+  replicas.any((other, member) => {
+    other.region == id.region
+      and member.role is :leader(_)
+      and replicas.all((_, rival) => rival.accepted <= member.accepted)
+      and [@now - 1s, @now].all(time => @setup.network.serves_staff(other, time))
+  })
+}
+
 // Holds a line that was just recorded against the replicas. `before` is its node a moment ago.
 fn Simulation.expect_true(self, record: Record, before: Replica) {
   replicas = @cluster.replicas
@@ -155,6 +166,7 @@ fn Simulation.expect_true(self, record: Record, before: Replica) {
     :tried(_) => {
       expect before.role is :follower and member.role is :candidate(_)
       expect before.promised.leader.region != member.id.region or @has_overdue_edit(before)
+      expect @setup.network.loss > 0 or not @has_working_neighbor(member.id)
     }
     :won(recovered, _) => {
       expect before.role is :candidate(_) and member.role is :leader(_)
@@ -229,14 +241,16 @@ test "lost messages move a deal within its region only for an overdue edit" (see
 test "each line of a history is true when staff edit just as an outage ends" (seed: Int) {
   var rng = random.new(seed)
   away = Office.all[rng.below(3)]
-  place: Place = if rng.chance(0.5) { :region(away) } else { :node(node(away.region(), 0)) }
+  index = rng.below(3)
+  place: Place = if rng.chance(0.5) { :region(away) } else { :node(node(away.region(), index)) }
   var bursts: List<(Office, Duration, Int)> = [(away, 1s, rng.between(0, 2))]
   for turn in 1..=3 {
     bursts.push((Office.all[rng.below(3)], turn * 10s, rng.between(1, 5)))
   }
 
   bursts.push((away, 1m, rng.between(1, 5)))
-  expect_true_history(Network { outages: [cut_off(place, 5s, 1m)] }, work_of(bursts), rng)
+  work = Work { ..work_of(bursts), founder: node(0, index) }
+  expect_true_history(Network { outages: [cut_off(place, 5s, 1m)] }, work, rng)
 }
 
 test "staff retry after a second, and later after a tenth of their wait" {
