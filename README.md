@@ -60,9 +60,11 @@ These hold for each decision of a node's steward, in src/steward.stet:
   node's history, the later commits that the answers to its roll call told of, and the other edits
   that it's waiting on, in the order of their numbers. An edit waits from when it reaches the node
   until the steward is shown that it's committed.
-- It answers a roll call with all the commits that it has and the caller lacks.
+- It answers a roll call with its latest ballot, and all the commits that it has and the caller
+  lacks.
 - It tries to replace a leader in its own region only if a retry started the roll call, the retried
-  edit still isn't in the node's history, and that leader hasn't answered.
+  edit still isn't in the node's history, and that leader hasn't answered. The leader is the latest
+  that the node or any answer knows of.
 - It confirms an edit only if that edit is in the node's history.
 
 These hold for every simulated run, in src/simulation.stet and src/chronicle.stet. They stop at the

@@ -21,6 +21,7 @@ pub type Note =
 // The caller may have been cut off for hours, so an answer says what has happened without it.
 pub data Answer {
   started: Duration,
+  promised: Ballot,
   missed: List<Edit>,  // The sender's history, from where the caller's ended.
 }
 
@@ -44,6 +45,7 @@ data RollCall {
   started: Duration,
   retried: Edit?,  // The edit whose retry started it, if one did.
   present: Set<NodeId> = Set(),
+  promised: Ballot,         // The highest that this node began with, or any answer has had.
   missed: List<Edit> = [],  // The longest that any answer has had.
 }
 
@@ -125,13 +127,16 @@ pub fn Steward.react(
       and (old self).has_lead(replica, longer(call.missed, answer.missed), standing))
 
   // It replaces a leader in its own region only for an overdue edit, and if that leader is silent.
-  claim if result is [:take_over(_)] and replica.promised.leader.region == replica.id.region {
-    old @roll_call is some(call)
-      and call.retried is some(entry)
-      and not has_id(replica.history(), entry.id)
-      and not call.present.has(replica.promised.leader)
-      and stimulus is :heard(from, _)
-      and from != replica.promised.leader
+  // The leader is the latest that this node or any answer knows of.
+  claim if result is [:take_over(_)]
+      and old @roll_call is some(call)
+      and stimulus is :heard(from, :present(answer)) {
+    leader = max(replica.promised, max(call.promised, answer.promised)).leader
+    leader.region != replica.id.region
+      or (call.retried is some(entry)
+        and not has_id(replica.history(), entry.id)
+        and not call.present.has(leader)
+        and from != leader)
   }
 
   // A roll call remembers the retry that started it, who has answered it and what they said.
@@ -141,22 +146,26 @@ pub fn Steward.react(
         and call.started == earlier.started
         and call.present.has_all(earlier.present)
         and if stimulus is :heard(from, :present(answer)) and answer.started == call.started {
-          call.present.has(from) and call.missed == longer(earlier.missed, answer.missed)
+          call.present.has(from)
+            and call.missed == longer(earlier.missed, answer.missed)
+            and call.promised == max(earlier.promised, answer.promised)
         } else {
-          call.missed == earlier.missed
+          call.missed == earlier.missed and call.promised == earlier.promised
         }
     } else {
       stimulus is :submitted(entry, is_retry)
         and call.missed.is_empty()
+        and call.promised == replica.promised
         and if is_retry { call.retried == entry } else { call.retried is none }
     }
   }
 
-  // A node answers a roll call with all the commits that the caller lacks.
+  // A node answers a roll call with its promise, and all the commits that the caller lacks.
   claim if stimulus is :heard(from, :roll_call(started, committed)) {
     result is [:send(to, :present(answer))]
       and to == from
       and answer.started == started
+      and answer.promised == replica.promised
       and answer.missed == replica.history()[min(committed, replica.committed)..]
   }
 
@@ -180,7 +189,7 @@ pub fn Steward.react(
     :heard(_, :forward(edits)) => @take_on(replica, edits)
     :heard(from, :roll_call(started, committed)) => {
       missed = replica.history()[min(committed, replica.committed)..]
-      [:send(from, :present(Answer { started, missed }))]
+      [:send(from, :present(Answer { started, promised: replica.promised, missed }))]
     }
     :heard(from, :present(answer)) => @on_present(replica, from, answer)
     :replica_stepped => @on_replica_stepped(replica, now)
@@ -321,7 +330,7 @@ fn Steward.call_roll_if_ahead(
     return []
   }
 
-  @roll_call = RollCall { started: now, retried }
+  @roll_call = RollCall { started: now, retried, promised: replica.promised }
   var actions: List<Action> = [:wake_at(now + timeout)]
   for to in replica.layout.nodes() { actions.push(:send(to, :roll_call(now, replica.committed))) }
   actions
@@ -333,12 +342,14 @@ fn Steward.on_present(edit self, replica: Replica, from: NodeId, answer: Answer)
   edit call = @roll_call else return []
   if call.started != answer.started { return [] }
   call.present.add(from)
+  call.promised = max(call.promised, answer.promised)
   if answer.missed.size > call.missed.size { call.missed = answer.missed }
 
-  // Since the roll call began, the edit may have been committed, or the deal come to this region.
+  // The deal may have come to this region unnoticed, and the edit may have been committed by now.
+  leader = max(replica.promised, call.promised).leader
   is_overdue = call.retried is some(entry) and not is_committed(replica, entry)
-  seems_gone = is_overdue and not call.present.has(replica.promised.leader)
-  if is_leader_nearby(replica) and not seems_gone {
+  seems_gone = is_overdue and not call.present.has(leader)
+  if leader.region == replica.id.region and not seems_gone {
     @roll_call = none
     return []
   }

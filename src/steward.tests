@@ -2,6 +2,7 @@ import ./messages { Message, Tail }
 import ./samples { edit_from, node, three_by_three }
 
 const founder = node(0, 0)
+const first_ballot = Ballot { round: 0, leader: founder }
 
 // One node of a deal, by itself.
 type Desk { replica: Replica, steward: Steward }
@@ -21,7 +22,7 @@ fn Desk.receive(edit self, from: NodeId, message: Message) -> List<Action> {
 }
 
 fn Desk.learn_committed(edit self, edits: List<Edit>) -> List<Action> {
-  end = Mark { ballot: Ballot { round: 0, leader: founder }, length: edits.size }
+  end = Mark { ballot: first_ballot, length: edits.size }
   tail = Tail { edits, end }
   @receive(founder, :accept(tail, edits.size))
 }
@@ -105,7 +106,11 @@ fn Desk.hear_present(
 ) -> List<Action> {
   var actions = List<Action>()
   for from in nodes {
-    actions.append(@react(:heard(from, :present(Answer { started, missed }))))
+    actions.append(@react(:heard(from, :present(Answer {
+      started,
+      promised: first_ballot,
+      missed,
+    }))))
   }
 
   actions
