@@ -286,3 +286,8 @@ test "a node that's back from an outage leaves the deal with a neighbor that won
   work = Work { ..work_of([(:europe, 1s, 3), (:europe, 100s, 3)]), founder: node(0, 2) }
   expect run(setup_with(outages), work, random.new(1)).winners() == [node(1, 0)]
 }
+
+test "staff who skipped a node don't retry at the one that failed to answer" {
+  outages = [cut_off(:node(node(1, 0)), 0s, 1h), cut_off(:node(node(1, 1)), 1100ms, 1500ms)]
+  expect play([(:europe, 1s, 1)], outages).waits == [1s]
+}
