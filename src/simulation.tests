@@ -291,3 +291,25 @@ test "staff who skipped a node don't retry at the one that failed to answer" {
   outages = [cut_off(:node(node(1, 0)), 0s, 1h), cut_off(:node(node(1, 1)), 1100ms, 1500ms)]
   expect play([(:europe, 1s, 1)], outages).waits == [1s]
 }
+
+test "retries go round the nodes that aren't cut off, each in its turn" (is_cut: [Bool; 5]) {
+  first = each(0..5)
+  nodes = List.filled_by(5, turn => node(1, (first + turn) % 5))
+  working = nodes.filter(id => not is_cut[id.index])
+
+  // The leader hears of each retry, but has no neighbor to commit with.
+  neighbors = List.filled_by(4, turn => node(0, (first + 1 + turn) % 5))
+  failed = nodes.filter(id => is_cut[id.index]) + neighbors
+  outages = failed.map(id => cut_off(:node(id), 0s, 1h))
+  layout = Layout { regions: 3, nodes_per_region: 5 }
+  setup = Setup { ..setup_with(outages), layout, ends_at: 9500ms }
+  work = Work { ..work_of([(:europe, 0s, 1)]), founder: node(0, first) }
+  var simulation = Simulation(setup, work, random.new(1)), tried = List<NodeId>()
+  while simulation.advance() {
+    if simulation.agenda.peek()?.event is some(:stimulate(_, :heard(from, :forward(_)))) {
+      tried.push(from)
+    }
+  }
+
+  expect tried == List.filled(10, working).flat_map(round => round).first_items(10)
+}
