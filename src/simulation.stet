@@ -24,7 +24,7 @@ pub data Outcome {
 }
 
 type Event =
-  | submit(id: Int, attempt: Int)
+  | submit(id: Int, turn: Int)  // Staff have tried or skipped `turn` nodes so far.
   | deliver(to: NodeId, ticket: Ticket)
   | discard(Ticket)
   | stimulate(node: NodeId, stimulus: Stimulus)
@@ -110,7 +110,7 @@ fn Simulation.advance(edit self) -> Bool {
   if next.at > @setup.ends_at { return false }
   @now = next.at
   match next.event {
-    :submit(id, attempt) => @submit(id, attempt)
+    :submit(id, turn) => @submit(id, turn)
     :deliver(to, ticket) => @step(to, :deliver(ticket))
     :discard(ticket) => @cluster.discard(ticket)
     :stimulate(node, stimulus) => @stimulate(node, stimulus)
@@ -120,20 +120,21 @@ fn Simulation.advance(edit self) -> Bool {
 }
 
 // Staff try their region's nodes in turn until the edit is confirmed, skipping any that's cut off.
-fn Simulation.submit(edit self, id: Int, attempt: Int) {
+fn Simulation.submit(edit self, id: Int, turn: Int) {
   if @waits[id] is not none { return }
   request = @work.requests[id]
-  @plan(@now + retry_delay(@now - request.made_at), :submit(id, attempt + 1))
-
+  retry_at = @now + retry_delay(@now - request.made_at)
   count = @setup.layout.nodes_per_region
-  for skipped in 0..count {
-    index = (@work.founder.index + attempt + skipped) % count
-    node = NodeId { region: request.entry.region, index }
+  for next in turn..turn + count {
+    node = NodeId { region: request.entry.region, index: (@work.founder.index + next) % count }
     if @setup.network.serves_staff(node, @now) {
-      @stimulate(node, :submitted(request.entry, attempt > 0))
+      @plan(retry_at, :submit(id, next + 1))
+      @stimulate(node, :submitted(request.entry, turn > 0))
       return
     }
   }
+
+  @plan(retry_at, :submit(id, turn + 1))
 }
 
 // A later moment of the same run.
