@@ -46,7 +46,7 @@ and assume that no node forgets its state or forges a message. Most are in src/g
   in the logs of a majority of some region.
 - Every leader but a deal's first was elected by a majority in every region. So none is elected
   without a vote from each region.
-- No edit is in a log twice.
+- No edit is in a log twice, and a leader appends only the edits that it's given, unaltered.
 - A replica acts on what reaches it. A leader adds every edit that it's given, and commits as soon
   as a majority of its own region has answered, with no other region. A node votes for any ballot
   that isn't below its promise, and a candidate wins as soon as it has counted a majority in every
@@ -60,6 +60,7 @@ These hold for each decision of a node's steward, in src/steward.stet:
   node's history, the later commits that the answers to its roll call told of, and the other edits
   that it's waiting on, in the order of their numbers. An edit waits from when it reaches the node
   until the steward is shown that it's committed.
+- It tries only after a majority in every region has answered its roll call.
 - It answers a roll call with its latest ballot, and all the commits that it has and the caller
   lacks.
 - It tries to replace a leader in its own region only if a retry started the roll call, the retried

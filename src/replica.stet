@@ -51,6 +51,9 @@ pub fn Replica.append(edit self, edits: [Edit]) -> Outgoing? {
 
   claim @log.edits == old @log.edits or result?.to == :everyone
 
+  // It makes up no edit, and alters none.
+  claim every entry in @log.edits { (old @log.edits).has(entry) or edits.has(entry) }
+
   if @role is not :leader(_) { return none }
   from = @log.edits.size
   for entry in edits {

@@ -6,7 +6,7 @@ import ./cluster { Input }
 import ./edits { Edit, has_id }
 import ./margin { Policy, Standing }
 import ./messages { Ballot, Mark }
-import ./quorum { NodeId }
+import ./quorum { NodeId, is_majority }
 import ./replica { Replica }
 
 // Well above the slowest round trip between two regions.
@@ -126,6 +126,15 @@ pub fn Steward.react(
       and stimulus is :heard(_, :present(answer))
       and (old self).has_lead(replica, longer(call.missed, answer.missed), standing))
 
+  // It tries only once a majority in every region has answered this very roll call.
+  claim if result is [:take_over(_)]
+      and old @roll_call is some(call)
+      and stimulus is :heard(from, :present(answer)) {
+    answer.started == call.started and every region in 0..replica.layout.regions {
+      is_majority(replica.layout, region, node => node == from or call.present.has(node))
+    }
+  }
+
   // It replaces a leader in its own region only for an overdue edit, and if that leader is silent.
   // The leader is the latest that this node or any answer knows of.
   claim if result is [:take_over(_)]
@@ -160,6 +169,21 @@ pub fn Steward.react(
     }
   }
 
+  // Nobody counts as present without answering.
+  claim if @roll_call is some(call) {
+    every node in call.present {
+      (old @roll_call is some(earlier) and earlier.present.has(node))
+        or (stimulus is :heard(from, :present(answer))
+          and from == node
+          and answer.started == call.started)
+    }
+  }
+
+  // A roll call asks for all the commits that this node lacks.
+  claim every action in result {
+    if action is :send(_, :roll_call(_, committed)) { committed == replica.committed }
+  }
+
   // A node answers a roll call with its promise, and all the commits that the caller lacks.
   claim if stimulus is :heard(from, :roll_call(started, committed)) {
     result is [:send(to, :present(answer))]
@@ -175,6 +199,8 @@ pub fn Steward.react(
   claim confirms_only(result, replica.history())
 
   // An edit waits from when it reaches this node until the node sees it committed.
+  claim @seen.committed
+    == if stimulus is :replica_stepped { replica.committed } else { old @seen.committed }
   claim every id: Int {
     @waiting.has(id)
       == if stimulus is :replica_stepped {
@@ -220,7 +246,7 @@ fn Steward.on_submitted(
 // Passes the edits on, and keeps them in case the leader changes before they're committed.
 fn Steward.take_on(edit self, replica: Replica, edits: [Edit]) -> List<Action> {
   proved require replica.committed <= replica.log.edits.size
-  claim every action in result { action is :step(:append(_)) | :send(_, _) }
+  claim every action in result { action is :step(:append(_)) | :send(_, :forward(_)) }
   claim identical(self, Steward { ..old self, waiting: @waiting })
   claim every id: Int {
     @waiting.has(id)
@@ -242,6 +268,7 @@ fn Steward.take_on(edit self, replica: Replica, edits: [Edit]) -> List<Action> {
 fn Steward.on_replica_stepped(edit self, replica: Replica, now: Duration) -> List<Action> {
   proved require replica.committed <= replica.log.edits.size
   claim starts_no_takeover(result) and confirms_only(result, replica.history())
+  claim every action in result { action is not :send(_, :roll_call(_, _)) }
   claim every id: Int {
     @waiting.has(id)
       == ((old @waiting).has(id) and not has_id(replica.history()[old @seen.committed..], id))
@@ -324,7 +351,10 @@ fn Steward.call_roll_if_ahead(
   retried: Edit?,
   now: Duration,
 ) -> List<Action> {
-  claim every action in result { action is :wake_at(_) | :send(_, _) }
+  claim every action in result {
+    action is :wake_at(_)
+      or (action is :send(_, note) and note == :roll_call(now, replica.committed))
+  }
 
   if replica.role is not :follower or @roll_call is not none or not @seems_ahead(replica) {
     return []
