@@ -172,8 +172,11 @@ fn Replica.on_promise(edit self, from: NodeId, ballot: Ballot, tail: Tail) -> Ou
     panic("a voter holds a log from a later ballot than it promised")
   }
 
-  if not @catch_up(tail) { return none }
-  :candidate(voters) = edit @role else return none
+  if not @catch_up(tail) {
+    panic("a vote leaves out edits that the candidate asked for")
+  }
+
+  :candidate(voters) = edit @role else panic("catching up changed a candidate's role")
   voters.add(from)
   if not @layout.has_wide_quorum(voters) { return none }
 
