@@ -375,8 +375,10 @@ fn Steward.on_present(edit self, replica: Replica, from: NodeId, answer: Answer)
   call.promised = max(call.promised, answer.promised)
   if answer.missed.size > call.missed.size { call.missed = answer.missed }
 
-  // The deal may have come to this region unnoticed, and the edit may have been committed by now.
+  // The deal may have come to this region unnoticed.
   leader = max(replica.promised, call.promised).leader
+
+  // A commit that only the answers have doesn't count, since a failed leader will never send it.
   is_overdue = call.retried is some(entry) and not is_committed(replica, entry)
   seems_gone = is_overdue and not call.present.has(leader)
   if leader.region == replica.id.region and not seems_gone {

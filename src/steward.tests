@@ -246,3 +246,11 @@ test "a missed commit counts once, even if the node is waiting on it or has lear
   expect desk.hear_present(everyone, missed: [1, 2, 4].map(id => edit_from(1, id)))
     == [:take_over(Standing { own: 4, rival: 0 })]
 }
+
+test "a silent neighbor is replaced if it told only other nodes of the overdue edit's commit" {
+  var desk = Desk(node(0, 1))
+  expect desk.submit([1, 2, 3], is_retry: true)
+  missed = [1, 2, 3].map(id => edit_from(0, id))
+  expect desk.hear_present(everyone.filter(id => id != founder), missed: missed)
+    == [:take_over(Standing { own: 3, rival: 0 })]
+}
