@@ -3,11 +3,23 @@
 ## Open questions
 - **Does the margin also apply when a leader fails?** SPEC.md says that a region tries only after
   leading by the margin, and gives no exception, so there is none here, even for the failed leader's
-  own region. If no region leads, edits wait until one does or the leader is back.
+  own region. If no region leads, edits wait until one does or the leader is back. With
+  `--deals 1 --outage asia-1 8h 25h`, one failed node keeps staff waiting for over three hours. The
+  alternative is to let the leader's own region replace it without a lead.
 - **What are "recent edits", and who has to be led?** Here they're the last few edits of the deal
   that a node knows of: the committed ones, and then those that it's still waiting on. Without the
   waiting ones, nobody could ever replace a failed leader. A region has to lead every other region
-  by the margin, and not just the one that has the deal.
+  by the margin, and not just the one that has the deal. Age doesn't matter, so with
+  `--deals 1 --outage europe 8h 22h`, Europe takes the deal at 22:00 on its backlog, five hours after
+  it closed. The alternative is to count only the edits that were made last.
+- **Does a region block a takeover that it has already voted for?** Here it doesn't. With
+  `--deals 1 --outage asia 42995600ms 14h --outage americas 12h 18h`, Europe wins at 14:00, when the
+  Americas have been unreachable for two hours. No edit is lost by that. The alternative is for votes
+  to expire, which would put that takeover off until 18:00.
+- **Should an office's edits commit in the order that it made them?** Here each is retried by
+  itself, so after an outage an older price can follow a newer one. With
+  `--deals 1 --margin 7 --outage europe 8h 15h`, Europe's newest price of $920 is followed by two
+  older ones. The alternative is to hold each edit until the office's previous one is confirmed.
 
 ## Rules that must always hold
 1. Every office sees the same history of a deal: each log position has one value, for good.
@@ -32,9 +44,10 @@
   lead is gone by the end of the check. Once it has asked for votes, it goes on until it wins or
   meets a higher ballot.
 - If two takeovers tie, the deal ends up in the later region of Asia, Europe and the Americas.
-- A leader is replaced from its own region only if a retried edit is still unconfirmed at the end of
-  the check, and the leader hasn't answered. That also protects a neighbor that asked for votes, or
-  won them, during the check.
+- A leader is replaced from its own region only if, at the end of the check, the node still hasn't
+  seen the retried edit committed, and the leader hasn't answered. That also protects a neighbor
+  that asked for votes, or won them, during the check or while the node was cut off. Lost messages
+  can still make a working leader look gone.
 - Edits commit in the order that they reach the leader, which may not be the order they were made.
   A takeover may also commit edits that its predecessor had only begun to.
 - Staff retry an unconfirmed edit at their region's next node after a second. Retries slow to a

@@ -30,8 +30,15 @@ waited. Lines with a star are takeovers:
     1  08:04:45.224  americas-2                      * takes over after 208.0 ms, with 20 edits recovered
     1  08:27:09.268  americas-2        21   95.0 ms  europe allows 45 days to pay
 
-Only memory limits a run's size. Each deal is simulated whole, at about 1 KB an edit, and a deal with
-900,000 edits takes about 15 seconds.
+Each deal is simulated whole, at about 1 KB an edit, and a deal with 900,000 edits takes about 15
+seconds. A run that doesn't fit in memory stops with exit code 102. Three things cost much more:
+
+- A long outage, since each waiting edit is retried every minute. With Asia cut off for 8 days, a
+  deal of 2,560 edits takes about 10 seconds and 200 MB.
+- Hundreds of nodes, since time grows with up to the cube of their number. `--nodes 400` takes about
+  5 seconds.
+- A huge window, which is counted again for each edit from abroad. One that holds all of a deal's
+  60,000 edits takes about 8 seconds.
 
 ## What's proved
 
@@ -84,6 +91,8 @@ run's record, before it's put into words.
 - That anything gets done from end to end: that a region with a lead does try, that takeovers
   finish, and that every edit gets in and is confirmed once the network works again.
 - That a blocked takeover leaves the present leader working, and names the silent regions.
+- That a roll call's answers add up to what a majority of any region knew when it began. The proofs
+  cover what each node answers, and what the caller does with the answers that it gets.
 - That an edit keeps its contents on the way to the leader. The proofs about confirming it know it
   only by its number, and that numbers follow the order of making is tested too.
 - That the simulator gives each steward its own replica and the chosen policy, and shows it each

@@ -1,6 +1,6 @@
 // The rules by which one node looks after one deal: where edits go, when to ask again, and when to
 // take the deal over. A steward reads its node's replica and returns what should be done, so no
-// mistake here can corrupt a log. Times are measured from the start of the run.
+// mistake here can make two histories differ. Times are measured from the start of the run.
 import sorted { SortedMap }
 import ./cluster { Input }
 import ./edits { Edit, has_id }
