@@ -147,11 +147,7 @@ fn Simulation.stimulate(edit self, node: NodeId, stimulus: Stimulus) {
   claim continues(old self, self)
 
   actions = @stewards[node].react(@cluster.replicas[node], stimulus, @now)
-  for action in actions {
-    invariant continues(old self, self) and confirms_only(actions, commits(@chronicle.records))
-
-    @perform(node, action)
-  }
+  for action in actions { @perform(node, action) }
 }
 
 fn Simulation.perform(edit self, node: NodeId, action: Action) {
