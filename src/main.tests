@@ -317,3 +317,31 @@ test "the whole report of a failed leader with no neighbor" with scenarios {
     expected,
   )
 }
+
+// What a deal's history says of the edit at each position, from 1.
+fn edits_by_position(output: Str) -> Map<Int, Text> {
+  var edits = Map<Int, Text>()
+  for line in output.lines() {
+    if line.starts_with("  1 ") and line.words().get(3)?.to_int() is some(position) {
+      edits[position] = line.split_text("  ").last() else panic("an empty line")
+    }
+  }
+
+  edits
+}
+
+test "an office's latest price is still its last after an outage" with scenarios {
+  with_tool(() => {
+    edits = edits_by_position(output_of("--deals 1 --margin 7 --outage europe 8h 15h"))
+    expect List.filled_by(8, index => edits[15 + index]) == [
+      "europe prices it at $815 a tonne",
+      "europe books shipping for week 25",
+      "europe allows 60 days to pay",
+      "europe sets the order to 500 tonnes",
+      "europe prices it at $970 a tonne",
+      "europe prices it at $855 a tonne",
+      "europe allows 45 days to pay",
+      "europe prices it at $920 a tonne",
+    ]
+  })
+}
