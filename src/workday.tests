@@ -140,3 +140,27 @@ test "on a day of outages and lost messages, every edit gets in exactly once" (s
   expect_lawful_takeovers(setup, work, outcome)
   expect_true_endings(outcome)
 }
+
+// Outages and losses may last to the end here, so some edits never get in.
+test "whatever the network does, a history has each office's first edits, in order" (seed: Int) {
+  var rng = random.new(seed)
+  layout = Layout { regions: 3, nodes_per_region: rng.between(1, 5) }
+  work = plan(Habits { days: 1, edits_per_shift: 4, strays: 20, rushes_per_day: 3 }, 0, edit rng)
+  outages = outages_during(work, layout, edit rng)
+  setup = Setup {
+    layout,
+    policy: Policy { window: 6, margin: rng.between(1, 7) },
+    network: Network { loss: [0, 5, 40][rng.below(3)], duplicates: 20, outages },
+    ends_at: work.requests[rng.below(work.requests.size)].made_at + 1500ms,
+  }
+
+  history = simulation.run(setup, work, rng).timeline.filter_map(record => {
+    if record.happening is :committed(_, entry) { entry } else { none }
+  })
+
+  made = work.requests.map(request => request.entry)
+  for region in 0..layout.regions {
+    committed = history.filter(entry => entry.region == region)
+    expect committed == made.filter(entry => entry.region == region).first_items(committed.size)
+  }
+}
