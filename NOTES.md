@@ -16,10 +16,6 @@
   `--deals 1 --outage asia 42995600ms 14h --outage americas 12h 18h`, Europe wins at 14:00, when the
   Americas have been unreachable for two hours. No edit is lost by that. The alternative is for votes
   to expire, which would put that takeover off until 18:00.
-- **Should an office's edits commit in the order that it made them?** Here each is retried by
-  itself, so after an outage an older price can follow a newer one. With
-  `--deals 1 --margin 7 --outage europe 8h 15h`, Europe's newest price of $920 is followed by two
-  older ones. The alternative is to hold each edit until the office's previous one is confirmed.
 
 ## Rules that must always hold
 1. Every office sees the same history of a deal: each log position has one value, for good.
@@ -31,6 +27,8 @@
 5. A region tries to take a deal only when it leads the recent edits by the margin.
 6. No edit is in a history twice, however often it's sent, and once the network works, every edit
    gets in.
+7. In every history, each office's edits are in the order that it made them, with none skipped,
+   whatever the network does.
 
 ## Other rules
 - A deal starts with a leader in Asia, which takes no vote. Deals take turns among Asia's nodes.
@@ -48,8 +46,10 @@
   seen the retried edit committed, and the leader hasn't answered. That also protects a neighbor
   that asked for votes, or won them, during the check or while the node was cut off. Lost messages
   can still make a working leader look gone.
-- Edits commit in the order that they reach the leader, which may not be the order they were made.
-  A takeover may also commit edits that its predecessor had only begun to.
+- An edit that's stuck holds up only its own office's later edits to that deal. Those that have
+  reached the leader get in as soon as it does. Between offices, edits commit as they reach the
+  leader. A takeover may also commit edits that its predecessor had only begun to.
+- Edits that an office makes at one instant, as in a rush, are in the order that it submits them.
 - Staff retry an unconfirmed edit at their region's next node after a second. Retries slow to a
   tenth of the time waited so far, and at most a minute apart.
 - A wait runs from when an edit is made until a node in its region confirms it.

@@ -7,7 +7,12 @@ pub type Change =
   | shipping(week: Int)
 
 // A deal's edits are numbered in the order that they were made. One that's sent again keeps its id.
-pub data Edit { id: Int, region: Size, change: Change }
+pub data Edit {
+  id: Int,
+  region: Size,
+  previous: Int?,  // The id of the last edit that its office made to the deal before it.
+  change: Change,
+}
 
 pub type Log {
   pub readonly edits: List<Edit> = [],
@@ -29,6 +34,15 @@ pub spec fn has_id(edits: [Edit], id: Int) -> Bool {
   any entry in edits { entry.id == id }
 }
 
+pub spec fn may_follow(edits: [Edit], entry: Edit) -> Bool {
+  entry.previous is not some(id) or has_id(edits, id)
+}
+
+// Each edit comes after the one that its office made before it.
+pub spec fn is_in_order(edits: [Edit]) -> Bool {
+  every at, entry in edits { may_follow(edits[..at], entry) }
+}
+
 pub fn Log.new() -> Log { Log {} }
 
 pub fn Log.find(self, id: Int) -> Size? {
@@ -37,6 +51,13 @@ pub fn Log.find(self, id: Int) -> Size? {
 
   position = try @positions.get(id)
   if position < @edits.size and @edits[position].id == id { position } else { none }
+}
+
+// Whether the log lacks this edit, but has the one that its office made before it.
+pub fn Log.is_ready_for(self, entry: Edit) -> Bool {
+  claim result == (not has_id(@edits, entry.id) and may_follow(@edits, entry))
+
+  @find(entry.id) is none and (entry.previous is not some(id) or @find(id) is not none)
 }
 
 pub fn Log.push(edit self, entry: Edit) {

@@ -1,7 +1,7 @@
 type SmallId = Int where 0 <= it <= 4
 type Step = push(SmallId) | replace_from(u8, List<SmallId>)
 
-fn numbered(id: Int) -> Edit { Edit { id, region: 0, change: :price(id) } }
+fn numbered(id: Int) -> Edit { Edit { id, region: 0, previous: none, change: :price(id) } }
 
 test "a log finds the same edits as a search of a plain list" (steps: List<Step>) {
   var log = Log(), model = List<Edit>()

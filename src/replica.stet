@@ -1,6 +1,6 @@
 // The rules by which one node keeps one deal's log. They keep the log safe whenever they're called,
 // and have no clock. Each step returns the message to send, if there's one.
-import ./edits { Edit, Log, has_id, has_no_repeats }
+import ./edits { Edit, Log, has_id, has_no_repeats, may_follow }
 import ./messages { Ballot, Mark, Message, Outgoing, Tail }
 import ./moves
 import ./quorum { Layout, NodeId, is_majority, is_wide_quorum }
@@ -38,14 +38,25 @@ pub fn Replica.history(self) -> [Edit] { @log.edits[..@committed] }
 
 pub fn Replica.mark(self) -> Mark { Mark { ballot: @accepted, length: @log.edits.size } }
 
-// A leader adds those of the edits that its log doesn't have yet.
+// A leader adds those of the edits that its log doesn't have yet, but none ahead of an earlier edit
+// from the same office.
 pub fn Replica.append(edit self, edits: [Edit]) -> Outgoing? {
   claim moves.is_same_node(old self, self)
   claim moves.waits(old self, self) or moves.appends(old self, self)
   claim if result is some(sent) { moves.describes(self, sent.message) }
 
-  // A leader turns no edit away, and tells everyone of any that's new.
+  // A leader turns no edit away once its turn has come, and tells everyone of any that's new.
   claim if @role is :leader(_) {
+    every entry in edits {
+      if may_follow(old @log.edits, entry) { has_id(@log.edits, entry.id) }
+    }
+  }
+
+  // A run of edits that's in order gets in all at once.
+  claim if @role is :leader(_)
+      and (every at, entry in edits {
+        may_follow(old @log.edits, entry) or may_follow(edits[..at], entry)
+      }) {
     every entry in edits { has_id(@log.edits, entry.id) }
   }
 
@@ -57,7 +68,7 @@ pub fn Replica.append(edit self, edits: [Edit]) -> Outgoing? {
   if @role is not :leader(_) { return none }
   from = @log.edits.size
   for entry in edits {
-    if @log.find(entry.id) is none { @log.push(entry) }
+    if @log.is_ready_for(entry) { @log.push(entry) }
   }
 
   if @log.edits.size == from { return none }

@@ -129,3 +129,12 @@ test "a tie goes to the later region, whatever the nodes' numbers" {
   bench.spread(later, request, everyone)
   expect bench.leaders() == [later]
 }
+
+test "a leader appends no edit ahead of its office's previous one, and holds up no other office" {
+  var leader = Replica(node(0, 0), three_by_three, node(0, 0))
+  (first, second) = (edit_from(1, 1), edit_from(1, 2, previous: 1))
+  expect leader.append([second]) is none
+  _ = leader.append([second, edit_from(2, 3)])
+  _ = leader.append([first, second])
+  expect ids(leader.log.edits) == [3, 1, 2]
+}

@@ -10,7 +10,8 @@ fn work_of(bursts: [(Office, Duration, Int)]) -> Work {
   var requests = List<Request>()
   for (office, made_at, count) in bursts {
     for _ in 0..count {
-      requests.push(Request { entry: edit_from(office.region(), requests.size), made_at })
+      previous = requests.find_last_where(request => request.entry.region == office.region())
+      requests.push(Request { entry: edit_from(office.region(), requests.size, previous), made_at })
     }
   }
 
@@ -312,4 +313,15 @@ test "retries go round the nodes that aren't cut off, each in its turn" (is_cut:
   }
 
   expect tried == List.filled(10, working).flat_map(round => round).first_items(10)
+}
+
+test "a stuck edit holds up only its own office's later ones, which get in as soon as it does" {
+  bursts = [(Office.europe, 1s, 1), (Office.europe, 1300ms, 1), (Office.americas, 1400ms, 1)]
+  outcome = play(bursts, [cut_off(:region(:europe), 0s, 1200ms)])
+  expect outcome.timeline.filter_map(record => {
+    if record.happening is :committed(_, entry) { entry.id } else { none }
+  }) == [2, 0, 1]
+
+  expect outcome.waited(2, 200ms, 225ms) and outcome.waited(0, 1160ms, 1185ms)
+  expect outcome.waited(1, 860ms, 885ms)
 }

@@ -262,7 +262,16 @@ fn Steward.take_on(edit self, replica: Replica, edits: [Edit]) -> List<Action> {
     _ = @waiting.put(entry.id, entry)
   }
 
-  pass_on(replica, open)
+  released = @held_behind(replica, open)
+  pass_on(replica, open + released)
+}
+
+// An edit that reaches the leader ahead of its office's previous one stays waiting. When the log is
+// about to grow, these are the edits whose turn may come.
+fn Steward.held_behind(self, replica: Replica, arrived: [Edit]) -> List<Edit> {
+  if replica.role is not :leader(_) { return [] }
+  first = arrived.first_where(entry => replica.log.is_ready_for(entry)) else return []
+  @waiting.iter().greater_than(first.id).map((_, entry) => entry)
 }
 
 fn Steward.on_replica_stepped(edit self, replica: Replica, now: Duration) -> List<Action> {

@@ -31,9 +31,10 @@ pub fn plan(habits: Habits, founder_index: Size, edit rng: random.Rng) -> Work {
   }
 
   visits.sort_by(visit => visit.at)
-  var requests = List<Request>()
+  var requests = List<Request>(), latest = Map<Office, Int>()
   for id, visit in visits {
-    entry = Edit { id, region: visit.office.region(), change: any_change(edit rng) }
+    previous = latest.put(visit.office, id)
+    entry = Edit { id, region: visit.office.region(), previous, change: any_change(edit rng) }
     requests.push(Request { entry, made_at: visit.at })
   }
 
