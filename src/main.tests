@@ -70,12 +70,14 @@ test "a run ends an hour after its last day" {
   expect Options { days: 3, outages: [], summary: false }.setup().ends_at == 73h
 }
 
-// How many edits a run made, and how many of them went unanswered.
-fn totals(arguments: Str) -> Text {
-  output = output_of(arguments)
+// The words of the summary's row for all edits.
+fn overall_waits(output: Str) -> List<Text> {
   line = output.lines().first_where(each => each.starts_with("all ")) else panic("no totals")
-  line.words().list()[1..3].join(" ")
+  line.words().map(word => "{word}")
 }
+
+// How many edits a run made, and how many of them went unanswered.
+fn totals(arguments: Str) -> Text { overall_waits(output_of(arguments))[1..3].join(" ") }
 
 test "losing every message stops every edit, and repeating every message stops none"
     with scenarios {
@@ -343,5 +345,23 @@ test "an office's latest price is still its last after an outage" with scenarios
       "europe allows 45 days to pay",
       "europe prices it at $920 a tonne",
     ]
+  })
+}
+
+test "when the leader fails, another node in Asia leads, and nobody waits long" with scenarios {
+  arguments = each(
+    "--deals 1 --outage asia-1 8h 25h",
+    "--deals 1 --edits 1 --strays 0 --rushes 0 --outage asia-1 8h 26h",
+  )
+
+  with_tool(() => {
+    output = output_of(arguments)
+    expect overall_waits(output) is [_, _, "0", .., longest, unit]
+      and (unit == "ms" or (unit == "s" and longest.to_float() is some(seconds) and seconds < 10.0))
+
+    expect output.lines().filter(line => line.contains("*")) is [attempt, win, ..]
+      and attempt.ends_with("* tries to replace asia-1, which doesn't answer")
+      and win.contains("* takes over after")
+      and win.words().get(2) is some("asia-2" | "asia-3")
   })
 }
