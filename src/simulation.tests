@@ -325,3 +325,34 @@ test "a stuck edit holds up only its own office's later ones, which get in as so
   expect outcome.waited(2, 200ms, 225ms) and outcome.waited(0, 1160ms, 1185ms)
   expect outcome.waited(1, 860ms, 885ms)
 }
+
+// Outages of a node that leads or wants to, from about when it acts, do the most harm.
+fn aimed_outage(calm: Outcome, layout: Layout, edit rng: random.Rng) -> Outage {
+  takeovers = calm.timeline.filter(record => record.happening is not :committed(_, _))
+  records = if takeovers.is_empty() or rng.chance(0.4) { calm.timeline } else { takeovers }
+  target = records[rng.below(records.size)]
+  nodes = layout.nodes()
+  victim = if rng.chance(0.8) { target.node } else { nodes[rng.below(nodes.size)] }
+  from = target.at + rng.between(-50, 200) * [10us, 1ms, 10ms][rng.below(3)]
+  cut_off(:node(victim), from, from + rng.between(1, 300) * [1ms, 10ms, 5s, 1h][rng.below(4)])
+}
+
+test "with one node cut off once, every edit is confirmed within ten seconds" (seed: Int) {
+  var rng = random.new(seed), made_at = 1s
+  bursts = List.filled_by(8, _ => {
+    made_at += rng.below(100) * [1ms, 20ms, 4s][rng.below(3)]
+    (Office.all[rng.below(3)], made_at, rng.between(1, 5))
+  })
+
+  layout = Layout { regions: 3, nodes_per_region: [3, 3, 4, 5, 14][rng.below(5)] }
+  policy = Policy { window: rng.between(1, 6), margin: rng.between(1, 4) }
+  setup = Setup { ..setup_with([]), layout, policy }
+  work = Work { ..work_of(bursts), founder: node(0, rng.below(layout.nodes_per_region)) }
+  network_rng = random.new(seed)
+  calm = run(setup, work, network_rng)
+  for _ in 0..10 {
+    network = Network { outages: [aimed_outage(calm, layout, edit rng)] }
+    outcome = run(Setup { ..setup, network }, work, network_rng)
+    expect outcome.waits.all(wait => wait is some(took) and took <= 10s)
+  }
+}
