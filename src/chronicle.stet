@@ -1,12 +1,12 @@
 // The record of one deal's commits and takeovers, from which its history is printed.
 import ./edits { Edit, has_id }
-import ./margin { Standing }
+import ./margin { Grounds }
 import ./quorum { NodeId }
 import ./replica { Replica }
 
 pub type Happening =
   | committed(position: Size, entry: Edit)
-  | tried(Standing)
+  | tried(Grounds)
   | won(recovered: Size, took: Duration)
   | lost(to: NodeId)
   | blocked(silent_regions: List<Size>)
@@ -83,11 +83,11 @@ pub fn Chronicle.into_records(take self) -> List<Record> {
   take @records
 }
 
-pub fn Chronicle.note_attempt(edit self, node: NodeId, standing: Standing, now: Duration) {
-  claim @records == old @records + [Record { at: now, node, happening: :tried(standing) }]
+pub fn Chronicle.note_attempt(edit self, node: NodeId, grounds: Grounds, now: Duration) {
+  claim @records == old @records + [Record { at: now, node, happening: :tried(grounds) }]
   claim commits(@records) == commits(old @records)
 
-  @records.push(Record { at: now, node, happening: :tried(standing) })
+  @records.push(Record { at: now, node, happening: :tried(grounds) })
   @campaign_starts[node] = now
 }
 

@@ -1,11 +1,14 @@
 // When a takeover is worth its delay: a region has to lead the deal's recent edits by a margin.
 import ./edits { Edit }
-import ./quorum { Count, Layout }
+import ./quorum { Count, Layout, NodeId }
 
 pub data Policy { window: Count, margin: Count }
 
 // How many of the recent edits came from one region, and from the busiest of the others.
 pub data Standing { own: Size, rival: Size }
+
+// Why a node tries for a deal. The region that has it needs no lead to replace a silent leader.
+pub type Grounds = lead(Standing) | silent_leader(NodeId)
 
 // The last `window` edits of the history followed by those that are waiting to join it.
 pub fn Policy.recent(self, history: [Edit], waiting: [Edit]) -> List<Edit> {

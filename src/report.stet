@@ -53,8 +53,9 @@ fn fold_repeats(timeline: [Record]) -> List<(Record, Int)> {
 fn describe(happening: Happening) -> Text {
   match happening {
     :committed(_, entry) => describe_edit(entry)
-    :tried(standing) =>
+    :tried(:lead(standing)) =>
       "* tries a takeover, leading recent edits {standing.own} to {standing.rival}"
+    :tried(:silent_leader(leader)) => "* tries to replace {node_name(leader)}, which doesn't answer"
     :won(recovered, took) => {
       "* takes over after {span(took)}, with {recovered.with_noun("edit", "edits")} recovered"
     }

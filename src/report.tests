@@ -20,7 +20,7 @@ fn sample_outcome() -> Outcome {
       Record { at: 9h + 82ms, node: node(0, 0), happening: :committed(1, edit_from(1, 1)) },
       Record { at: 10h, node: node(1, 0), happening: :blocked([0, 2]) },
       Record { at: 10h + 1s, node: node(1, 1), happening: :blocked([0, 2]) },
-      Record { at: 18h, node: node(1, 0), happening: :tried(Standing { own: 2, rival: 1 }) },
+      Record { at: 18h, node: node(1, 0), happening: :tried(:lead(Standing { own: 2, rival: 1 })) },
       Record { at: 18h + 170ms, node: node(1, 0), happening: :won(2, 170ms) },
       Record { at: 18h + 61s, node: node(1, 0), happening: :committed(2, edit_from(1, 2)) },
     ],
@@ -83,6 +83,9 @@ test "an edit that's committed but never confirmed has a position and no wait" {
     == "  1  09:00:00.082  asia-1           2  unanswered  europe prices it at $1 a tonne"
 }
 
+expect describe(:tried(:silent_leader(node(0, 0))))
+  == "* tries to replace asia-1, which doesn't answer"
+
 expect describe(:lost(node(2, 1))) == "* gives way to americas-2"
 
 test describe_change {
@@ -111,7 +114,7 @@ test "the median, 95% and longest waits are found in any order, and leave out th
 }
 
 test "the summary counts how each takeover ended" {
-  var happenings = List.filled(6, Happening.tried(Standing { own: 3, rival: 0 }))
+  var happenings = List.filled(6, Happening.tried(:lead(Standing { own: 3, rival: 0 })))
   happenings.extend([:won(0, 200ms), :won(0, 300ms), :won(0, 100ms)])
   happenings.grow_by(2, :lost(node(2, 0)))
   timeline = happenings.map(happening => Record { at: 1h, node: node(1, 0), happening })

@@ -175,8 +175,8 @@ fn Simulation.perform(edit self, node: NodeId, action: Action) {
       }
     }
     :wake_at(at) => @plan(at, :stimulate(node, :woken))
-    :take_over(standing) => {
-      @chronicle.note_attempt(node, standing, @now)
+    :take_over(grounds) => {
+      @chronicle.note_attempt(node, grounds, @now)
       @step(node, :campaign)
     }
     :give_up(regions) => @chronicle.note_blocked(node, regions, @now)

@@ -1,4 +1,4 @@
-import ./margin { Standing }
+import ./margin { Grounds, Standing }
 import ./network { Outage, Place }
 import ./offices { Office }
 import ./samples { edit_from, node, three_by_three }
@@ -43,7 +43,7 @@ test "an office waits for a distant leader until it has earned the deal" {
   expect outcome.waited(0, 2ms, 4ms) and outcome.waited(3, 160ms, 185ms)
   expect outcome.winners() == [node(1, 0)]
   expect outcome.timeline.first_where(record => record.happening is :tried(_)) is some(attempt)
-    and attempt.happening == :tried(Standing { own: 4, rival: 1 })
+    and attempt.happening == :tried(:lead(Standing { own: 4, rival: 1 }))
     and attempt.at > 3s
   expect outcome.waited(5, 2ms, 4ms)
 }
@@ -85,11 +85,60 @@ test "a leader's region that's cut off keeps the deal, and others wait for it to
   expect outcome.timeline.all(record => record.happening is not :tried(_) or record.at > 101s)
 }
 
-test "a failed leader is replaced once a region leads by the margin, and not before" {
-  office = each(Office.asia, :europe)
-  outcome = play([(office, 1s, 2), (office, 5s, 1)], [cut_off(:node(node(0, 0)), 0s, 1h)])
-  expect outcome.winners() is [winner] and winner.region == office.region()
-  expect outcome.waited(0, 4s, 7s) and outcome.waited(2, 0s, 3s)
+fn Outcome.attempts(self) -> List<(Size, Grounds)> {
+  @timeline.filter_map(record => {
+    if record.happening is :tried(grounds) { (record.node.region, grounds) } else { none }
+  })
+}
+
+test "a failed leader's region replaces it for one overdue edit from any office, at any margin" {
+  policy = Policy { window: 6, margin: each(2, 7) }
+  setup = Setup { ..setup_with([cut_off(:node(node(0, 0)), 0s, 1h)]), policy }
+  outcome = run(setup, work_of([(each(Office.all), 1s, 1)]), random.new(1))
+  expect outcome.attempts() == [(0, :silent_leader(node(0, 0)))] and outcome.winners().size == 1
+  expect outcome.waited(0, 1400ms, 1800ms)
+}
+
+test "another region takes a failed leader's deal only on a lead" {
+  outcome = play([(:europe, 1s, 3)], [cut_off(:node(node(0, 0)), 0s, 1h)])
+  expect outcome.attempts() == [(1, :lead(Standing { own: 3, rival: 0 }))]
+}
+
+test "a leader that fails before another region hears of its commit is replaced" {
+  outcome = play([(:europe, 1s, 1)], [cut_off(:node(node(0, 0)), 1120ms, 1h)])
+  expect outcome.timeline.map(record => record.happening)
+    is [:committed(_, _), :tried(:silent_leader(_)), :won(1, _)]
+  expect outcome.waited(0, 1s, 2s)
+}
+
+test "a node that fails after asking for votes is replaced, even if only its neighbors heard" {
+  asked_at = play([(:europe, 1s, 3)]).timeline[3].at
+  outage = cut_off(:node(node(1, 0)), asked_at + each(5ms, 60ms, 100ms), 1h)
+  outcome = play([(:europe, 1s, 3), (each(Office.all), 5s, 1), (:asia, 9s, 1)], [outage])
+  expect outcome.attempts() is [(1, :lead(_)), second] and second == (1, :silent_leader(node(1, 0)))
+  expect outcome.waited(3, 0s, 3s) and outcome.waited(4, 0s, 3s)
+}
+
+test "a candidate that's back from a long outage asks again within a second of an edit" {
+  // Nothing is overdue during the outage, since the Americas' edits are confirmed before it.
+  bursts = [(Office.europe, 0s, 3), (Office.americas, 1s, 5), (each(Office.all), 30m, 1)]
+  attempt = play(bursts).timeline.last_where(record => record.happening is :tried(_))
+    else panic("nobody tried")
+  outcome = play(bursts, [cut_off(:node(node(2, 0)), attempt.at + 150ms, 30m)])
+  expect outcome.winners() == [node(1, 0), node(2, 0)] and outcome.waited(8, 1s, 1500ms)
+}
+
+test "a replacement is blocked while another region is unreachable" {
+  outages = [cut_off(:node(node(0, 0)), 0s, 1h), cut_off(:region(:americas), 0s, 4500ms)]
+  outcome = play([(each(Office.asia, :europe), 1s, 1)], outages)
+  expect outcome.timeline[0].happening == :blocked([2]) and outcome.timeline[0].node.region == 0
+  expect outcome.attempts() == [(0, :silent_leader(node(0, 0)))] and outcome.waited(0, 4s, 5s)
+}
+
+test "a failed leader is replaced even if one of its neighbors has failed too" {
+  outages = [0, each(1..5)].map(index => cut_off(:node(node(0, index)), 0s, 1h))
+  setup = Setup { ..setup_with(outages), layout: Layout { regions: 3, nodes_per_region: 5 } }
+  expect run(setup, work_of([(:europe, 1s, 1)]), random.new(1)).waited(0, 1s, 3s)
 }
 
 test "a region that fails during the vote holds the takeover up until it's back" {
@@ -130,13 +179,30 @@ test "staff skip a node that's cut off, and can't submit while all of theirs are
   expect play([(:europe, 1s, 1)], outages).waited(0, 4160ms, 4185ms)
 }
 
-// The node's region made an edit at least a second ago, which the node hasn't seen committed.
-fn Simulation.has_overdue_edit(self, member: Replica) -> Bool {
+// An edit is at least a second old, and the node hasn't seen it committed. If it's from abroad,
+// some node there still lacked it a second ago, which is as long as a roll call lasts.
+fn Simulation.has_overdue_edit(self, member: Replica, known_at_home: Map<Int, Duration>) -> Bool {
   @work.requests.any(request => {
-    request.entry.region == member.id.region
-      and request.made_at + 1s <= @now
-      and not member.history().has(request.entry)
+    request.made_at + 1s <= @now
+      and if request.entry.region == member.id.region {
+        not member.history().has(request.entry)
+      } else {
+        known_at_home.get(request.entry.id) is not some(since) or @now <= since + 1s
+      }
   })
+}
+
+// Notes when every node of an edit's own region first had it in its history.
+fn Simulation.note_known_at_home(self, edit known_at_home: Map<Int, Duration>) {
+  for region in 0..3 {
+    members = List.filled_by(3, index => node(region, index))
+    slowest = members.sorted_by(id => @cluster.replicas[id].committed)[0]
+    for entry in @cluster.replicas[slowest].history() {
+      if entry.region == region and not known_at_home.has(entry.id) {
+        known_at_home[entry.id] = @now
+      }
+    }
+  }
 }
 
 // The latest leader is another node of this region, and has been within reach for a second.
@@ -151,7 +217,12 @@ fn Simulation.has_working_neighbor(self, id: NodeId) -> Bool {
 }
 
 // Holds a line that was just recorded against the replicas. `before` is its node a moment ago.
-fn Simulation.expect_true(self, record: Record, before: Replica) {
+fn Simulation.expect_true(
+  self,
+  record: Record,
+  before: Replica,
+  known_at_home: Map<Int, Duration>,
+) {
   replicas = @cluster.replicas
   member = replicas[record.node]
   expect record.at == @now
@@ -164,9 +235,17 @@ fn Simulation.expect_true(self, record: Record, before: Replica) {
 
       expect holders >= 2
     }
-    :tried(_) => {
+    :tried(grounds) => {
       expect before.role is :follower and member.role is :candidate(_)
-      expect before.promised.leader.region != member.id.region or @has_overdue_edit(before)
+      if grounds is :silent_leader(leader) {
+        expect leader.region == member.id.region and @has_overdue_edit(before, known_at_home)
+      } else {
+        // The node itself, or one that answered it, knows that the deal is abroad.
+        expect before.promised.leader.region != member.id.region or replicas.any((_, other) => {
+          other.promised > before.promised and other.promised.leader.region != member.id.region
+        })
+      }
+
       expect @setup.network.loss > 0 or not @has_working_neighbor(member.id)
     }
     :won(recovered, _) => {
@@ -204,21 +283,22 @@ fn Simulation.best_score(self, region: Size, history: [Edit]) -> Size {
 
 fn expect_true_history(network: Network, work: Work, rng: random.Rng) {
   var simulation = Simulation(Setup { ..setup_with([]), network }, work, rng)
-  var common = List<(Duration, List<Edit>)>()
+  var common = List<(Duration, List<Edit>)>(), known_at_home = Map<Int, Duration>()
   loop {
     before = simulation.cluster.replicas
     written = simulation.chronicle.records.size
     if not simulation.advance() { break }
     for record in simulation.chronicle.records[written..] {
-      simulation.expect_true(record, before[record.node])
+      simulation.expect_true(record, before[record.node], known_at_home)
 
       // No attempt overlooks what was commonly known before its roll call began.
-      if record.happening is :tried(standing)
+      if record.happening is :tried(:lead(standing))
           and common.last_where(((since, _)) => since + 1s < record.at) is some((_, history)) {
         expect standing.own <= simulation.best_score(record.node.region, history)
       }
     }
 
+    simulation.note_known_at_home(edit known_at_home)
     latest = simulation.common_history()
     if common.last()?.1 != latest { common.push((simulation.now, latest)) }
   }

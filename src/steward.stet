@@ -4,7 +4,7 @@
 import sorted { SortedMap }
 import ./cluster { Input }
 import ./edits { Edit, has_id }
-import ./margin { Policy, Standing }
+import ./margin { Grounds, Policy, Standing }
 import ./messages { Ballot, Mark }
 import ./quorum { NodeId, is_majority }
 import ./replica { Replica }
@@ -15,14 +15,25 @@ pub const timeout = 1s
 // What stewards say to each other.
 pub type Note =
   | forward(List<Edit>)
-  | roll_call(started: Duration, committed: Size)  // with the length of the caller's history
+  | overdue(retry: Retry, promised: Ballot)  // to a neighbor of that ballot's leader
+  | roll_call(Question)
   | present(Answer)
+
+// The id of an edit that staff have had to submit again, and the node where they did.
+pub data Retry { id: Int, node: NodeId }
+
+pub data Question {
+  started: Duration,
+  committed: Size,  // The length of the caller's history.
+  retry: Retry?,
+}
 
 // The caller may have been cut off for hours, so an answer says what has happened without it.
 pub data Answer {
   started: Duration,
   promised: Ballot,
-  missed: List<Edit>,  // The sender's history, from where the caller's ended.
+  missed: List<Edit>,      // The sender's history, from where the caller's ended.
+  has_retried_edit: Bool,  // Whether the edit in question is in the sender's history.
 }
 
 pub type Stimulus =
@@ -36,17 +47,37 @@ pub type Action =
   | send(to: NodeId, note: Note)
   | confirm(Edit)  // tell the staff that it's committed
   | wake_at(Duration)
-  | take_over(Standing)                  // have the replica campaign
+  | take_over(Grounds)                   // have the replica campaign
   | give_up(silent_regions: List<Size>)  // a takeover is blocked
 
 // Votes depose the leader even if there are too few of them to elect another. So before a node asks
 // for any, it checks that enough nodes answer. A blocked takeover then leaves the leader working.
 data RollCall {
   started: Duration,
-  retried: Edit?,  // The edit whose retry started it, if one did.
+  had_lead: Bool,  // Whether this region's staff started it, and the region seemed to lead.
+  retry: Retry?,   // The retry that started it, until that retry's node says that it has the edit.
+
+  // Whether that retry is from abroad, of an edit that was in this node's history already. A leader
+  // can fail after it has told its neighbors of a commit, and before other regions hear.
+  is_unannounced: Bool,
   present: Set<NodeId> = Set(),
   promised: Ballot,         // The highest that this node began with, or any answer has had.
   missed: List<Edit> = [],  // The longest that any answer has had.
+}
+
+// The deal may have moved unnoticed, so the answers count too.
+fn RollCall.latest(self, replica: Replica) -> Ballot { max(replica.promised, @promised) }
+
+// A commit that only other answers have doesn't count, since a failed leader will never send it.
+fn RollCall.is_overdue(self, replica: Replica) -> Bool {
+  @retry is some(retry) and (@is_unannounced or not is_committed(replica, retry.id))
+}
+
+// A leader in this region is as close as one can be, so it's only replaced if it seems to be gone.
+fn RollCall.has_cause(self, replica: Replica) -> Bool {
+  leader = @latest(replica).leader
+  if leader.region != replica.id.region { return @had_lead }
+  @is_overdue(replica) and not @present.has(leader)
 }
 
 // Where a node sends edits: to the owner of the highest ballot that it knows, who may be itself.
@@ -63,6 +94,7 @@ pub type Steward {
   stalled_since: Duration = 0s,
   next_reminder: Duration? = none,
   roll_call: RollCall? = none,
+  reports_sent: Size = 0,
 }
   // Waiting edits are kept by id, which is the order that they were made in.
   claim @waiting.is_valid()
@@ -111,6 +143,75 @@ spec fn brings(stimulus: Stimulus, id: Int) -> Bool {
     or (stimulus is :heard(_, :forward(edits)) and has_id(edits, id))
 }
 
+spec fn latest_leader(replica: Replica, call: RollCall, answer: Answer) -> NodeId {
+  max(replica.promised, max(call.promised, answer.promised)).leader
+}
+
+// With this answer, a majority in every region is present.
+spec fn completes(replica: Replica, call: RollCall, from: NodeId, answer: Answer) -> Bool {
+  answer.started == call.started and every region in 0..replica.layout.regions {
+    is_majority(replica.layout, region, node => node == from or call.present.has(node))
+  }
+}
+
+// The node where staff retried says that it has their edit now.
+spec fn settles(call: RollCall, from: NodeId, answer: Answer) -> Bool {
+  call.retry is some(retry) and retry.node == from and answer.has_retried_edit
+}
+
+// The leader is in this region and hasn't answered. The node where staff retried has answered that
+// it lacks their edit, and this node hasn't seen it committed during the roll call.
+spec fn is_neighbor_gone(replica: Replica, call: RollCall, from: NodeId, answer: Answer) -> Bool {
+  leader = latest_leader(replica, call, answer)
+  retry = call.retry else return false
+  leader.region == replica.id.region
+    and not (from == leader or call.present.has(leader))
+    and (from == retry.node or call.present.has(retry.node))
+    and not settles(call, from, answer)
+    and (call.is_unannounced or not has_id(replica.history(), retry.id))
+}
+
+spec fn begins(replica: Replica, stimulus: Stimulus, call: RollCall) -> Bool {
+  call.missed.is_empty() and match stimulus {
+    :submitted(entry, is_retry) => {
+      call.promised == replica.promised
+        and not call.is_unannounced
+        and if is_retry {
+          call.retry == Retry { id: entry.id, node: replica.id }
+        } else {
+          call.retry is none
+        }
+    }
+    :heard(_, :overdue(retry, promised)) => {
+      call.promised == max(replica.promised, promised)
+        and call.is_unannounced
+          == (retry.node.region != replica.id.region and has_id(replica.history(), retry.id))
+        and call.retry == retry
+    }
+    else => false
+  }
+}
+
+spec fn remembers(earlier: RollCall, stimulus: Stimulus, call: RollCall) -> Bool {
+  call.started == earlier.started
+    and call.is_unannounced == earlier.is_unannounced
+    and call.present.has_all(earlier.present)
+    and if stimulus is :heard(from, :present(answer)) and answer.started == call.started {
+      call.present.has(from)
+        and call.missed == longer(earlier.missed, answer.missed)
+        and call.promised == max(earlier.promised, answer.promised)
+        and if settles(earlier, from, answer) {
+          call.retry is none
+        } else {
+          call.retry == earlier.retry
+        }
+    } else {
+      call.missed == earlier.missed
+        and call.promised == earlier.promised
+        and call.retry == earlier.retry
+    }
+}
+
 pub fn Steward.react(
   edit self,
   replica: Replica,
@@ -119,53 +220,45 @@ pub fn Steward.react(
 ) -> List<Action> {
   proved require replica.committed <= replica.log.edits.size
 
-  // A node tries a takeover only while its own region leads the recent edits by the margin.
+  // A node tries to take a deal from another region only while its own leads the recent edits by
+  // the margin. It replaces a leader in its own region only for an overdue edit, and if that leader
+  // is silent. The leader is the latest that this node or any answer knows of.
   claim starts_no_takeover(result)
-    or (result is [:take_over(standing)]
+    or (result is [:take_over(grounds)]
       and old @roll_call is some(call)
-      and stimulus is :heard(_, :present(answer))
-      and (old self).has_lead(replica, longer(call.missed, answer.missed), standing))
+      and stimulus is :heard(from, :present(answer))
+      and match grounds {
+        :lead(standing) => {
+          latest_leader(replica, call, answer).region != replica.id.region
+            and (old self).has_lead(replica, longer(call.missed, answer.missed), standing)
+        }
+        :silent_leader(leader) => {
+          leader == latest_leader(replica, call, answer)
+            and is_neighbor_gone(replica, call, from, answer)
+        }
+      })
 
   // It tries only once a majority in every region has answered this very roll call.
   claim if result is [:take_over(_)]
       and old @roll_call is some(call)
       and stimulus is :heard(from, :present(answer)) {
-    answer.started == call.started and every region in 0..replica.layout.regions {
-      is_majority(replica.layout, region, node => node == from or call.present.has(node))
-    }
+    completes(replica, call, from, answer)
   }
 
-  // It replaces a leader in its own region only for an overdue edit, and if that leader is silent.
-  // The leader is the latest that this node or any answer knows of.
-  claim if result is [:take_over(_)]
-      and old @roll_call is some(call)
-      and stimulus is :heard(from, :present(answer)) {
-    leader = max(replica.promised, max(call.promised, answer.promised)).leader
-    leader.region != replica.id.region
-      or (call.retried is some(entry)
-        and not has_id(replica.history(), entry.id)
-        and not call.present.has(leader)
-        and from != leader)
+  // A silent neighbor is then always replaced, whatever the margin and the recent edits.
+  claim if old @roll_call is some(call)
+      and stimulus is :heard(from, :present(answer))
+      and completes(replica, call, from, answer)
+      and is_neighbor_gone(replica, call, from, answer) {
+    result is [:take_over(:silent_leader(_))]
   }
 
   // A roll call remembers the retry that started it, who has answered it and what they said.
   claim if @roll_call is some(call) {
     if old @roll_call is some(earlier) {
-      call.retried == earlier.retried
-        and call.started == earlier.started
-        and call.present.has_all(earlier.present)
-        and if stimulus is :heard(from, :present(answer)) and answer.started == call.started {
-          call.present.has(from)
-            and call.missed == longer(earlier.missed, answer.missed)
-            and call.promised == max(earlier.promised, answer.promised)
-        } else {
-          call.missed == earlier.missed and call.promised == earlier.promised
-        }
+      remembers(earlier, stimulus, call)
     } else {
-      stimulus is :submitted(entry, is_retry)
-        and call.missed.is_empty()
-        and call.promised == replica.promised
-        and if is_retry { call.retried == entry } else { call.retried is none }
+      begins(replica, stimulus, call)
     }
   }
 
@@ -179,18 +272,25 @@ pub fn Steward.react(
     }
   }
 
-  // A roll call asks for all the commits that this node lacks.
+  // A roll call asks for all the commits that this node lacks, and about its own retry.
   claim every action in result {
-    if action is :send(_, :roll_call(_, committed)) { committed == replica.committed }
+    if action is :send(_, :roll_call(question)) {
+      question.committed == replica.committed
+        and @roll_call is some(call)
+        and question.retry == call.retry
+    }
   }
 
-  // A node answers a roll call with its promise, and all the commits that the caller lacks.
-  claim if stimulus is :heard(from, :roll_call(started, committed)) {
+  // A node answers a roll call with its promise, all the commits that the caller lacks, and whether
+  // it has the retried edit.
+  claim if stimulus is :heard(from, :roll_call(question)) {
     result is [:send(to, :present(answer))]
       and to == from
-      and answer.started == started
+      and answer.started == question.started
       and answer.promised == replica.promised
-      and answer.missed == replica.history()[min(committed, replica.committed)..]
+      and answer.missed == replica.history()[min(question.committed, replica.committed)..]
+      and answer.has_retried_edit
+        == (question.retry is some(retry) and has_id(replica.history(), retry.id))
   }
 
   claim @policy == old @policy
@@ -212,11 +312,9 @@ pub fn Steward.react(
 
   match stimulus {
     :submitted(entry, is_retry) => @on_submitted(replica, entry, is_retry, now)
-    :heard(_, :forward(edits)) => @take_on(replica, edits)
-    :heard(from, :roll_call(started, committed)) => {
-      missed = replica.history()[min(committed, replica.committed)..]
-      [:send(from, :present(Answer { started, promised: replica.promised, missed }))]
-    }
+    :heard(_, :forward(edits)) => @take_on(replica, edits) + @hurry_vote(replica, now)
+    :heard(_, :overdue(retry, promised)) => @on_overdue(replica, retry, promised, now)
+    :heard(from, :roll_call(question)) => [:send(from, :present(answer_to(question, replica)))]
     :heard(from, :present(answer)) => @on_present(replica, from, answer)
     :replica_stepped => @on_replica_stepped(replica, now)
     :woken => @end_roll_call_if_due(replica, now) + @remind_if_due(replica, now)
@@ -233,14 +331,52 @@ fn Steward.on_submitted(
   proved require replica.committed <= replica.log.edits.size
   claim confirms_only(result, replica.history())
 
-  if is_committed(replica, entry) { return [:confirm(entry)] }
+  if is_committed(replica, entry.id) { return [:confirm(entry)] }
   @owed.add(entry.id)
-  actions = @take_on(replica, [entry])
+  var actions = @take_on(replica, [entry]) + @hurry_vote(replica, now)
+  if replica.role is not :follower { return actions }
 
-  // A leader in this region is as close as one can be, so it's only replaced if it seems to be
-  // gone.
-  if is_leader_nearby(replica) and not is_retry { return actions }
-  actions + @call_roll_if_ahead(replica, if is_retry { entry } else { none }, now)
+  retry: Retry? = if is_retry { Retry { id: entry.id, node: replica.id } } else { none }
+  is_nearby = replica.promised.leader.region == replica.id.region
+  if is_nearby and not is_retry { return actions }
+  actions.append(@report_abroad(replica, retry, replica.promised))
+  if @roll_call is not none { return actions }
+
+  had_lead = @seems_ahead(replica)
+  if not is_nearby and not had_lead { return actions }
+  actions + @call_roll(replica, retry, replica.promised, had_lead, now)
+}
+
+fn Steward.on_overdue(
+  edit self,
+  replica: Replica,
+  retry: Retry,
+  promised: Ballot,
+  now: Duration,
+) -> List<Action> {
+  latest = max(replica.promised, promised)
+  if latest.leader.region != replica.id.region { return @report_abroad(replica, retry, latest) }
+  if replica.role is not :follower or @roll_call is not none { return [] }
+  @call_roll(replica, retry, latest, had_lead: false, now: now)
+}
+
+// Only a leader's own region may replace it without a lead, so an overdue edit is reported there.
+// Each report goes to just one of its neighbors, so that they don't compete, and to the next one
+// each time, since they can fail too.
+fn Steward.report_abroad(
+  edit self,
+  replica: Replica,
+  retry: Retry?,
+  latest: Ballot,
+) -> List<Action> {
+  overdue = retry else return []
+  (leader, count) = (latest.leader, replica.layout.nodes_per_region)
+  if leader.region == replica.id.region or count == 1 { return [] }
+
+  turn = (replica.id.index + @reports_sent) % (count - 1)
+  neighbor = NodeId { ..leader, index: (leader.index + 1 + turn) % count }
+  @reports_sent += 1
+  [:send(neighbor, :overdue(overdue, latest))]
 }
 
 // Passes the edits on, and keeps them in case the leader changes before they're committed.
@@ -253,7 +389,7 @@ fn Steward.take_on(edit self, replica: Replica, edits: [Edit]) -> List<Action> {
       == ((old @waiting).has(id) or (has_id(edits, id) and not has_id(replica.history(), id)))
   }
 
-  open = edits.filter(entry => not is_committed(replica, entry))
+  open = edits.filter(entry => not is_committed(replica, entry.id))
   for at, entry in open {
     invariant every id: Int {
       @waiting.has(id) == ((old @waiting).has(id) or has_id(open[..at], id))
@@ -277,7 +413,7 @@ fn Steward.held_behind(self, replica: Replica, arrived: [Edit]) -> List<Edit> {
 fn Steward.on_replica_stepped(edit self, replica: Replica, now: Duration) -> List<Action> {
   proved require replica.committed <= replica.log.edits.size
   claim starts_no_takeover(result) and confirms_only(result, replica.history())
-  claim every action in result { action is not :send(_, :roll_call(_, _)) }
+  claim every action in result { action is not :send(_, :roll_call(_)) }
   claim every id: Int {
     @waiting.has(id)
       == ((old @waiting).has(id) and not has_id(replica.history()[old @seen.committed..], id))
@@ -315,12 +451,24 @@ fn Steward.plan_reminder(edit self, replica: Replica, now: Duration) -> List<Act
   [:wake_at(due)]
 }
 
+// A candidate that's back from a long outage answers roll calls, so nobody replaces it. Edits would
+// wait for its next reminder, which may be a minute away.
+fn Steward.hurry_vote(edit self, replica: Replica, now: Duration) -> List<Action> {
+  soon = now + timeout
+  if replica.role is :candidate(_) and @next_reminder is some(due) and due > soon {
+    @next_reminder = soon
+    return [:wake_at(soon)]
+  }
+
+  []
+}
+
 // This region's standing, if it leads the recent edits by the margin.
 fn Steward.lead(self, replica: Replica, missed: [Edit]) -> Standing? {
   proved require replica.committed <= replica.log.edits.size
   claim if result is some(standing) { @has_lead(replica, missed, standing) }
 
-  unseen = missed.filter(entry => not is_committed(replica, entry))
+  unseen = missed.filter(entry => not is_committed(replica, entry.id))
   prove unseen == missed.filter(entry => not has_id(replica.history(), entry.id))
   unseen_ids = Set.of(unseen.map(entry => entry.id))
   open = @waiting.values().filter(entry => not unseen_ids.has(entry.id))
@@ -354,25 +502,38 @@ fn Steward.newest_waiting(self) -> List<Edit> {
   newest.reversed()
 }
 
-fn Steward.call_roll_if_ahead(
+fn Steward.call_roll(
   edit self,
   replica: Replica,
-  retried: Edit?,
+  retry: Retry?,
+  promised: Ballot,
+  had_lead: Bool,
   now: Duration,
 ) -> List<Action> {
   claim every action in result {
     action is :wake_at(_)
-      or (action is :send(_, note) and note == :roll_call(now, replica.committed))
+      or (action is :send(_, :roll_call(asked))
+        and asked.committed == replica.committed
+        and asked.retry == retry)
   }
 
-  if replica.role is not :follower or @roll_call is not none or not @seems_ahead(replica) {
-    return []
-  }
-
-  @roll_call = RollCall { started: now, retried, promised: replica.promised }
+  is_unannounced = retry is some(overdue)
+    and overdue.node.region != replica.id.region
+    and is_committed(replica, overdue.id)
+  @roll_call = RollCall { started: now, had_lead, retry, is_unannounced, promised }
+  question = Question { started: now, committed: replica.committed, retry }
   var actions: List<Action> = [:wake_at(now + timeout)]
-  for to in replica.layout.nodes() { actions.push(:send(to, :roll_call(now, replica.committed))) }
+  for to in replica.layout.nodes() { actions.push(:send(to, :roll_call(question))) }
   actions
+}
+
+fn answer_to(question: Question, replica: Replica) -> Answer {
+  Answer {
+    started: question.started,
+    promised: replica.promised,
+    missed: replica.history()[min(question.committed, replica.committed)..],
+    has_retried_edit: question.retry is some(retry) and is_committed(replica, retry.id),
+  }
 }
 
 fn Steward.on_present(edit self, replica: Replica, from: NodeId, answer: Answer) -> List<Action> {
@@ -383,25 +544,28 @@ fn Steward.on_present(edit self, replica: Replica, from: NodeId, answer: Answer)
   call.present.add(from)
   call.promised = max(call.promised, answer.promised)
   if answer.missed.size > call.missed.size { call.missed = answer.missed }
+  if call.retry?.node == from and answer.has_retried_edit { call.retry = none }
 
-  // The deal may have come to this region unnoticed.
-  leader = max(replica.promised, call.promised).leader
-
-  // A commit that only the answers have doesn't count, since a failed leader will never send it.
-  is_overdue = call.retried is some(entry) and not is_committed(replica, entry)
-  seems_gone = is_overdue and not call.present.has(leader)
-  if leader.region == replica.id.region and not seems_gone {
+  (retry, latest) = (call.retry, call.latest(replica))
+  if not call.has_cause(replica) {
     @roll_call = none
-    return []
+    return @report_abroad(replica, retry, latest)
   }
 
   if not replica.layout.has_wide_quorum(call.present) { return [] }
+  if latest.leader.region == replica.id.region {
+    // A report can be out of date, so its node has to say that the edit is still overdue.
+    if retry is some(overdue) and not call.present.has(overdue.node) { return [] }
+    @roll_call = none
+    return [:take_over(:silent_leader(latest.leader))]
+  }
+
   missed = call.missed
   @roll_call = none
 
   // Other regions may have made edits in the meantime, or while this node was out of touch.
-  standing = @lead(replica, missed) else return []
-  [:take_over(standing)]
+  standing = @lead(replica, missed) else return @report_abroad(replica, retry, latest)
+  [:take_over(:lead(standing))]
 }
 
 fn Steward.end_roll_call_if_due(edit self, replica: Replica, now: Duration) -> List<Action> {
@@ -412,8 +576,9 @@ fn Steward.end_roll_call_if_due(edit self, replica: Replica, now: Duration) -> L
     not replica.layout.has_majority(region, node => call.present.has(node))
   })
 
+  is_blocked = call.has_cause(replica) and not silent.is_empty()
   @roll_call = none
-  [:give_up(silent)]
+  if is_blocked { [:give_up(silent)] } else { [] }
 }
 
 // A candidate holds its edits until it has won or lost.
@@ -426,12 +591,8 @@ fn pass_on(replica: Replica, take edits: List<Edit>) -> List<Action> {
   }
 }
 
-fn is_leader_nearby(replica: Replica) -> Bool {
-  replica.promised.leader.region == replica.id.region
-}
-
-fn is_committed(replica: Replica, entry: Edit) -> Bool {
-  replica.log.find(entry.id) is some(position) and position < replica.committed
+fn is_committed(replica: Replica, id: Int) -> Bool {
+  replica.log.find(id) is some(position) and position < replica.committed
 }
 
 fn position_of(replica: Replica) -> Position {

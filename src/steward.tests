@@ -95,7 +95,7 @@ fn Desk.submit(edit self, ids: [Int], is_retry: Bool = false) -> Bool {
     actions = @react(:submitted(edit_from(@replica.id.region, id), is_retry))
   }
 
-  actions.any(action => action is :send(_, :roll_call(_, _)))
+  actions.any(action => action is :send(_, :roll_call(_)))
 }
 
 fn Desk.hear_present(
@@ -103,16 +103,12 @@ fn Desk.hear_present(
   nodes: [NodeId],
   started: Duration = 0s,
   missed: [Edit] = [],
+  promised: Ballot = first_ballot,
+  has_retried_edit: Bool = false,
 ) -> List<Action> {
   var actions = List<Action>()
-  for from in nodes {
-    actions.append(@react(:heard(from, :present(Answer {
-      started,
-      promised: first_ballot,
-      missed,
-    }))))
-  }
-
+  answer = Answer { started, promised, missed, has_retried_edit }
+  for from in nodes { actions.append(@react(:heard(from, :present(answer)))) }
   actions
 }
 
@@ -122,7 +118,7 @@ test "a node calls the roll once it leads by the margin, and takes over when eno
   var desk = Desk(node(1, 0))
   expect not desk.submit([1, 2]) and desk.submit([3])
   expect desk.hear_present(everyone, started: 5s) == []
-  expect desk.hear_present(everyone) == [:take_over(Standing { own: 3, rival: 0 })]
+  expect desk.hear_present(everyone) == [:take_over(:lead(Standing { own: 3, rival: 0 }))]
 }
 
 test "a silent region blocks a takeover before any vote is asked for" {
@@ -172,12 +168,13 @@ test "a node that loses its lead during the roll call doesn't take over" {
 
 test "a node replaces a leader in its own region only if that leader is silent" {
   var desk = Desk(node(0, 1))
-  expect not desk.submit([1, 2, 3]) and desk.submit([3], is_retry: true)
+  made: List<Int> = if each(false, true) { [3] } else { [1, 2, 3] }
+  expect not desk.submit(made) and desk.submit([3], is_retry: true)
   expect desk.hear_present(everyone) == []
 
   expect desk.submit([3], is_retry: true)
   expect desk.hear_present(everyone.filter(id => id != founder))
-    == [:take_over(Standing { own: 3, rival: 0 })]
+    == [:take_over(:silent_leader(founder))]
 }
 
 test "of more waiting edits than the window holds, the newest count, whenever they arrived" {
@@ -185,7 +182,7 @@ test "of more waiting edits than the window holds, the newest count, whenever th
   var ahead = Desk(node(1, 0))
   _ = ahead.react(:heard(node(2, 0), :forward(older)))
   expect not ahead.submit([11, 12, 13, 14]) and ahead.submit([15])
-  expect ahead.hear_present(everyone) == [:take_over(Standing { own: 5, rival: 1 })]
+  expect ahead.hear_present(everyone) == [:take_over(:lead(Standing { own: 5, rival: 1 }))]
 
   newer = List.filled_by(2, id => edit_from(2, 20 + id))
   var overtaken = Desk(node(1, 0))
@@ -200,7 +197,7 @@ test "an edit counts once, however often it arrives before and after it's commit
   _ = desk.learn_committed(edits)
   expect desk.react(:heard(node(1, 1), :forward(edits))) == []
   expect desk.submit([1, 2, 3])
-  expect desk.hear_present(everyone) == [:take_over(Standing { own: 3, rival: 0 })]
+  expect desk.hear_present(everyone) == [:take_over(:lead(Standing { own: 3, rival: 0 }))]
 }
 
 fn Desk.learn_leader(edit self, leader: NodeId) {
@@ -227,7 +224,7 @@ test "a silent neighbor that wins during the roll call is replaced only for an o
 
 test "a neighbor that commits the overdue edit during the roll call isn't replaced" {
   var desk = Desk(node(0, 1))
-  expect desk.submit([1, 2, 3], is_retry: true)
+  expect not desk.submit([1, 2, 3]) and desk.submit([3], is_retry: true)
   _ = desk.learn_committed(List.filled_by(3, index => edit_from(0, index + 1)))
   expect desk.hear_present(everyone.filter(id => id != founder)) == []
 }
@@ -244,13 +241,54 @@ test "a missed commit counts once, even if the node is waiting on it or has lear
   expect desk.submit([1, 2, 3])
   _ = desk.learn_committed([edit_from(1, 1)])
   expect desk.hear_present(everyone, missed: [1, 2, 4].map(id => edit_from(1, id)))
-    == [:take_over(Standing { own: 4, rival: 0 })]
+    == [:take_over(:lead(Standing { own: 4, rival: 0 }))]
 }
 
 test "a silent neighbor is replaced if it told only other nodes of the overdue edit's commit" {
   var desk = Desk(node(0, 1))
-  expect desk.submit([1, 2, 3], is_retry: true)
+  expect not desk.submit([1, 2, 3]) and desk.submit([3], is_retry: true)
   missed = [1, 2, 3].map(id => edit_from(0, id))
   expect desk.hear_present(everyone.filter(id => id != founder), missed: missed)
-    == [:take_over(Standing { own: 3, rival: 0 })]
+    == [:take_over(:silent_leader(founder))]
+}
+
+const retry_in_europe = Retry { id: 1, node: node(1, 0) }
+
+test "retries abroad are reported to each of the leader's neighbors in turn" {
+  var desk = Desk(retry_in_europe.node)
+  for index in [1, 2, 1] {
+    expect desk.react(:submitted(edit_from(1, 1), true)) == [
+      :send(founder, :forward([edit_from(1, 1)])),
+      :send(node(0, index), :overdue(retry_in_europe, first_ballot)),
+    ]
+  }
+}
+
+fn Desk.hear_overdue(edit self) -> List<Action> {
+  @react(:heard(retry_in_europe.node, :overdue(retry_in_europe, first_ballot)))
+}
+
+test "a report replaces a silent leader only once its node answers that it still lacks the edit" {
+  var desk = Desk(node(0, 1))
+  if each(false, true) { _ = desk.learn_committed([edit_from(1, 1)]) }
+  _ = desk.hear_overdue()
+  expect desk.hear_present(everyone.filter(id => id != founder and id != retry_in_europe.node))
+    == []
+
+  var lacking = copy desk, settled = copy desk
+  expect lacking.hear_present([retry_in_europe.node]) == [:take_over(:silent_leader(founder))]
+  expect settled.hear_present([retry_in_europe.node], has_retried_edit: true) == []
+  expect desk.react(:woken, 1s) == []
+}
+
+test "a region that has lost the deal passes a report on, and neither tries nor is blocked" {
+  var informed = Desk(node(0, 1)), unaware = Desk(node(0, 1))
+  latest = Ballot { round: 1, leader: node(2, 0) }
+  passed_on = Action.send(node(2, 2), :overdue(retry_in_europe, latest))
+  informed.learn_leader(latest.leader)
+  expect informed.hear_overdue() == [passed_on]
+
+  _ = unaware.hear_overdue()
+  expect unaware.hear_present([node(0, 2)], promised: latest) == [passed_on]
+  expect unaware.react(:woken, 1s) == []
 }

@@ -87,11 +87,17 @@ fn expect_each_edit_once(work: Work, outcome: Outcome) {
 fn expect_lawful_takeovers(setup: Setup, work: Work, outcome: Outcome) {
   for record in outcome.timeline {
     match record.happening {
-      :tried(standing) => {
+      :tried(:lead(standing)) => {
         made = work.requests.filter(request => request.made_at <= record.at)
         expect standing.own <= made.count(request => request.entry.region == record.node.region)
         expect standing.own - standing.rival >= setup.policy.margin
         expect standing.own + standing.rival <= setup.policy.window
+      }
+      :tried(:silent_leader(leader)) => {
+        expect leader.region == record.node.region and leader != record.node
+        expect leader == work.founder or outcome.timeline.any(earlier => {
+          earlier.node == leader and earlier.happening is :tried(_) and earlier.at < record.at
+        })
       }
       :won(_, took) => for outage in setup.network.outages {
         is_throughout = outage.from <= record.at - took and record.at < outage.until
