@@ -436,3 +436,13 @@ test "with one node cut off once, every edit is confirmed within ten seconds" (s
     expect outcome.waits.all(wait => wait is some(took) and took <= 10s)
   }
 }
+
+// If only luck ended a contest, a long enough run would have a wait of over ten seconds.
+test "busy offices that keep taking the deal from each other leave nobody waiting long" (
+  seed: Int,
+) {
+  var rng = random.new(seed)
+  bursts = List.filled_by(1500, turn => (Office.all[rng.below(3)], turn * 20ms, 1))
+  setup = Setup { ..setup_with([]), policy: Policy { window: 1, margin: 1 } }
+  expect run(setup, work_of(bursts), rng).waits.all(wait => wait is some(took) and took < 3s)
+}
