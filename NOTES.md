@@ -29,6 +29,8 @@
 - A node considers a takeover when its staff submit or retry an edit. It drops the attempt if its
   lead is gone by the end of the check. Once it has asked for votes, it goes on until it wins or
   meets a higher ballot.
+- A node that hears of an overdue edit within a second of a change of leader starts no takeover from
+  another region for a second. That keeps rule 8 when busy offices fight over a deal.
 - If two takeovers tie, the deal ends up in the later region of Asia, Europe and the Americas.
 - The region that has a deal replaces its own silent leader when an edit from any office is overdue,
   at any margin. An edit is overdue once staff retry it, and with none overdue, nobody is replaced.

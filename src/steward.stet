@@ -95,6 +95,8 @@ pub type Steward {
   next_reminder: Duration? = none,
   roll_call: RollCall? = none,
   reports_sent: Size = 0,
+  route_changed_at: Duration? = none,
+  truce_until: Duration = 0s,  // Before this, the node starts no takeover from another region.
 }
   // Waiting edits are kept by id, which is the order that they were made in.
   claim @waiting.is_valid()
@@ -314,7 +316,10 @@ pub fn Steward.react(
     :submitted(entry, is_retry) => @on_submitted(replica, entry, is_retry, now)
     :heard(_, :forward(edits)) => @take_on(replica, edits) + @hurry_vote(replica, now)
     :heard(_, :overdue(retry, promised)) => @on_overdue(replica, retry, promised, now)
-    :heard(from, :roll_call(question)) => [:send(from, :present(answer_to(question, replica)))]
+    :heard(from, :roll_call(question)) => {
+      if question.retry is not none { @call_truce_if_contested(now) }
+      [:send(from, :present(answer_to(question, replica)))]
+    }
     :heard(from, :present(answer)) => @on_present(replica, from, answer)
     :replica_stepped => @on_replica_stepped(replica, now)
     :woken => @end_roll_call_if_due(replica, now) + @remind_if_due(replica, now)
@@ -342,7 +347,7 @@ fn Steward.on_submitted(
   actions.append(@report_abroad(replica, retry, replica.promised))
   if @roll_call is not none { return actions }
 
-  had_lead = @seems_ahead(replica)
+  had_lead = now >= @truce_until and @seems_ahead(replica)
   if not is_nearby and not had_lead { return actions }
   actions + @call_roll(replica, retry, replica.promised, had_lead, now)
 }
@@ -377,6 +382,12 @@ fn Steward.report_abroad(
   neighbor = NodeId { ..leader, index: (leader.index + 1 + turn) % count }
   @reports_sent += 1
   [:send(neighbor, :overdue(overdue, latest))]
+}
+
+// Busy regions can take a deal from each other so fast that a third never catches up with a leader,
+// and can't confirm its edits. So they pause when they hear that one is overdue.
+fn Steward.call_truce_if_contested(edit self, now: Duration) {
+  if @route_changed_at is some(changed) and now < changed + timeout { @truce_until = now + timeout }
 }
 
 // Passes the edits on, and keeps them in case the leader changes before they're committed.
@@ -431,7 +442,11 @@ fn Steward.on_replica_stepped(edit self, replica: Replica, now: Duration) -> Lis
     }
   }
 
-  if position.route != @seen.route { actions.append(pass_on(replica, @waiting.values())) }
+  if position.route != @seen.route {
+    @route_changed_at = now
+    actions.append(pass_on(replica, @waiting.values()))
+  }
+
   @seen = position
   @stalled_since = now
   actions + @plan_reminder(replica, now)
