@@ -54,11 +54,13 @@ and assume that no node forgets its state or forges a message. Most are in src/g
 - Every leader but a deal's first was elected by a majority in every region. So none is elected
   without a vote from each region.
 - No edit is in a log twice, and a leader appends only the edits that it's given, unaltered.
-- A replica acts on what reaches it. A leader adds every edit that it's given, and commits as soon
-  as a majority of its own region has answered, with no other region. A node votes for any ballot
-  that isn't below its promise, and a candidate wins as soon as it has counted a majority in every
-  region. These claims, in src/replica.stet, are each about one step. That the steps happen is only
-  tested.
+- Each edit names the one that its office made before it, and no history has it ahead of that one,
+  or without it. The simulated staff are proved to name the right one, in src/workday.stet.
+- A replica acts on what reaches it. A leader adds every edit that it's given once that edit's turn
+  has come, and commits as soon as a majority of its own region has answered, with no other region.
+  A node votes for any ballot that isn't below its promise, and a candidate wins as soon as it has
+  counted a majority in every region. These claims, in src/replica.stet, are each about one step.
+  That the steps happen is only tested.
 
 These hold for each decision of a node's steward, in src/steward.stet:
 
@@ -79,7 +81,7 @@ These hold for every simulated run, in src/simulation.stet and src/chronicle.ste
 run's record, before it's put into words.
 
 - The recorded commits are exactly the history of the node that's furthest on, numbered in order,
-  with no edit twice.
+  with no edit twice, and each after the edit that it names as its office's previous one.
 - Staff are told of a commit only after it happens: no wait ends before the time recorded for its
   edit's commit. A confirmation by a node that's cut off ends no wait.
 - A takeover's end is recorded only after its attempt, and at most once. A win has the number of
@@ -93,8 +95,10 @@ run's record, before it's put into words.
 - That a blocked takeover leaves the present leader working, and names the silent regions.
 - That a roll call's answers add up to what a majority of any region knew when it began. The proofs
   cover what each node answers, and what the caller does with the answers that it gets.
-- That an edit keeps its contents on the way to the leader. The proofs about confirming it know it
-  only by its number, and that numbers follow the order of making is tested too.
+- That an edit keeps its contents on the way to the leader, including which edit it follows. The
+  proofs about confirming it know it only by its number, and that numbers follow the order of making
+  is tested too.
+- That an edit which reached the leader early gets in as soon as the one before it does.
 - That the simulator gives each steward its own replica and the chosen policy, and shows it each
   commit at once, so that no edit counts as both committed and waiting.
 - That the simulator records each event at the node and the time where it happened, and that a loser

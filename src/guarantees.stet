@@ -1,7 +1,7 @@
 // What holds of every cluster, however its messages were lost, delayed or repeated, and whenever
 // its nodes chose to act. These claims speak only of the replicas' real state.
 import ./cluster { Cluster }
-import ./edits { Edit, has_no_repeats }
+import ./edits { Edit, has_no_repeats, is_in_order }
 import ./messages { Ballot, Mark }
 import ./past { Holding, Past, agree, commit_survives, committed_edits_survive }
 import ./quorum { NodeId, is_majority, is_wide_quorum }
@@ -91,6 +91,14 @@ pub proof fn no_edit_appears_twice(cluster: Cluster, id: NodeId) {
 
   spec member = cluster.replicas[id]
   claim has_no_repeats(member.log.edits)
+}
+
+// No edit is committed ahead of the one that its office made before it, or without it.
+pub proof fn offices_keep_their_order(cluster: Cluster, id: NodeId) {
+  require cluster.replicas.has(id)
+
+  spec member = cluster.replicas[id]
+  claim is_in_order(member.history())
 }
 
 proof fn logs_agree(past: Past, earlier: Replica, later: Replica) {

@@ -1,6 +1,6 @@
 // The ways in which a replica may change, and what it may say. Each step of a replica is proved to
 // be one of these moves, and the safety proof knows nothing else about its code.
-import ./edits { Edit, has_no_repeats }
+import ./edits { Edit, has_no_repeats, is_in_order }
 import ./messages { Mark, Message, Tail }
 import ./quorum { NodeId, is_wide_quorum }
 import ./replica { Replica, is_held }
@@ -42,6 +42,7 @@ pub spec fn appends(before: Replica, after: Replica) -> Bool {
     and after.committed == before.committed
     and before.log.edits.is_prefix_of(after.log.edits)
     and (not has_no_repeats(before.log.edits) or has_no_repeats(after.log.edits))
+    and (not is_in_order(before.log.edits) or is_in_order(after.log.edits))
 }
 
 // `edits` is the replica's log or the one that the tail ends, whichever is further on.

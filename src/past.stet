@@ -1,6 +1,6 @@
 // A record of all that a deal's replicas have ever done, which exists only in proofs, and the proof
 // that in a sound record a committed edit survives every later takeover.
-import ./edits { Edit, has_no_repeats }
+import ./edits { Edit, has_no_repeats, is_in_order }
 import ./messages { Ballot, Mark }
 import ./quorum { Layout, NodeId, is_wide_quorum, quorums_meet }
 import ./replica { is_held }
@@ -50,6 +50,7 @@ pub spec fn Past.allows_reign(self, ballot: Ballot, reign: Reign) -> Bool {
     and @layout.has(ballot.leader)
     and reign.recovered.length <= reign.edits.size
     and has_no_repeats(reign.edits)
+    and is_in_order(reign.edits)
     and (ballot == @first
       or (reign.recovered.ballot < ballot
         and @has_mark(reign.recovered)

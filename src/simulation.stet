@@ -3,7 +3,7 @@
 import random
 import ./chronicle { Chronicle, Record, commits, endings_match_attempts, is_numbered }
 import ./cluster { Cluster, Input, Post, Ticket }
-import ./edits { Edit, has_id, has_no_repeats }
+import ./edits { Edit, has_id, has_no_repeats, is_in_order }
 import ./guarantees
 import ./margin { Policy }
 import ./network { Links, Network }
@@ -72,12 +72,16 @@ spec fn is_longest_history(replicas: Map<NodeId, Replica>, edits: [Edit]) -> Boo
 
 pub fn run(setup: Setup, work: Work, take rng: random.Rng) -> Outcome {
   claim is_numbered(result.timeline) and has_no_repeats(commits(result.timeline))
+  claim is_in_order(commits(result.timeline))
   claim endings_match_attempts(result.timeline)
   claim waits_outlast_commits(work, result.waits, result.timeline)
 
   var simulation = Simulation(setup, work, rng)
   while simulation.advance() {}
-  prove every id, member in simulation.cluster.replicas { has_no_repeats(member.history()) } by {
+  prove every id, member in simulation.cluster.replicas {
+    has_no_repeats(member.history()) and is_in_order(member.history())
+  } by {
+    guarantees.offices_keep_their_order(simulation.cluster, id)
     guarantees.no_edit_appears_twice(simulation.cluster, id)
   }
 

@@ -21,8 +21,20 @@ pub data Habits {
 
 data Visit { at: Duration, office: Office }
 
+// The edit names the last of the earlier ones that its office made, if there's one.
+spec fn is_linked(earlier: [Request], entry: Edit) -> Bool {
+  (entry.previous is not some(id) or earlier.get(id)?.entry.region == entry.region)
+    and every id, request in earlier {
+      if request.entry.region == entry.region { entry.previous is some(last) and id <= last }
+    }
+}
+
 // A deal starts at the given node of the office that opens first.
 pub fn plan(habits: Habits, founder_index: Size, edit rng: random.Rng) -> Work {
+  claim every id, request in result.requests {
+    request.entry.id == id and is_linked(result.requests[..id], request.entry)
+  }
+
   var visits = List<Visit>()
   for number in 0..habits.days {
     midnight = number * day
@@ -31,10 +43,11 @@ pub fn plan(habits: Habits, founder_index: Size, edit rng: random.Rng) -> Work {
   }
 
   visits.sort_by(visit => visit.at)
-  var requests = List<Request>(), latest = Map<Office, Int>()
+  var requests = List<Request>()
   for id, visit in visits {
-    previous = latest.put(visit.office, id)
-    entry = Edit { id, region: visit.office.region(), previous, change: any_change(edit rng) }
+    region = visit.office.region()
+    previous = requests.find_last_where(request => request.entry.region == region)
+    entry = Edit { id, region, previous, change: any_change(edit rng) }
     requests.push(Request { entry, made_at: visit.at })
   }
 
