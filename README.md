@@ -3,7 +3,9 @@
 An exporter's offices in Asia, Europe and the Americas edit the same deals as the working day moves.
 Each deal has its own log and leader. An edit commits on a majority of the leader's region, which
 takes about 3 ms there and 100 to 220 ms from abroad. A region that leads the recent edits by a
-margin takes the deal over, which needs a majority in every region.
+margin takes the deal over, which needs a majority in every region. The region that has the deal
+replaces its own silent leader by the same vote, with no lead, as soon as an edit is overdue. Each
+office's edits commit in the order that it made them.
 
 This program has the rules that each node follows, a simulated network, and a command that plays the
 staff's day and prints each deal's history and the waiting times.
@@ -29,6 +31,9 @@ waited. Lines with a star are takeovers:
     1  08:04:45.062  europe-2                        * gives way to americas-2
     1  08:04:45.224  americas-2                      * takes over after 208.0 ms, with 20 edits recovered
     1  08:27:09.268  americas-2        21   95.0 ms  europe allows 45 days to pay
+
+A replacement begins with `* tries to replace asia-1, which doesn't answer`, and counts as a
+takeover.
 
 Each deal is simulated whole, at about 1 KB an edit, and a deal with 900,000 edits takes about 15
 seconds. A run that doesn't fit in memory stops with exit code 102. Three things cost much more:
@@ -64,17 +69,20 @@ and assume that no node forgets its state or forges a message. Most are in src/g
 
 These hold for each decision of a node's steward, in src/steward.stet:
 
-- It tries a takeover only when its own region leads every other by the margin, and the score that
-  it reports is the true count. The edits that count are the last `--window` of these: the
-  node's history, the later commits that the answers to its roll call told of, and the other edits
-  that it's waiting on, in the order of their numbers. An edit waits from when it reaches the node
-  until the steward is shown that it's committed.
+- It tries to take a deal from another region only when its own leads every other by the margin,
+  and the score that it reports is the true count. The edits that count are the last `--window` of
+  these: the node's history, the later commits that the answers to its roll call told of, and the
+  other edits that it's waiting on, in the order of their numbers. An edit waits from when it
+  reaches the node until the steward is shown that it's committed.
 - It tries only after a majority in every region has answered its roll call.
-- It answers a roll call with its latest ballot, and all the commits that it has and the caller
-  lacks.
-- It tries to replace a leader in its own region only if a retry started the roll call, the retried
-  edit still isn't in the node's history, and that leader hasn't answered. The leader is the latest
-  that the node or any answer knows of.
+- It answers a roll call with its latest ballot, all the commits that it has and the caller lacks,
+  and whether it has the retried edit. It reports no retry that it has made up.
+- It tries to replace a leader in its own region only if a retry started the roll call, the node
+  where staff retried has answered that it lacks the edit, and that leader hasn't answered. The
+  edit isn't in its own history either, unless the retry is from abroad and the edit was there
+  before the roll call. The leader is the latest that the node, the report of the retry or any
+  answer knows of.
+- When all that holds and a majority in every region has answered, it does try, at any margin.
 - It confirms an edit only if that edit is in the node's history.
 
 These hold for every simulated run, in src/simulation.stet and src/chronicle.stet. They stop at the
@@ -92,6 +100,9 @@ run's record, before it's put into words.
 
 - That anything gets done from end to end: that a region with a lead does try, that takeovers
   finish, and that every edit gets in and is confirmed once the network works again.
+- That with three or more nodes to a region, and one of them cut off once, every edit is confirmed
+  within 10 seconds. That includes getting word of a retry to the leader's region, and pausing a
+  contest between busy offices.
 - That a blocked takeover leaves the present leader working, and names the silent regions.
 - That a roll call's answers add up to what a majority of any region knew when it began. The proofs
   cover what each node answers, and what the caller does with the answers that it gets.

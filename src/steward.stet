@@ -264,6 +264,15 @@ pub fn Steward.react(
     }
   }
 
+  // No node reports a retry that it has made up.
+  claim every action in result {
+    if action is :send(_, :overdue(retry, _)) {
+      (stimulus is :submitted(entry, true) and retry == Retry { id: entry.id, node: replica.id })
+        or (stimulus is :heard(_, :overdue(reported, _)) and retry == reported)
+        or (old @roll_call is some(call) and call.retry == retry)
+    }
+  }
+
   // Nobody counts as present without answering.
   claim if @roll_call is some(call) {
     every node in call.present {
