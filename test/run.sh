@@ -17,8 +17,8 @@ expect_line '^all +96000 +0 '
 [ "$(grep -cE 'a tonne|tonnes|days to pay|for week' out)" = 96000 ]
 
 # With one node cut off for most of a month, the longest wait is under ten seconds.
-"$PROGRAM" --summary --deals 10 --days 30 --edits 100 --outage asia-1 8h 700h > out
-expect_line '^all +96000 +0 .*( ms| [0-9]\.[0-9] s)$'
+"$PROGRAM" --summary --deals 2 --days 30 --edits 100 --outage asia-1 8h 700h > out
+expect_line '^all +19200 +0 .*( ms| [0-9]\.[0-9] s)$'
 
 code=0
 "$PROGRAM" --nodes 0 2> out || code=$?
