@@ -14,10 +14,17 @@
 7. In every history, each office's edits are in the order that it made them, with none skipped,
    whatever the network does.
 8. With three or more nodes to a region, if one node is cut off once and nothing else goes wrong,
-   every edit is confirmed within 10 seconds.
+   every edit is confirmed and every quote is answered within 10 seconds.
+9. Whatever the network does, a quote is never stale or made up. It shows exactly the terms as of a
+   committed position, which includes every edit committed before it was asked for, and every
+   earlier edit that its office made to that deal.
+10. A quote needs the leader and a majority of the leader's region, and no other region. It takes no
+    position, isn't a recent edit, holds up no edit, and starts no takeover from another region.
+
+These hold for made-up and replayed deals alike.
 
 ## Other rules
-- A deal starts with a leader in Asia, which takes no vote. Deals take turns among Asia's nodes.
+- A deal's first leader takes no vote. Made-up deals start in Asia, and take turns among its nodes.
 - Recent edits are the last ones that a node knows of, whatever their age: the committed ones, and
   then those that it's still waiting on. A region has to lead every other by the margin.
 - Before it asks for votes, a node checks that a majority in every region answers within a second.
@@ -53,5 +60,15 @@
   staff, and keeps all its state. Outage times count from midnight UTC on day 1.
 - Shifts are 00:00 to 09:00, 08:00 to 17:00 and 15:00 to 24:00 UTC. In a rush, the two offices that
   aren't on duty each make five edits at once.
-- A run ends an hour after its last day. Edits that are unconfirmed then are shown as unanswered and
-  left out of the percentiles, and the exit code is still 0.
+- A run ends an hour after its last day. Edits and quotes that are still waiting then are shown as
+  unanswered and left out of the percentiles, and the exit code is still 0.
+- A quote is retried like an edit. An overdue one has a silent leader replaced, and pauses a contest,
+  as an overdue edit does. It stops being overdue when the node where staff retried has the answer.
+- A quote that has reached a node goes ahead as soon as its office's earlier edits commit. One that
+  staff couldn't hand to any node waits for their next retry.
+- Terms are written as in the edits' lines, so only a price has commas. A history with no committed
+  edit ends with `Final terms: no terms`.
+- In an activity file, a comment may be indented, but can't follow an action. A number is only
+  digits. A line is bad if it's after day 10,000,000, or if it's no comment and isn't UTF-8.
+- A line at exactly `24h` is on day 2. Every deal runs to the same end, and a deal's earliest line
+  chooses its first leader even if that line is a quote.
