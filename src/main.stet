@@ -1,19 +1,21 @@
 // The command: simulates each deal in turn, and prints the histories and the waiting times.
 import cli
+import io
 import random
+import ./activity { Activity, Problem }
 import ./margin { Policy }
 import ./network { Network, Outage, Percent, Place }
 import ./offices { Office }
 import ./quorum { Count, Layout }
 import ./report
 import ./simulation { Setup }
-import ./workday { Habits }
+import ./workday { Days, Habits }
 
 // The run goes on this long after the last day, for edits that are still on their way.
 const overtime = 1h
 
-// The simulated clock can't count much further.
-type Days = Int where 1 <= it <= 10_000_000
+// These describe made-up activity, so they can't be used beside `--activity`.
+const habit_options = ["--deals", "--edits", "--strays", "--rushes"]
 
 // Simulates sales staff in Asia, Europe and the Americas editing deals, and their regions taking
 // the deals over from each other. Prints each deal's history, and how long the staff waited.
@@ -33,6 +35,9 @@ data Options {
   // cut off a region or a node, as in `europe 9h 10h` or `asia-2 30m 26h`
   outages: List<(Place, Duration, Duration)>,
   summary: Bool,  // leave out the histories
+
+  // replay a file of lines such as `8h30m cocoa europe price 1250`
+  activity: cli.File?,
 }
   where outages.all(((_, from, until)) => from < until), "an outage has to end after it starts",
     outages.all(((place, _, _)) => place is not :node(id) or id.index < nodes),
@@ -42,7 +47,8 @@ Options is cli.Cli {
   strays as "--strays PERCENT",
   loss as "--loss PERCENT",
   duplicates as "--duplicates PERCENT",
-  outages as "--outage PLACE FROM UNTIL"
+  outages as "--outage PLACE FROM UNTIL",
+  activity as "--activity FILE"
 }
 
 fn Options.setup(self) -> Setup {
@@ -61,6 +67,12 @@ fn Options.habits(self) -> Habits {
 
 fn main() -> u8 {
   options = cli.read<Options>("quorums") catch e { return cli.report(e) }
+  if options.activity is some(file) { return replay_file(file.path(), options) }
+  play_made_up_deals(options)
+  0
+}
+
+fn play_made_up_deals(options: Options) {
   setup = options.setup()
   var summary = report.Summary()
   for deal in 0..options.deals {
@@ -69,9 +81,46 @@ fn main() -> u8 {
     work = workday.plan(options.habits(), deal % options.nodes, edit rng)
     outcome = simulation.run(setup, work, rng)
     summary.add(work, outcome)
-    if not options.summary { Console.print(report.history(deal + 1, work, outcome)) }
+    if not options.summary { Console.print(report.history("{deal + 1}", work, outcome)) }
   }
 
   Console.print(summary.text().trim_end())
+}
+
+fn replay_file(path: Path, options: Options) -> u8 {
+  if habit_options.first_where(name => is_given(name)) is some(name) {
+    return cli.report(cli.invalid("quorums", "{name} can't be used with --activity"))
+  }
+
+  var recorded = Activity(), line_number = 0
+  io.reader(path).each_line(line => {
+    line_number += 1
+    recorded.add_line(line)
+  }) catch e {
+    return match e {
+      Problem(problem) => io.report(2, "quorums: line {line_number}: {problem.message}")
+      io.Error(reason) => io.report(2, "quorums: {reason}")
+    }
+  }
+
+  replay(recorded, Options { ..options, days: max(options.days, recorded.days) })
   0
+}
+
+// Options can't tell a default from the same value when it's typed.
+fn is_given(option: Str) -> Bool { Env.args().any(argument => argument.cut('=').0 == option) }
+
+fn replay(recorded: Activity, options: Options) {
+  setup = options.setup()
+  var summary = report.Summary()
+  for deal, name in recorded.deals.keys() {
+    work = activity.plan(recorded.deals[name])
+    outcome = simulation.run(setup, work, random.stream(options.seed, deal))
+    summary.add(work, outcome)
+    if not options.summary {
+      Console.print(report.history(name, work, outcome) + report.final_terms(outcome))
+    }
+  }
+
+  Console.print(summary.text().trim_end())
 }

@@ -1,5 +1,5 @@
 // These tests run the real main on a simulated machine.
-import server/scenarios { run_command }
+import server/scenarios { run_command, write_file }
 import ./samples { node, three_by_three }
 
 fn with_tool(scene: fn()) { scenarios.run(main, autostart: false, scene) }
@@ -29,7 +29,7 @@ fn report_of(seed: Int, founders: [Size], habits: Habits, setup: Setup) -> Text 
     work = workday.plan(habits, founder, edit rng)
     outcome = simulation.run(setup, work, rng)
     summary.add(work, outcome)
-    text += report.history(deal + 1, work, outcome) + "\n"
+    text += report.history("{deal + 1}", work, outcome) + "\n"
   }
 
   text + summary.text()
@@ -67,7 +67,7 @@ test "each option sets what it names" with scenarios {
 }
 
 test "a run ends an hour after its last day" {
-  expect Options { days: 3, outages: [], summary: false }.setup().ends_at == 73h
+  expect Options { days: 3, outages: [], summary: false, activity: none }.setup().ends_at == 73h
 }
 
 // The words of the summary's row for all edits.
@@ -363,5 +363,68 @@ test "when the leader fails, another node in Asia leads, and nobody waits long" 
       and attempt.ends_with("* tries to replace asia-1, which doesn't answer")
       and win.contains("* takes over after")
       and win.words().get(2) is some("asia-2" | "asia-3")
+  })
+}
+
+fn replay_of(lines: [Str], options: Str = "") -> Text {
+  write_file("day.txt", lines.join("\n") + "\n")
+  output_of("--activity day.txt {options}")
+}
+
+test "replayed deals print in order of first mention, each with its final terms" with scenarios {
+  with_tool(() => {
+    output = replay_of(["50h tea asia pay 30", "1h rice asia ship 9", "9h tea europe pay 60"])
+    expect output.lines().filter(line => line.starts_with("Deal") or line.starts_with("Final")) == [
+      "Deal tea, first led by europe-1",
+      "Final terms: 30 days to pay",
+      "Deal rice, first led by asia-1",
+      "Final terms: shipping week 9",
+    ]
+  })
+}
+
+test "a replay lasts through any deal's latest line, or for --days if that's more" with scenarios {
+  with_tool(() => {
+    for (time, days, unanswered) in [("23h", 1, "1"), ("23h", 2, "0"), ("24h", 1, "0")] {
+      options = "--summary --nodes 1 --outage asia-1 0h 30h --days {days}"
+      output = replay_of(["1h tea asia pay 30", "{time} rice europe pay 5"], options)
+      expect output.starts_with("Waiting times") and overall_waits(output)[2] == unanswered
+    }
+  })
+}
+
+fn expect_refusal(arguments: Str, reason: Str) {
+  result = run_command(arguments)
+  expect result.exit_code == 2 and result.stdout == ""
+  expect result.stderr.lines() is [message] and message.contains(reason)
+}
+
+test "the first bad line is refused by its number, counting every line" with scenarios {
+  lines = [
+    "# Monday",
+    "1h cocoa asia price 900",
+    "",
+    "2h cocoa asia ship 54",
+    "0h cocoa africa quote",
+  ]
+  ending = each("\n", "\r\n")
+  with_tool(() => {
+    write_file("day.txt", lines.join(ending) + ending)
+    expect_refusal("--activity day.txt", "line 4")
+  })
+}
+
+test "an unreadable file is refused by name" with scenarios {
+  with_tool(() => expect_refusal("--activity missing.txt", "missing.txt"))
+}
+
+test "options for made-up activity are refused beside a file, even at their defaults"
+    with scenarios {
+  with_tool(() => {
+    write_file("day.txt", "1h cocoa asia price 900\n")
+    for (name, value) in [("--deals", 2), ("--edits", 12), ("--strays", 10), ("--rushes", 2)] {
+      expect_refusal("--activity day.txt {name} {value}", name)
+      expect_refusal("{name}={value} --activity=day.txt", name)
+    }
   })
 }

@@ -4,8 +4,9 @@ import ./chronicle { Happening, Record }
 import ./edits { Change, Edit }
 import ./offices { Office, node_name }
 import ./simulation { Outcome, Work }
+import ./terms { Terms }
 
-pub fn history(number: Int, work: Work, outcome: Outcome) -> Text {
+pub fn history(name: Str, work: Work, outcome: Outcome) -> Text {
   var rows: List<List<Text>> = [["day", "time (UTC)", "node", "position", "wait", "event"]]
   var is_committed = List.filled(work.requests.size, false)
   for (record, times) in fold_repeats(outcome.timeline) {
@@ -26,8 +27,17 @@ pub fn history(number: Int, work: Work, outcome: Outcome) -> Text {
     rows.push(clock(request.made_at) + ["", "", "unanswered", event])
   }
 
-  "Deal {number}, first led by {node_name(work.founder)}\n"
+  "Deal {name}, first led by {node_name(work.founder)}\n"
     + unicode.format_table(rows, [:right, :left, :left, :right, :right])
+}
+
+pub fn final_terms(outcome: Outcome) -> Text {
+  var terms = Terms {}
+  for record in outcome.timeline {
+    if record.happening is :committed(_, entry) { terms.apply(entry.change) }
+  }
+
+  "Final terms: {describe_terms(terms)}\n"
 }
 
 // During an outage a region is blocked at every retry. Those share a line, until something happens.
@@ -78,6 +88,15 @@ fn describe_change(change: Change) -> Text {
     :payment(days) => "allows {days} days to pay"
     :shipping(week) => "books shipping for week {week}"
   }
+}
+
+fn describe_terms(terms: Terms) -> Text {
+  var parts = List<Text>()
+  if terms.price is some(dollars) { parts.push("${dollars.with_commas()} a tonne") }
+  if terms.quantity is some(tonnes) { parts.push("{tonnes} tonnes") }
+  if terms.payment is some(days) { parts.push("{days} days to pay") }
+  if terms.shipping is some(week) { parts.push("shipping week {week}") }
+  if parts.is_empty() { "no terms" } else { parts.join(", ") }
 }
 
 // The day, from 1, and the time of day.

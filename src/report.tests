@@ -29,7 +29,7 @@ fn sample_outcome() -> Outcome {
 }
 
 test "a history shows commits, takeovers and the edits that never got in" {
-  expect history(7, sample_work(), sample_outcome()) == """
+  expect history("7", sample_work(), sample_outcome()) == """
     Deal 7, first led by asia-1
     day  time (UTC)    node      position        wait  event
       1  00:00:00.003  asia-1           1      3.0 ms  asia prices it at $0 a tonne
@@ -79,7 +79,7 @@ test "blocked attempts share a line only for one region and one cause, with noth
 
 test "an edit that's committed but never confirmed has a position and no wait" {
   outcome = Outcome { ..sample_outcome(), waits: [3ms, none, 61s, none] }
-  expect history(1, sample_work(), outcome).lines()[3]
+  expect history("1", sample_work(), outcome).lines()[3]
     == "  1  09:00:00.082  asia-1           2  unanswered  europe prices it at $1 a tonne"
 }
 
@@ -93,6 +93,16 @@ test describe_change {
   :quantity(140) => "sets the order to 140 tonnes"
   :payment(45)   => "allows 45 days to pay"
   :shipping(12)  => "books shipping for week 12"
+}
+
+test describe_terms {
+  Terms {}             => "no terms"
+  Terms { payment: 0 } => "0 days to pay"
+  Terms { price: 1250, quantity: 3000, payment: 45, shipping: 20 } => "$1,250 a tonne, 3000 tonnes, 45 days to pay, shipping week 20"
+}
+
+test "the final terms leave out an edit that never got in" {
+  expect final_terms(sample_outcome()) == "Final terms: $2 a tonne\n"
 }
 
 test span {

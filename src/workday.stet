@@ -8,6 +8,9 @@ import ./simulation { Request, Work }
 
 pub const day = 24h
 
+// The simulated clock can't count much further.
+pub type Days = Int where 1 <= it <= 10_000_000
+
 // In a rush, the customer calls both of the offices that aren't on duty. Each saves this many edits
 // at almost the same time, so their regions may compete for the deal.
 const edits_per_rush = 5
