@@ -3,7 +3,8 @@ import cli
 import ./edits { Change, Edit }
 import ./offices { Office }
 import ./quorum { NodeId }
-import ./simulation { Request, Work }
+import ./simulation { Errand, Request, Work }
+import ./terms { Quote }
 import ./workday { Days, day }
 
 const separators = ascii_set(" \t")
@@ -14,14 +15,16 @@ pub table Problem | message: LogLine {
   bad_time        | "the time has to be a length of time, such as 9h or 8h30m"
   too_late        | "the time is after the last day that --days allows"
   bad_office      | "the office has to be asia, europe or americas"
-  bad_action      | "the action has to be price N, order N, pay N or ship N"
+  bad_action      | "the action has to be price N, order N, pay N, ship N or quote"
   bad_price       | "a price has to be from 1 to 1000000000"
   bad_order       | "an order has to be from 1 to 1000000000"
   bad_payment     | "the days to pay have to be from 0 to 365"
   bad_week        | "a shipping week has to be from 1 to 53"
 }
 
-pub type Line { at: Duration, office: Office, change: Change }
+type Action = change(Change) | quote
+
+pub type Line { at: Duration, office: Office, action: Action }
 
 pub type Activity {
   pub readonly deals: Map<Text, List<Line>> = Map(),  // Deals and lines are in the file's order.
@@ -40,9 +43,9 @@ pub fn Activity.add_line(edit self, bytes: [u8]) {
   at = parse_time(time)
   days = Days.of(at / day + 1) else fail Problem.too_late
   office = Office.from_name(office_name) else fail Problem.bad_office
-  change = parse_action(fields[3..])
+  action = parse_action(fields[3..])
 
-  @deals.get_or_insert(deal, []).push(Line { at, office, change })
+  @deals.get_or_insert(deal, []).push(Line { at, office, action })
   @days = max(@days, days)
 }
 
@@ -56,7 +59,11 @@ fn parse_time(text: Str) -> Duration {
   operand.time
 }
 
-fn parse_action(words: [Str]) -> Change {
+fn parse_action(words: [Str]) -> Action {
+  if words is ["quote"] { :quote } else { :change(parse_change(words)) }
+}
+
+fn parse_change(words: [Str]) -> Change {
   match words {
     ["price", number] => :price(parse_number(number, 1, 1_000_000_000) else fail Problem.bad_price)
     ["order", number] =>
@@ -80,9 +87,14 @@ pub fn plan(lines: [Line]) -> Work {
   var requests = List<Request>(), last_edits = Map<Size, Int>()
   for id, line in in_order {
     region = line.office.region()
-    entry = Edit { id, region, previous: last_edits.get(region), change: line.change }
-    requests.push(Request { entry, made_at: line.at })
-    last_edits[region] = id
+    previous = last_edits.get(region)
+    errand: Errand = match line.action {
+      :change(change) => :save(Edit { id, region, previous, change })
+      :quote => :ask(Quote { id, region, previous })
+    }
+
+    if errand is :save(_) { last_edits[region] = id }
+    requests.push(Request { errand, made_at: line.at })
   }
 
   Work { founder: NodeId { region: in_order[0].office.region(), index: 0 }, requests }

@@ -1,11 +1,13 @@
-// The record of one deal's commits and takeovers, from which its history is printed.
+// The record of one deal's commits, quotes and takeovers, from which its history is printed.
 import ./edits { Edit, has_id }
 import ./margin { Grounds }
 import ./quorum { NodeId }
 import ./replica { Replica }
+import ./terms { Quotation }
 
 pub type Happening =
   | committed(position: Size, entry: Edit)
+  | quoted(Quotation)
   | tried(Grounds)
   | won(recovered: Size, took: Duration)
   | lost(to: NodeId)
@@ -52,7 +54,7 @@ pub spec fn endings_match_attempts(records: [Record]) -> Bool {
   endings_match_attempts(earlier) and match last.happening {
     :won(_, took) => campaign_start(earlier, last.node) is some(start) and took == last.at - start
     :lost(_) => campaign_start(earlier, last.node) is not none
-    :committed(_, _) | :tried(_) | :blocked(_) => true
+    :committed(_, _) | :quoted(_) | :tried(_) | :blocked(_) => true
   }
 }
 

@@ -36,7 +36,7 @@ data Options {
   outages: List<(Place, Duration, Duration)>,
   summary: Bool,  // leave out the histories
 
-  // replay a file of lines such as `8h30m cocoa europe price 1250`
+  // replay a file of lines such as `8h30m cocoa europe price 1250` or `9h cocoa asia quote`
   activity: cli.File?,
 }
   where outages.all(((_, from, until)) => from < until), "an outage has to end after it starts",
@@ -112,7 +112,7 @@ fn is_given(option: Str) -> Bool { Env.args().any(argument => argument.cut('=').
 
 fn replay(recorded: Activity, options: Options) {
   setup = options.setup()
-  var summary = report.Summary()
+  var summary = report.Summary(shows_quotes: true)
   for deal, name in recorded.deals.keys() {
     work = activity.plan(recorded.deals[name])
     outcome = simulation.run(setup, work, random.stream(options.seed, deal))

@@ -14,7 +14,9 @@ pub fn history(name: Str, work: Work, outcome: Outcome) -> Text {
     if record.happening is :committed(index, entry) {
       is_committed[entry.id] = true
       position = "{index + 1}"
-      wait = if outcome.waits[entry.id] is some(took) { span(took) } else { "unanswered" }
+      wait = describe_wait(outcome.waits[entry.id])
+    } else if record.happening is :quoted(quotation) {
+      wait = describe_wait(outcome.waits[quotation.quote.id])
     }
 
     if times > 1 { event += " ({times} times)" }
@@ -22,8 +24,13 @@ pub fn history(name: Str, work: Work, outcome: Outcome) -> Text {
   }
 
   for id, request in work.requests {
-    if is_committed[id] { continue }
-    event = "not committed: {describe_edit(request.entry)}"
+    event = match request.errand {
+      :save(entry) if not is_committed[id] => "not committed: {describe_edit(entry)}"
+      :ask(quote) if outcome.waits[id] is none =>
+        "not answered: {Office.of_region(quote.region).name} asks for a quote"
+      else => continue
+    }
+
     rows.push(clock(request.made_at) + ["", "", "unanswered", event])
   }
 
@@ -63,6 +70,10 @@ fn fold_repeats(timeline: [Record]) -> List<(Record, Int)> {
 fn describe(happening: Happening) -> Text {
   match happening {
     :committed(_, entry) => describe_edit(entry)
+    :quoted(quotation) => {
+      office = Office.of_region(quotation.quote.region)
+      "{office.name} quotes as of position {quotation.position}: {describe_terms(quotation.terms)}"
+    }
     :tried(:lead(standing)) =>
       "* tries a takeover, leading recent edits {standing.own} to {standing.rival}"
     :tried(:silent_leader(leader)) => "* tries to replace {node_name(leader)}, which doesn't answer"
@@ -99,6 +110,10 @@ fn describe_terms(terms: Terms) -> Text {
   if parts.is_empty() { "no terms" } else { parts.join(", ") }
 }
 
+fn describe_wait(wait: Duration?) -> Text {
+  if wait is some(took) { span(took) } else { "unanswered" }
+}
+
 // The day, from 1, and the time of day.
 fn clock(at: Duration) -> List<Text> {
   time = at - at.round_down(24h)
@@ -114,34 +129,40 @@ fn span(time: Duration) -> Text {
   if time < 1m { "{time.float_seconds().to_fixed(1)} s" } else { hours_minutes_seconds(time) }
 }
 
-// One edit's wait. It's local if a leader in its author's region committed it.
+// One wait. It's local if it's for an edit that a leader in its author's region committed.
 data Sample { office: Office, is_local: Bool?, wait: Duration? }
 
 pub type Summary {
+  shows_quotes: Bool,
   samples: List<Sample> = [],
+  quote_samples: List<Sample> = [],
   takeover_times: List<Duration> = [],
   tried: Int = 0,
   lost: Int = 0,
   blocked: Int = 0,
 }
 
-pub fn Summary.new() -> Summary { Summary {} }
+pub fn Summary.new(shows_quotes: Bool = false) -> Summary { Summary { shows_quotes } }
 
 pub fn Summary.add(edit self, work: Work, outcome: Outcome) {
-  first = @samples.size
-  for id, request in work.requests {
-    office = Office.of_region(request.entry.region)
-    @samples.push(Sample { office, is_local: none, wait: outcome.waits[id] })
-  }
-
+  var is_local: List<Bool?> = List.filled(work.requests.size, none)
   for record in outcome.timeline {
     match record.happening {
-      :committed(_, entry) =>
-        @samples[first + entry.id].is_local = record.node.region == entry.region
+      :committed(_, entry) => is_local[entry.id] = record.node.region == entry.region
+      :quoted(_) => {}
       :tried(_) => @tried += 1
       :won(_, took) => @takeover_times.push(took)
       :lost(_) => @lost += 1
       :blocked(_) => @blocked += 1
+    }
+  }
+
+  for id, request in work.requests {
+    office = Office.of_region(request.errand.region())
+    sample = Sample { office, is_local: is_local[id], wait: outcome.waits[id] }
+    match request.errand {
+      :save(_) => @samples.push(sample)
+      :ask(_) => @quote_samples.push(sample)
     }
   }
 }
@@ -155,6 +176,7 @@ pub fn Summary.text(self) -> Text {
   rows.push(wait_row("leader at home", @samples.filter(sample => sample.is_local == true)))
   rows.push(wait_row("leader abroad", @samples.filter(sample => sample.is_local == false)))
   rows.push(wait_row("all", @samples))
+  if @shows_quotes { rows.push(wait_row("quotes", @quote_samples)) }
 
   won = @takeover_times.size
   "Waiting times\n"

@@ -1,13 +1,14 @@
 import ./margin { Standing }
 import ./samples { edit_from, node }
-import ./simulation { Request }
+import ./simulation { Errand, Request }
+import ./terms { Quotation, Quote }
 
 fn sample_work() -> Work {
   regions: List<Size> = [0, 1, 1, 2]
   Work {
     founder: node(0, 0),
     requests: List.filled_by(4, id => Request {
-      entry: edit_from(regions[id], id),
+      errand: :save(edit_from(regions[id], id)),
       made_at: id * 9h,
     }),
   }
@@ -132,4 +133,37 @@ test "the summary counts how each takeover ended" {
   summary.add(Work { founder: node(0, 0), requests: [] }, Outcome { timeline, waits: [] })
   expect summary.text().contains("Takeovers: 6 tried, 3 won, 2 lost, 1 undecided\n")
   expect summary.text().contains("Median time to win the vote: 200.0 ms\n")
+}
+
+test "quotes have lines with no position, and a row of their own in the summary" {
+  answered = Quote { id: 0, region: 1, previous: none }
+  errands: List<Errand> = [
+    :ask(answered),
+    :ask(Quote { id: 1, region: 2, previous: none }),
+    :save(edit_from(2, 2)),
+  ]
+
+  work = Work {
+    founder: node(0, 0),
+    requests: errands.map(errand => Request { errand, made_at: 1h }),
+  }
+
+  happening = Happening.quoted(Quotation { quote: answered, position: 0, terms: Terms {} })
+  record = Record { at: 1h + 165ms, node: node(1, 1), happening }
+  outcome = Outcome { timeline: [record], waits: [165ms, none, none] }
+  expect history("tea", work, outcome) == """
+    Deal tea, first led by asia-1
+    day  time (UTC)    node      position        wait  event
+      1  01:00:00.165  europe-2              165.0 ms  europe quotes as of position 0: no terms
+      1  01:00:00.000                      unanswered  not answered: americas asks for a quote
+      1  01:00:00.000                      unanswered  not committed: americas prices it at $2 a tonne
+
+    """
+
+  var summary = Summary(shows_quotes: true)
+  summary.add(work, outcome)
+  expect summary.text().lines()[7..9] == [
+    "all                 1           1         -         -         -",
+    "quotes              2           1  165.0 ms  165.0 ms  165.0 ms",
+  ]
 }

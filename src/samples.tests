@@ -1,6 +1,7 @@
 // Values that several modules' tests share.
 import ./edits { Edit }
 import ./quorum { Layout, NodeId }
+import ./simulation { Request }
 
 pub const three_by_three = Layout { regions: 3, nodes_per_region: 3 }
 
@@ -11,3 +12,8 @@ pub fn edit_from(region: Size, id: Int, previous: Int? = none) -> Edit {
 }
 
 pub fn ids(edits: [Edit]) -> List<Int> { edits.map(entry => entry.id) }
+
+// The edits among the requests.
+pub fn edits_of(requests: [Request]) -> List<Edit> {
+  requests.filter_map(request => if request.errand is :save(entry) { entry } else { none })
+}

@@ -10,17 +10,27 @@ import ./network { Links, Network }
 import ./quorum { Layout, NodeId }
 import ./replica { Replica }
 import ./steward { Action, Steward, Stimulus, confirms_only, retry_delay }
+import ./terms { Quote }
 
 pub data Setup { layout: Layout, policy: Policy, network: Network, ends_at: Duration }
 
-pub data Request { entry: Edit, made_at: Duration }
+pub type Errand = save(Edit) | ask(Quote)
 
-// A deal's first leader and its edits. An edit's id is its index in `requests`.
+pub fn Errand.region(self) -> Size {
+  match self {
+    :save(entry) => entry.region
+    :ask(quote) => quote.region
+  }
+}
+
+pub data Request { errand: Errand, made_at: Duration }
+
+// A deal's first leader, and its edits and quotes. The id of each is its index in `requests`.
 pub data Work { founder: NodeId, requests: List<Request> }
 
 pub data Outcome {
   timeline: List<Record>,
-  waits: List<Duration?>,  // For each edit, how long its author waited. None if that never ended.
+  waits: List<Duration?>,  // For each request, how long staff waited. None if that never ended.
 }
 
 type Event =
@@ -123,17 +133,17 @@ fn Simulation.advance(edit self) -> Bool {
   true
 }
 
-// Staff try their region's nodes in turn until the edit is confirmed, skipping any that's cut off.
+// Staff try their region's nodes in turn until they have an answer, skipping any that's cut off.
 fn Simulation.submit(edit self, id: Int, turn: Int) {
   if @waits[id] is not none { return }
   request = @work.requests[id]
   retry_at = @now + retry_delay(@now - request.made_at)
   count = @setup.layout.nodes_per_region
   for next in turn..turn + count {
-    node = NodeId { region: request.entry.region, index: (@work.founder.index + next) % count }
+    node = NodeId { region: request.errand.region(), index: (@work.founder.index + next) % count }
     if @setup.network.serves_staff(node, @now) {
       @plan(retry_at, :submit(id, next + 1))
-      @stimulate(node, :submitted(request.entry, turn > 0))
+      if request.errand is :save(entry) { @stimulate(node, :submitted(entry, turn > 0)) }
       return
     }
   }

@@ -1,7 +1,7 @@
 import ./margin { Grounds, Standing }
 import ./network { Outage, Place }
 import ./offices { Office }
-import ./samples { edit_from, node, three_by_three }
+import ./samples { edit_from, edits_of, node, three_by_three }
 
 const usual_policy = Policy { window: 6, margin: 3 }
 
@@ -10,8 +10,9 @@ fn work_of(bursts: [(Office, Duration, Int)]) -> Work {
   var requests = List<Request>()
   for (office, made_at, count) in bursts {
     for _ in 0..count {
-      previous = requests.find_last_where(request => request.entry.region == office.region())
-      requests.push(Request { entry: edit_from(office.region(), requests.size, previous), made_at })
+      previous = requests.find_last_where(request => request.errand.region() == office.region())
+      entry = edit_from(office.region(), requests.size, previous)
+      requests.push(Request { errand: :save(entry), made_at })
     }
   }
 
@@ -184,10 +185,11 @@ test "staff skip a node that's cut off, and can't submit while all of theirs are
 fn Simulation.has_overdue_edit(self, member: Replica, known_at_home: Map<Int, Duration>) -> Bool {
   @work.requests.any(request => {
     request.made_at + 1s <= @now
-      and if request.entry.region == member.id.region {
-        not member.history().has(request.entry)
+      and request.errand is :save(entry)
+      and if entry.region == member.id.region {
+        not member.history().has(entry)
       } else {
-        known_at_home.get(request.entry.id) is not some(since) or @now <= since + 1s
+        known_at_home.get(entry.id) is not some(since) or @now <= since + 1s
       }
   })
 }
@@ -235,6 +237,7 @@ fn Simulation.expect_true(
 
       expect holders >= 2
     }
+    :quoted(_) => {}
     :tried(grounds) => {
       expect before.role is :follower and member.role is :candidate(_)
       if grounds is :silent_leader(leader) {
@@ -276,7 +279,7 @@ fn Simulation.common_history(self) -> List<Edit> {
 
 // The most recent edits that the region could have, if no other had made any since `history`.
 fn Simulation.best_score(self, region: Size, history: [Edit]) -> Size {
-  made = @work.requests.filter(request => request.made_at <= @now).map(request => request.entry)
+  made = edits_of(@work.requests.filter(request => request.made_at <= @now))
   known = history + made.filter(entry => entry.region == region and not history.has(entry))
   known.last_items(@setup.policy.window).count(entry => entry.region == region)
 }

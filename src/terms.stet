@@ -1,4 +1,4 @@
-// A deal's terms, which are what its edits add up to.
+// A deal's terms, which are what its edits add up to, and the quotes that read them out.
 import ./edits { Change }
 
 // A term is none until some edit sets it.
@@ -17,3 +17,13 @@ pub fn Terms.apply(edit self, change: Change) {
     :shipping(week) => @shipping = week
   }
 }
+
+// An office's request for the terms. It's numbered among the deal's edits, but never joins the log.
+pub data Quote {
+  id: Int,
+  region: Size,
+  previous: Int?,  // The id of the last edit that its office made to the deal before it.
+}
+
+// The answer to a quote: the terms that the first `position` edits of the history add up to.
+pub data Quotation { quote: Quote, position: Size, terms: Terms }

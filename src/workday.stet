@@ -26,16 +26,16 @@ data Visit { at: Duration, office: Office }
 
 // The edit names the last of the earlier ones that its office made, if there's one.
 spec fn is_linked(earlier: [Request], entry: Edit) -> Bool {
-  (entry.previous is not some(id) or earlier.get(id)?.entry.region == entry.region)
+  (entry.previous is not some(id) or earlier.get(id)?.errand.region() == entry.region)
     and every id, request in earlier {
-      if request.entry.region == entry.region { entry.previous is some(last) and id <= last }
+      if request.errand.region() == entry.region { entry.previous is some(last) and id <= last }
     }
 }
 
 // A deal starts at the given node of the office that opens first.
 pub fn plan(habits: Habits, founder_index: Size, edit rng: random.Rng) -> Work {
   claim every id, request in result.requests {
-    request.entry.id == id and is_linked(result.requests[..id], request.entry)
+    request.errand is :save(entry) and entry.id == id and is_linked(result.requests[..id], entry)
   }
 
   var visits = List<Visit>()
@@ -49,9 +49,9 @@ pub fn plan(habits: Habits, founder_index: Size, edit rng: random.Rng) -> Work {
   var requests = List<Request>()
   for id, visit in visits {
     region = visit.office.region()
-    previous = requests.find_last_where(request => request.entry.region == region)
+    previous = requests.find_last_where(request => request.errand.region() == region)
     entry = Edit { id, region, previous, change: any_change(edit rng) }
-    requests.push(Request { entry, made_at: visit.at })
+    requests.push(Request { errand: :save(entry), made_at: visit.at })
   }
 
   Work { founder: NodeId { region: Office.asia.region(), index: founder_index }, requests }

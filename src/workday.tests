@@ -1,6 +1,7 @@
 import ./margin { Policy }
 import ./network { Network, Outage, Place }
 import ./quorum { Layout }
+import ./samples { edits_of }
 import ./simulation { Outcome, Setup }
 
 test "without strays or rushes, each office edits only during its own hours" (seed: Int) {
@@ -8,9 +9,10 @@ test "without strays or rushes, each office edits only during its own hours" (se
   work = plan(Habits { days: 2, edits_per_shift: 4, strays: 0, rushes_per_day: 0 }, 0, edit rng)
   expect work.requests.size == 24 and work.requests.map(request => request.made_at).is_sorted()
   for id, request in work.requests {
-    office = Office.of_region(request.entry.region)
+    office = Office.of_region(request.errand.region())
     time = request.made_at - request.made_at.round_down(24h)
-    expect request.entry.id == id and office.opens <= time < office.closes
+    expect request.errand is :save(entry) and entry.id == id
+    expect office.opens <= time < office.closes
   }
 }
 
@@ -19,7 +21,7 @@ test "a rush brings edits from two offices at almost the same time" (seed: Int) 
   work = plan(Habits { days: 1, edits_per_shift: 0, strays: 0, rushes_per_day: 1 }, 0, edit rng)
   expect work.requests is [first, .., last] and last.made_at - first.made_at < 30ms
   expect work.requests.size == 10
-  expect Set.of(work.requests.map(request => request.entry.region)).size == 2
+  expect Set.of(work.requests.map(request => request.errand.region())).size == 2
 }
 
 // The offices that are open in each hour of the day, as NOTES.md gives them.
@@ -35,7 +37,7 @@ table open_offices(hour: Int) -> List<Office> {
 fn busy_hours(habits: Habits) -> Set<(Int, Office)> {
   var rng = random.new(1)
   requests = plan(habits, 0, edit rng).requests
-  Set.of(requests.map(request => (request.made_at / 1h, Office.of_region(request.entry.region))))
+  Set.of(requests.map(request => (request.made_at / 1h, Office.of_region(request.errand.region()))))
 }
 
 test "a busy office edits in every hour of its shift, on every day" {
@@ -81,7 +83,7 @@ fn expect_each_edit_once(work: Work, outcome: Outcome) {
     }
   }
 
-  expect history.sorted_by(entry => entry.id) == work.requests.map(request => request.entry)
+  expect history.sorted_by(entry => entry.id) == edits_of(work.requests)
 }
 
 fn expect_lawful_takeovers(setup: Setup, work: Work, outcome: Outcome) {
@@ -89,7 +91,7 @@ fn expect_lawful_takeovers(setup: Setup, work: Work, outcome: Outcome) {
     match record.happening {
       :tried(:lead(standing)) => {
         made = work.requests.filter(request => request.made_at <= record.at)
-        expect standing.own <= made.count(request => request.entry.region == record.node.region)
+        expect standing.own <= made.count(request => request.errand.region() == record.node.region)
         expect standing.own - standing.rival >= setup.policy.margin
         expect standing.own + standing.rival <= setup.policy.window
       }
@@ -103,7 +105,7 @@ fn expect_lawful_takeovers(setup: Setup, work: Work, outcome: Outcome) {
         is_throughout = outage.from <= record.at - took and record.at < outage.until
         expect not (outage.place is :region(_) and is_throughout)
       }
-      :committed(_, _) | :lost(_) | :blocked(_) => {}
+      :committed(_, _) | :quoted(_) | :lost(_) | :blocked(_) => {}
     }
   }
 }
@@ -122,7 +124,7 @@ fn expect_true_endings(outcome: Outcome) {
         expect open.swap_remove(record.node) is not none
         expect to != record.node and contenders.has(to)
       }
-      :committed(_, _) | :blocked(_) => {}
+      :committed(_, _) | :quoted(_) | :blocked(_) => {}
     }
   }
 
@@ -164,7 +166,7 @@ test "whatever the network does, a history has each office's first edits, in ord
     if record.happening is :committed(_, entry) { entry } else { none }
   })
 
-  made = work.requests.map(request => request.entry)
+  made = edits_of(work.requests)
   for region in 0..layout.regions {
     committed = history.filter(entry => entry.region == region)
     expect committed == made.filter(entry => entry.region == region).first_items(committed.size)
