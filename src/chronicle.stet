@@ -100,6 +100,13 @@ pub fn Chronicle.note_blocked(edit self, node: NodeId, take silent: List<Size>, 
   @records.push(Record { at: now, node, happening: :blocked(silent) })
 }
 
+pub fn Chronicle.note_quotation(edit self, node: NodeId, quotation: Quotation, now: Duration) {
+  claim @records == old @records + [Record { at: now, node, happening: :quoted(quotation) }]
+  claim commits(@records) == commits(old @records)
+
+  @records.push(Record { at: now, node, happening: :quoted(quotation) })
+}
+
 // Records the edits that this replica is the first to commit.
 pub fn Chronicle.note_commits(edit self, member: Replica, now: Duration) {
   proved require member.committed <= member.log.edits.size

@@ -13,7 +13,7 @@ pub type Ticket = Int
 
 data Letter { from: NodeId, message: Message }
 
-pub type Input = append(List<Edit>) | campaign | remind | deliver(Ticket)
+pub type Input = append(List<Edit>) | campaign | remind | follow(Ballot) | deliver(Ticket)
 
 // A message that's waiting to be carried to one node, or to all of them if `to` is none.
 pub data Post { ticket: Ticket, to: NodeId? }
@@ -83,6 +83,10 @@ pub fn Cluster.step(edit self, at: NodeId, input: Input) -> Post? {
     :remind => {
       outgoing = @replicas[at].reminder()
       proof safety.waiting_is_safe(past, before, before)
+    }
+    :follow(ballot) => {
+      @replicas[at].follow(ballot)
+      proof safety.waiting_is_safe(past, before, @replicas[at])
     }
     :deliver(ticket) => {
       letter = @letters.get(ticket) else panic("a letter was delivered after it was discarded")

@@ -36,6 +36,16 @@ pub fn Replica.new(id: NodeId, layout: Layout, founder: NodeId) -> Replica {
 
 pub fn Replica.history(self) -> [Edit] { @log.edits[..@committed] }
 
+pub fn Replica.has_committed(self, id: Int) -> Bool {
+  @log.find(id) is some(position) and position < @committed
+}
+
+// A new leader doesn't know which of the edits that it recovered were committed before it won. Its
+// history is only sure to have them once it has committed them all.
+pub fn Replica.is_up_to_date_leader(self) -> Bool {
+  @role is :leader(term) and term.recovered.length <= @committed
+}
+
 pub fn Replica.mark(self) -> Mark { Mark { ballot: @accepted, length: @log.edits.size } }
 
 // A leader adds those of the edits that its log doesn't have yet, but none ahead of an earlier edit
@@ -229,7 +239,7 @@ fn Replica.on_accepted(edit self, from: NodeId, mark: Mark, committed: Size) -> 
 }
 
 // Gives way to a ballot, if it's the highest so far.
-fn Replica.follow(edit self, ballot: Ballot) {
+pub fn Replica.follow(edit self, ballot: Ballot) {
   if ballot > @promised {
     @promised = ballot
     @role = :follower

@@ -143,7 +143,11 @@ fn Simulation.submit(edit self, id: Int, turn: Int) {
     node = NodeId { region: request.errand.region(), index: (@work.founder.index + next) % count }
     if @setup.network.serves_staff(node, @now) {
       @plan(retry_at, :submit(id, next + 1))
-      if request.errand is :save(entry) { @stimulate(node, :submitted(entry, turn > 0)) }
+      match request.errand {
+        :save(entry) => @stimulate(node, :submitted(entry, turn > 0))
+        :ask(quote) => @stimulate(node, :asked(quote))
+      }
+
       return
     }
   }
@@ -183,10 +187,12 @@ fn Simulation.perform(edit self, node: NodeId, action: Action) {
     :send(to, note) => for at in @links.send(node, to, @now) {
       @plan(at, :stimulate(to, :heard(node, note)))
     }
-    :confirm(entry) => {
-      if @waits[entry.id] is none and @setup.network.serves_staff(node, @now) {
-        @waits[entry.id] = @now - @work.requests[entry.id].made_at
-      }
+    :confirm(entry) => if @ends_wait(node, entry.id) {
+      @waits[entry.id] = @now - @work.requests[entry.id].made_at
+    }
+    :answer(quotation) => if @ends_wait(node, quotation.quote.id) {
+      @chronicle.note_quotation(node, quotation, @now)
+      @waits[quotation.quote.id] = @now - @work.requests[quotation.quote.id].made_at
     }
     :wake_at(at) => @plan(at, :stimulate(node, :woken))
     :take_over(grounds) => {
@@ -195,6 +201,11 @@ fn Simulation.perform(edit self, node: NodeId, action: Action) {
     }
     :give_up(regions) => @chronicle.note_blocked(node, regions, @now)
   }
+}
+
+// Whether staff are still waiting for this request, and can hear the node.
+fn Simulation.ends_wait(self, node: NodeId, id: Int) -> Bool {
+  @waits[id] is none and @setup.network.serves_staff(node, @now)
 }
 
 fn Simulation.step(edit self, node: NodeId, input: Input) {

@@ -2,12 +2,14 @@
 // take the deal over. A steward reads its node's replica and returns what should be done, so no
 // mistake here can make two histories differ. Times are measured from the start of the run.
 import sorted { SortedMap }
+import ./clerk { Clerk, Memo }
 import ./cluster { Input }
 import ./edits { Edit, has_id }
 import ./margin { Grounds, Policy, Standing }
 import ./messages { Ballot, Mark }
 import ./quorum { NodeId, is_majority }
 import ./replica { Replica }
+import ./terms { Quotation, Quote }
 
 // Well above the slowest round trip between two regions.
 pub const timeout = 1s
@@ -18,6 +20,7 @@ pub type Note =
   | overdue(retry: Retry, promised: Ballot)  // to a neighbor of that ballot's leader
   | roll_call(Question)
   | present(Answer)
+  | memo(Memo)
 
 // The id of an edit that staff have had to submit again, and the node where they did.
 pub data Retry { id: Int, node: NodeId }
@@ -38,6 +41,7 @@ pub data Answer {
 
 pub type Stimulus =
   | submitted(entry: Edit, is_retry: Bool)  // by this region's staff
+  | asked(Quote)                            // by them too
   | heard(from: NodeId, note: Note)
   | replica_stepped
   | woken
@@ -45,7 +49,8 @@ pub type Stimulus =
 pub type Action =
   | step(Input)
   | send(to: NodeId, note: Note)
-  | confirm(Edit)  // tell the staff that it's committed
+  | confirm(Edit)      // tell the staff that it's committed
+  | answer(Quotation)  // give it to the staff
   | wake_at(Duration)
   | take_over(Grounds)                   // have the replica campaign
   | give_up(silent_regions: List<Size>)  // a takeover is blocked
@@ -70,7 +75,7 @@ fn RollCall.latest(self, replica: Replica) -> Ballot { max(replica.promised, @pr
 
 // A commit that only other answers have doesn't count, since a failed leader will never send it.
 fn RollCall.is_overdue(self, replica: Replica) -> Bool {
-  @retry is some(retry) and (@is_unannounced or not is_committed(replica, retry.id))
+  @retry is some(retry) and (@is_unannounced or not replica.has_committed(retry.id))
 }
 
 // A leader in this region is as close as one can be, so it's only replaced if it seems to be gone.
@@ -88,6 +93,7 @@ data Position { route: Route, mark: Mark, committed: Size }
 
 pub type Steward {
   policy: Policy,
+  pub readonly clerk: Clerk = Clerk(),
   waiting: SortedMap<Int, Edit> = SortedMap(),  // Seen here, and not yet known to be committed.
   owed: Set<Int> = Set(),                       // Those of them that staff submitted to this node.
   seen: Position,
@@ -323,6 +329,8 @@ pub fn Steward.react(
 
   match stimulus {
     :submitted(entry, is_retry) => @on_submitted(replica, entry, is_retry, now)
+    :asked(quote) => @clerk.on_asked(replica, quote)
+    :heard(from, :memo(memo)) => @clerk.on_memo(replica, from, memo)
     :heard(_, :forward(edits)) => @take_on(replica, edits) + @hurry_vote(replica, now)
     :heard(_, :overdue(retry, promised)) => @on_overdue(replica, retry, promised, now)
     :heard(from, :roll_call(question)) => {
@@ -345,7 +353,7 @@ fn Steward.on_submitted(
   proved require replica.committed <= replica.log.edits.size
   claim confirms_only(result, replica.history())
 
-  if is_committed(replica, entry.id) { return [:confirm(entry)] }
+  if replica.has_committed(entry.id) { return [:confirm(entry)] }
   @owed.add(entry.id)
   var actions = @take_on(replica, [entry]) + @hurry_vote(replica, now)
   if replica.role is not :follower { return actions }
@@ -409,7 +417,7 @@ fn Steward.take_on(edit self, replica: Replica, edits: [Edit]) -> List<Action> {
       == ((old @waiting).has(id) or (has_id(edits, id) and not has_id(replica.history(), id)))
   }
 
-  open = edits.filter(entry => not is_committed(replica, entry.id))
+  open = edits.filter(entry => not replica.has_committed(entry.id))
   for at, entry in open {
     invariant every id: Int {
       @waiting.has(id) == ((old @waiting).has(id) or has_id(open[..at], id))
@@ -456,9 +464,20 @@ fn Steward.on_replica_stepped(edit self, replica: Replica, now: Duration) -> Lis
     actions.append(pass_on(replica, @waiting.values()))
   }
 
+  actions.append(@resume_quotes(replica, position))
   @seen = position
   @stalled_since = now
   actions + @plan_reminder(replica, now)
+}
+
+// Quotes go on when the edit that they wait for commits, when the leader changes, and when a new
+// leader has committed what it recovered.
+fn Steward.resume_quotes(edit self, replica: Replica, position: Position) -> List<Action> {
+  actions = @clerk.on_commits(replica, @seen.committed)
+  has_caught_up =
+    replica.role is :leader(term) and @seen.committed < term.recovered.length <= replica.committed
+  if position.route == @seen.route and not has_caught_up { return actions }
+  actions + @clerk.pursue_all(replica)
 }
 
 fn Steward.remind_if_due(edit self, replica: Replica, now: Duration) -> List<Action> {
@@ -492,7 +511,7 @@ fn Steward.lead(self, replica: Replica, missed: [Edit]) -> Standing? {
   proved require replica.committed <= replica.log.edits.size
   claim if result is some(standing) { @has_lead(replica, missed, standing) }
 
-  unseen = missed.filter(entry => not is_committed(replica, entry.id))
+  unseen = missed.filter(entry => not replica.has_committed(entry.id))
   prove unseen == missed.filter(entry => not has_id(replica.history(), entry.id))
   unseen_ids = Set.of(unseen.map(entry => entry.id))
   open = @waiting.values().filter(entry => not unseen_ids.has(entry.id))
@@ -543,7 +562,7 @@ fn Steward.call_roll(
 
   is_unannounced = retry is some(overdue)
     and overdue.node.region != replica.id.region
-    and is_committed(replica, overdue.id)
+    and replica.has_committed(overdue.id)
   @roll_call = RollCall { started: now, had_lead, retry, is_unannounced, promised }
   question = Question { started: now, committed: replica.committed, retry }
   var actions: List<Action> = [:wake_at(now + timeout)]
@@ -556,7 +575,7 @@ fn answer_to(question: Question, replica: Replica) -> Answer {
     started: question.started,
     promised: replica.promised,
     missed: replica.history()[min(question.committed, replica.committed)..],
-    has_retried_edit: question.retry is some(retry) and is_committed(replica, retry.id),
+    has_retried_edit: question.retry is some(retry) and replica.has_committed(retry.id),
   }
 }
 
@@ -613,10 +632,6 @@ fn pass_on(replica: Replica, take edits: List<Edit>) -> List<Action> {
     :candidate(_) => []
     :follower => [:send(replica.promised.leader, :forward(edits))]
   }
-}
-
-fn is_committed(replica: Replica, id: Int) -> Bool {
-  replica.log.find(id) is some(position) and position < replica.committed
 }
 
 fn position_of(replica: Replica) -> Position {

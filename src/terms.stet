@@ -1,5 +1,5 @@
 // A deal's terms, which are what its edits add up to, and the quotes that read them out.
-import ./edits { Change }
+import ./edits { Change, Edit }
 
 // A term is none until some edit sets it.
 pub data Terms {
@@ -7,6 +7,10 @@ pub data Terms {
   quantity: Int? = none,
   payment: Int? = none,
   shipping: Int? = none,
+}
+
+pub fn Terms.apply_all(edit self, edits: [Edit]) {
+  for entry in edits { @apply(entry.change) }
 }
 
 pub fn Terms.apply(edit self, change: Change) {
