@@ -145,7 +145,7 @@ fn Simulation.submit(edit self, id: Int, turn: Int) {
       @plan(retry_at, :submit(id, next + 1))
       match request.errand {
         :save(entry) => @stimulate(node, :submitted(entry, turn > 0))
-        :ask(quote) => @stimulate(node, :asked(quote))
+        :ask(quote) => @stimulate(node, :asked(quote, turn > 0))
       }
 
       return

@@ -1,7 +1,7 @@
 import ./margin { Grounds, Standing }
 import ./network { Outage, Place }
 import ./offices { Office }
-import ./samples { edit_from, edits_of, node, three_by_three }
+import ./samples { edit_from, edits_of, node, replayed, three_by_three }
 
 const usual_policy = Policy { window: 6, margin: 3 }
 
@@ -448,4 +448,49 @@ test "busy offices that keep taking the deal from each other leave nobody waitin
   bursts = List.filled_by(1500, turn => (Office.all[rng.below(3)], turn * 20ms, 1))
   setup = Setup { ..setup_with([]), policy: Policy { window: 1, margin: 1 } }
   expect run(setup, work_of(bursts), rng).waits.all(wait => wait is some(took) and took < 3s)
+}
+
+fn replay(lines: [Text], outages: [Outage] = []) -> Outcome {
+  run(setup_with(outages), replayed(lines), random.new(1))
+}
+
+test "on a calm network a quote is as fast as an edit, and needs no third region" {
+  lines: List<Text> = ["1s asia quote", "2s europe quote", "3s europe pay 5", "3s europe quote"]
+  outcome = replay(lines, [cut_off(:region(:americas), 0s, 1h), cut_off(:node(node(0, 2)), 0s, 1h)])
+  expect outcome.waited(0, 2ms, 4ms) and [1, 2, 3].all(id => outcome.waited(id, 160ms, 185ms))
+}
+
+test "a quote isn't answered without a majority of the leader's region" {
+  outages = [1, 2].map(index => cut_off(:node(node(0, index)), 0s, 2h))
+  expect replay(["1s asia quote"], outages) == Outcome { timeline: [], waits: [none] }
+}
+
+test "quotes neither add to a region's lead nor push its edits out of the window" {
+  (start, quotes) = (List<Text>.filled(1, "0s asia quote"), List<Text>.filled(9, "2s europe quote"))
+  lines = start + ["1s europe pay 1", "3s europe pay 2"] + quotes
+  expect replay(lines).attempts() == []
+  expect replay(lines + ["4s europe pay 3"]).attempts()
+    == [(1, :lead(Standing { own: 3, rival: 0 }))]
+}
+
+test "a failed leader's region replaces it for one overdue quote from any office" {
+  lines: List<Text> = ["0s asia price 900", "2s {each(Office.all).name} quote"]
+  outcome = replay(lines, [cut_off(:node(node(0, 0)), 1s, 1h)])
+  expect outcome.attempts() == [(0, :silent_leader(node(0, 0)))]
+  expect outcome.waited(1, 1400ms, 1800ms)
+}
+
+test "a quote that was lost goes ahead when its office's edit commits, before its own retry" {
+  lines: List<Text> = ["0s asia pay 1", "1s europe pay 2", "1900ms europe quote"]
+  outcome = replay(lines, [cut_off(:region(:europe), 500ms, 1950ms)])
+  expect outcome.waited(1, 1160ms, 1185ms) and outcome.waited(2, 420ms, 470ms)
+}
+
+test "a leader that was cut off as it won commits what it recovered within a second of a quote" {
+  // Europe commits and confirms its last edit as the vote begins, so nothing is overdue.
+  lines: List<Text> =
+    List<Text>.filled(5, "1s americas pay 2") + ["0s europe pay 1", "1190ms europe pay 3"]
+  win = replay(lines).timeline.last() else panic("nothing happened")
+  outcome = replay(lines + ["30m asia quote"], [cut_off(:node(win.node), win.at + 1us, 30m)])
+  expect outcome.winners() == [node(2, 0)] and outcome.waited(7, 1s, 1300ms)
 }

@@ -22,8 +22,17 @@ pub type Note =
   | present(Answer)
   | memo(Memo)
 
-// The id of an edit that staff have had to submit again, and the node where they did.
-pub data Retry { id: Int, node: NodeId }
+// The id of an edit or a quote that staff have had to submit again, and the node where they did.
+pub data Retry { id: Int, node: NodeId, is_quote: Bool = false }
+
+// Any node can see that an edit is committed, but only a quote's own node hears its answer.
+fn Retry.is_settled(self, replica: Replica, clerk: Clerk) -> Bool {
+  if @is_quote {
+    @node == replica.id and not clerk.owed.has(@id)
+  } else {
+    replica.has_committed(@id)
+  }
+}
 
 pub data Question {
   started: Duration,
@@ -36,12 +45,12 @@ pub data Answer {
   started: Duration,
   promised: Ballot,
   missed: List<Edit>,      // The sender's history, from where the caller's ended.
-  has_retried_edit: Bool,  // Whether the edit in question is in the sender's history.
+  is_retry_settled: Bool,  // Whether the sender has the retried edit, or the quote's answer.
 }
 
 pub type Stimulus =
   | submitted(entry: Edit, is_retry: Bool)  // by this region's staff
-  | asked(Quote)                            // by them too
+  | asked(quote: Quote, is_retry: Bool)     // by them too
   | heard(from: NodeId, note: Note)
   | replica_stepped
   | woken
@@ -74,15 +83,15 @@ data RollCall {
 fn RollCall.latest(self, replica: Replica) -> Ballot { max(replica.promised, @promised) }
 
 // A commit that only other answers have doesn't count, since a failed leader will never send it.
-fn RollCall.is_overdue(self, replica: Replica) -> Bool {
-  @retry is some(retry) and (@is_unannounced or not replica.has_committed(retry.id))
+fn RollCall.is_overdue(self, replica: Replica, clerk: Clerk) -> Bool {
+  @retry is some(retry) and (@is_unannounced or not retry.is_settled(replica, clerk))
 }
 
 // A leader in this region is as close as one can be, so it's only replaced if it seems to be gone.
-fn RollCall.has_cause(self, replica: Replica) -> Bool {
+fn RollCall.has_cause(self, replica: Replica, clerk: Clerk) -> Bool {
   leader = @latest(replica).leader
   if leader.region != replica.id.region { return @had_lead }
-  @is_overdue(replica) and not @present.has(leader)
+  @is_overdue(replica, clerk) and not @present.has(leader)
 }
 
 // Where a node sends edits: to the owner of the highest ballot that it knows, who may be itself.
@@ -162,21 +171,32 @@ spec fn completes(replica: Replica, call: RollCall, from: NodeId, answer: Answer
   }
 }
 
-// The node where staff retried says that it has their edit now.
+// The node where staff retried says that it has their edit or answer now.
 spec fn settles(call: RollCall, from: NodeId, answer: Answer) -> Bool {
-  call.retry is some(retry) and retry.node == from and answer.has_retried_edit
+  call.retry is some(retry) and retry.node == from and answer.is_retry_settled
+}
+
+spec fn knows_settled(replica: Replica, clerk: Clerk, retry: Retry) -> Bool {
+  if not retry.is_quote { return has_id(replica.history(), retry.id) }
+  retry.node == replica.id and not clerk.owed.has(retry.id)
 }
 
 // The leader is in this region and hasn't answered. The node where staff retried has answered that
-// it lacks their edit, and this node hasn't seen it committed during the roll call.
-spec fn is_neighbor_gone(replica: Replica, call: RollCall, from: NodeId, answer: Answer) -> Bool {
+// it lacks their edit or answer, and this node hasn't seen it arrive during the roll call.
+spec fn is_neighbor_gone(
+  replica: Replica,
+  clerk: Clerk,
+  call: RollCall,
+  from: NodeId,
+  answer: Answer,
+) -> Bool {
   leader = latest_leader(replica, call, answer)
   retry = call.retry else return false
   leader.region == replica.id.region
     and not (from == leader or call.present.has(leader))
     and (from == retry.node or call.present.has(retry.node))
     and not settles(call, from, answer)
-    and (call.is_unannounced or not has_id(replica.history(), retry.id))
+    and (call.is_unannounced or not knows_settled(replica, clerk, retry))
 }
 
 spec fn begins(replica: Replica, stimulus: Stimulus, call: RollCall) -> Bool {
@@ -190,8 +210,14 @@ spec fn begins(replica: Replica, stimulus: Stimulus, call: RollCall) -> Bool {
           call.retry is none
         }
     }
+    :asked(quote, true) => {
+      call.promised == replica.promised
+        and not call.had_lead
+        and call.retry == Retry { id: quote.id, node: replica.id, is_quote: true }
+    }
     :heard(_, :overdue(retry, promised)) => {
       call.promised == max(replica.promised, promised)
+        and not call.had_lead
         and call.is_unannounced
           == (retry.node.region != replica.id.region and has_id(replica.history(), retry.id))
         and call.retry == retry
@@ -202,6 +228,7 @@ spec fn begins(replica: Replica, stimulus: Stimulus, call: RollCall) -> Bool {
 
 spec fn remembers(earlier: RollCall, stimulus: Stimulus, call: RollCall) -> Bool {
   call.started == earlier.started
+    and call.had_lead == earlier.had_lead
     and call.is_unannounced == earlier.is_unannounced
     and call.present.has_all(earlier.present)
     and if stimulus is :heard(from, :present(answer)) and answer.started == call.started {
@@ -229,8 +256,9 @@ pub fn Steward.react(
   proved require replica.committed <= replica.log.edits.size
 
   // A node tries to take a deal from another region only while its own leads the recent edits by
-  // the margin. It replaces a leader in its own region only for an overdue edit, and if that leader
-  // is silent. The leader is the latest that this node or any answer knows of.
+  // the margin, and never for a quote. It replaces a leader in its own region only for an overdue
+  // edit or quote, and if that leader is silent. The leader is the latest that this node or any
+  // answer knows of.
   claim starts_no_takeover(result)
     or (result is [:take_over(grounds)]
       and old @roll_call is some(call)
@@ -238,11 +266,12 @@ pub fn Steward.react(
       and match grounds {
         :lead(standing) => {
           latest_leader(replica, call, answer).region != replica.id.region
+            and call.had_lead
             and (old self).has_lead(replica, longer(call.missed, answer.missed), standing)
         }
         :silent_leader(leader) => {
           leader == latest_leader(replica, call, answer)
-            and is_neighbor_gone(replica, call, from, answer)
+            and is_neighbor_gone(replica, @clerk, call, from, answer)
         }
       })
 
@@ -257,7 +286,7 @@ pub fn Steward.react(
   claim if old @roll_call is some(call)
       and stimulus is :heard(from, :present(answer))
       and completes(replica, call, from, answer)
-      and is_neighbor_gone(replica, call, from, answer) {
+      and is_neighbor_gone(replica, @clerk, call, from, answer) {
     result is [:take_over(:silent_leader(_))]
   }
 
@@ -299,15 +328,15 @@ pub fn Steward.react(
   }
 
   // A node answers a roll call with its promise, all the commits that the caller lacks, and whether
-  // it has the retried edit.
+  // it has the retried edit, or the answer to its own retried quote.
   claim if stimulus is :heard(from, :roll_call(question)) {
     result is [:send(to, :present(answer))]
       and to == from
       and answer.started == question.started
       and answer.promised == replica.promised
       and answer.missed == replica.history()[min(question.committed, replica.committed)..]
-      and answer.has_retried_edit
-        == (question.retry is some(retry) and has_id(replica.history(), retry.id))
+      and answer.is_retry_settled
+        == (question.retry is some(retry) and knows_settled(replica, @clerk, retry))
   }
 
   claim @policy == old @policy
@@ -329,13 +358,16 @@ pub fn Steward.react(
 
   match stimulus {
     :submitted(entry, is_retry) => @on_submitted(replica, entry, is_retry, now)
-    :asked(quote) => @clerk.on_asked(replica, quote)
-    :heard(from, :memo(memo)) => @clerk.on_memo(replica, from, memo)
+    :asked(quote, is_retry) => @on_asked(replica, quote, is_retry, now)
+    :heard(from, :memo(memo)) => {
+      actions = @clerk.on_memo(replica, from, memo)
+      if memo is :inquire(_) { actions + @hurry_for_quote(replica, now) } else { actions }
+    }
     :heard(_, :forward(edits)) => @take_on(replica, edits) + @hurry_vote(replica, now)
     :heard(_, :overdue(retry, promised)) => @on_overdue(replica, retry, promised, now)
     :heard(from, :roll_call(question)) => {
       if question.retry is not none { @call_truce_if_contested(now) }
-      [:send(from, :present(answer_to(question, replica)))]
+      [:send(from, :present(answer_to(question, replica, @clerk)))]
     }
     :heard(from, :present(answer)) => @on_present(replica, from, answer)
     :replica_stepped => @on_replica_stepped(replica, now)
@@ -367,6 +399,19 @@ fn Steward.on_submitted(
   had_lead = now >= @truce_until and @seems_ahead(replica)
   if not is_nearby and not had_lead { return actions }
   actions + @call_roll(replica, retry, replica.promised, had_lead, now)
+}
+
+fn Steward.on_asked(
+  edit self,
+  replica: Replica,
+  quote: Quote,
+  is_retry: Bool,
+  now: Duration,
+) -> List<Action> {
+  actions = @clerk.on_asked(replica, quote) + @hurry_for_quote(replica, now)
+  if not is_retry { return actions }
+  retry = Retry { id: quote.id, node: replica.id, is_quote: true }
+  actions + @on_overdue(replica, retry, replica.promised, now)
 }
 
 fn Steward.on_overdue(
@@ -497,8 +542,19 @@ fn Steward.plan_reminder(edit self, replica: Replica, now: Duration) -> List<Act
 // A candidate that's back from a long outage answers roll calls, so nobody replaces it. Edits would
 // wait for its next reminder, which may be a minute away.
 fn Steward.hurry_vote(edit self, replica: Replica, now: Duration) -> List<Action> {
+  if replica.role is :candidate(_) { @hurry_reminder(now) } else { [] }
+}
+
+// A quote may be waiting for a leader to commit what it already has. Unlike an edit, it gives that
+// leader no new reason to send its log.
+fn Steward.hurry_for_quote(edit self, replica: Replica, now: Duration) -> List<Action> {
+  has_backlog = replica.role is :leader(_) and replica.committed < replica.log.edits.size
+  if has_backlog { @hurry_reminder(now) } else { @hurry_vote(replica, now) }
+}
+
+fn Steward.hurry_reminder(edit self, now: Duration) -> List<Action> {
   soon = now + timeout
-  if replica.role is :candidate(_) and @next_reminder is some(due) and due > soon {
+  if @next_reminder is some(due) and due > soon {
     @next_reminder = soon
     return [:wake_at(soon)]
   }
@@ -570,12 +626,12 @@ fn Steward.call_roll(
   actions
 }
 
-fn answer_to(question: Question, replica: Replica) -> Answer {
+fn answer_to(question: Question, replica: Replica, clerk: Clerk) -> Answer {
   Answer {
     started: question.started,
     promised: replica.promised,
     missed: replica.history()[min(question.committed, replica.committed)..],
-    has_retried_edit: question.retry is some(retry) and replica.has_committed(retry.id),
+    is_retry_settled: question.retry is some(retry) and retry.is_settled(replica, clerk),
   }
 }
 
@@ -587,10 +643,10 @@ fn Steward.on_present(edit self, replica: Replica, from: NodeId, answer: Answer)
   call.present.add(from)
   call.promised = max(call.promised, answer.promised)
   if answer.missed.size > call.missed.size { call.missed = answer.missed }
-  if call.retry?.node == from and answer.has_retried_edit { call.retry = none }
+  if call.retry?.node == from and answer.is_retry_settled { call.retry = none }
 
   (retry, latest) = (call.retry, call.latest(replica))
-  if not call.has_cause(replica) {
+  if not call.has_cause(replica, @clerk) {
     @roll_call = none
     return @report_abroad(replica, retry, latest)
   }
@@ -619,7 +675,7 @@ fn Steward.end_roll_call_if_due(edit self, replica: Replica, now: Duration) -> L
     not replica.layout.has_majority(region, node => call.present.has(node))
   })
 
-  is_blocked = call.has_cause(replica) and not silent.is_empty()
+  is_blocked = call.has_cause(replica, @clerk) and not silent.is_empty()
   @roll_call = none
   if is_blocked { [:give_up(silent)] } else { [] }
 }

@@ -1,5 +1,6 @@
 import ./messages { Message, Tail }
 import ./samples { edit_from, node, three_by_three }
+import ./terms { Terms }
 
 const founder = node(0, 0)
 const first_ballot = Ballot { round: 0, leader: founder }
@@ -104,10 +105,10 @@ fn Desk.hear_present(
   started: Duration = 0s,
   missed: [Edit] = [],
   promised: Ballot = first_ballot,
-  has_retried_edit: Bool = false,
+  is_retry_settled: Bool = false,
 ) -> List<Action> {
   var actions = List<Action>()
-  answer = Answer { started, promised, missed, has_retried_edit }
+  answer = Answer { started, promised, missed, is_retry_settled }
   for from in nodes { actions.append(@react(:heard(from, :present(answer)))) }
   actions
 }
@@ -277,7 +278,7 @@ test "a report replaces a silent leader only once its node answers that it still
 
   var lacking = copy desk, settled = copy desk
   expect lacking.hear_present([retry_in_europe.node]) == [:take_over(:silent_leader(founder))]
-  expect settled.hear_present([retry_in_europe.node], has_retried_edit: true) == []
+  expect settled.hear_present([retry_in_europe.node], is_retry_settled: true) == []
   expect desk.react(:woken, 1s) == []
 }
 
@@ -291,4 +292,25 @@ test "a region that has lost the deal passes a report on, and neither tries nor 
   _ = unaware.hear_overdue()
   expect unaware.hear_present([node(0, 2)], promised: latest) == [passed_on]
   expect unaware.react(:woken, 1s) == []
+}
+
+test "an overdue quote has a silent neighbor replaced, unless it's answered during the roll call" {
+  var desk = Desk(node(0, 1))
+  (quote, others) =
+    (Quote { id: 1, region: 0, previous: none }, everyone.filter(id => id != founder))
+  expect desk.react(:asked(quote, false)) is [:send(_, :memo(:inquire(_)))]
+  _ = desk.react(:asked(quote, true))
+  var answered = copy desk
+  expect desk.hear_present(others) == [:take_over(:silent_leader(founder))]
+
+  quotation = Quotation { quote, position: 0, terms: Terms {} }
+  _ = answered.react(:heard(founder, :memo(:answer(quotation))))
+  expect answered.hear_present(others) == []
+}
+
+test "a quote starts no takeover from another region, even one that has the lead" {
+  var desk = Desk(node(1, 0))
+  _ = desk.learn_committed([1, 2, 3].map(id => edit_from(1, id)))
+  actions = desk.react(:asked(Quote { id: 4, region: 1, previous: 3 }, each(false, true)))
+  expect actions.all(action => action is :send(_, :memo(_) | :overdue(_, _)))
 }
