@@ -1,7 +1,9 @@
 import ./margin { Grounds, Standing }
 import ./network { Outage, Place }
 import ./offices { Office }
-import ./samples { edit_from, edits_of, node, replayed, three_by_three }
+import ./samples {
+  edit_from, edits_of, expect_true_quotes, node, random_activity, replayed, three_by_three,
+}
 
 const usual_policy = Policy { window: 6, margin: 3 }
 
@@ -493,4 +495,38 @@ test "a leader that was cut off as it won commits what it recovered within a sec
   win = replay(lines).timeline.last() else panic("nothing happened")
   outcome = replay(lines + ["30m asia quote"], [cut_off(:node(win.node), win.at + 1us, 30m)])
   expect outcome.winners() == [node(2, 0)] and outcome.waited(7, 1s, 1300ms)
+}
+
+test "with one node cut off once, every quote has a true answer within ten seconds" (seed: Int) {
+  var rng = random.new(seed)
+  work = random_activity(edit rng)
+  layout = Layout { regions: 3, nodes_per_region: [3, 3, 4, 5, 14][rng.below(5)] }
+  policy = Policy { window: rng.between(1, 6), margin: rng.between(1, 4) }
+  setup = Setup { ..setup_with([]), layout, policy }
+  network_rng = random.new(seed)
+  calm = run(setup, work, network_rng)
+  for _ in 0..10 {
+    var outage = aimed_outage(calm, layout, edit rng)
+
+    // A node is most out of date at the moment when it's back.
+    needed_at = work.requests[rng.below(work.requests.size)].made_at
+    if needed_at > outage.from and rng.chance(0.5) { outage.until = needed_at }
+    outcome = run(Setup { ..setup, network: Network { outages: [outage] } }, work, network_rng)
+    expect outcome.waits.all(wait => wait is some(took) and took <= 10s)
+    expect_true_quotes(work, outcome)
+  }
+}
+
+test "a quote doesn't wait long while two other offices keep taking the deal" (seed: Int) {
+  var rng = random.new(seed)
+  asker = Office.all[rng.below(3)]
+  work = replayed(List.filled_by(500, turn => {
+    office = Office.all[rng.below(3)]
+    action: Text = if office == asker { "quote" } else { "price {turn + 1}" }
+    "{turn * 20}ms {office.name} {action}"
+  }))
+
+  outcome = run(Setup { ..setup_with([]), policy: Policy { window: 1, margin: 1 } }, work, rng)
+  expect outcome.waits.all(wait => wait is some(took) and took < 3s)
+  expect_true_quotes(work, outcome)
 }

@@ -1,7 +1,7 @@
 import ./margin { Policy }
 import ./network { Network, Outage, Place }
 import ./quorum { Layout }
-import ./samples { edits_of }
+import ./samples { edits_of, expect_true_quotes, random_activity }
 import ./simulation { Outcome, Setup }
 
 test "without strays or rushes, each office edits only during its own hours" (seed: Int) {
@@ -171,4 +171,24 @@ test "whatever the network does, a history has each office's first edits, in ord
     committed = history.filter(entry => entry.region == region)
     expect committed == made.filter(entry => entry.region == region).first_items(committed.size)
   }
+}
+
+test "on a bad network, a replayed deal keeps the same rules, and its quotes are true" (seed: Int) {
+  var rng = random.new(seed)
+  layout = Layout { regions: 3, nodes_per_region: rng.between(1, 5) }
+  work = random_activity(edit rng)
+  outages = outages_during(work, layout, edit rng)
+  setup = Setup {
+    layout,
+    policy: Policy { window: rng.between(3, 6), margin: rng.between(1, 3) },
+    network: Network { loss: [0, 5, 30][rng.below(3)], duplicates: 20, outages },
+    ends_at: 30h,
+  }
+
+  outcome = simulation.run(setup, work, rng)
+  expect outcome.waits.all(wait => wait is not none)
+  expect_true_quotes(work, outcome)
+  expect_each_edit_once(work, outcome)
+  expect_lawful_takeovers(setup, work, outcome)
+  expect_true_endings(outcome)
 }
