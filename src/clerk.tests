@@ -92,7 +92,7 @@ test "a new leader answers nothing until it has committed what it recovered" {
   _ = desk.replica.campaign()
   expect desk.inquire(inquiry) == []
 
-  tail = Tail { edits: predecessor.replica.history(), end: predecessor.replica.mark() }
+  tail = Tail { edits: Frozen.of(predecessor.replica.log.edits), end: predecessor.replica.mark() }
   for from in three_by_three.nodes() {
     _ = desk.replica.receive(from, :promise(desk.replica.promised, tail))
   }

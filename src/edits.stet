@@ -19,7 +19,9 @@ pub type Log {
 
   // Where each id first appears. Truncating leaves stale entries, so a lookup checks its answer.
   positions: Map<Int, Size> = Map(),
+  shared_ends: Map<Size, Frozen<List<Edit>>> = Map(),  // By where each starts.
 }
+  claim every from, end in @shared_ends { from <= @edits.size and end[..] == @edits[from..] }
   claim every at, entry in @edits {
     @positions.get(entry.id) is some(first) and first <= at and @edits[first].id == entry.id
   }
@@ -60,11 +62,21 @@ pub fn Log.is_ready_for(self, entry: Edit) -> Bool {
   @find(entry.id) is none and (entry.previous is not some(id) or @find(id) is not none)
 }
 
+// The edits from a position on. They're copied only once, however often they're asked for.
+pub fn Log.share_from(edit self, from: Size) -> Frozen<List<Edit>> {
+  require from <= @edits.size
+  claim result[..] == @edits[from..] and @edits == old @edits
+
+  if not @shared_ends.has(from) { @shared_ends[from] = Frozen.of(copy @edits[from..]) }
+  @shared_ends[from]
+}
+
 pub fn Log.push(edit self, entry: Edit) {
   claim @edits == old @edits + [entry]
 
   if @find(entry.id) is none { @positions[entry.id] = @edits.size }
   @edits.push(entry)
+  @shared_ends.clear()
 }
 
 // Keeps the first `kept` edits, and puts `edits` after them.
@@ -73,5 +85,6 @@ pub fn Log.replace_from(edit self, kept: Size, edits: [Edit]) {
   claim @edits == (old @edits)[..kept] + edits
 
   @edits.truncate(kept)
+  @shared_ends.clear()
   for entry in edits { @push(entry) }
 }

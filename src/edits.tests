@@ -1,3 +1,5 @@
+import ./samples { edit_from }
+
 type SmallId = Int where 0 <= it <= 4
 type Step = push(SmallId) | replace_from(u8, List<SmallId>)
 
@@ -24,4 +26,14 @@ test "a log finds the same edits as a search of a plain list" (steps: List<Step>
       expect log.find(id) == model.find_where(entry => entry.id == id)
     }
   }
+}
+
+test "a shared end of the log is never one from before the log changed" {
+  var log = Log()
+  log.push(edit_from(0, 1))
+  expect log.share_from(0).value == [edit_from(0, 1)]
+  log.push(edit_from(0, 2))
+  expect log.share_from(0).value == log.edits and log.share_from(1).value == [edit_from(0, 2)]
+  log.replace_from(1, [])
+  expect log.share_from(1).is_empty()
 }

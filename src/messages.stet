@@ -14,7 +14,7 @@ pub data Mark { ballot: Ballot, length: Size }
 Mark is Ordered
 
 // The last edits of the sender's log, and where that log ends.
-pub data Tail { edits: List<Edit>, end: Mark } where edits.size <= end.length
+pub data Tail { edits: Frozen<List<Edit>>, end: Mark } where edits.size <= end.length
 
 pub fn Tail.from(self) -> Size { @end.length - @edits.size }
 

@@ -143,7 +143,11 @@ pub fn Replica.receive(edit self, from: NodeId, message: Message) -> Outgoing? {
     :accept(tail, committed) => to_sender(@on_accept(tail, committed))
     :accepted(mark, committed) => @on_accepted(from, mark, committed)
     :behind(ballot, start) => {
-      if @role is :leader(_) and ballot == @promised { to_sender(@offer(start)) } else { none }
+      if @role is :leader(_) and ballot == @promised {
+        to_sender(@offer_again(start))
+      } else {
+        none
+      }
     }
     :refused(ballot) => {
       @follow(ballot)
@@ -272,10 +276,16 @@ fn Replica.catch_up(edit self, tail: Tail) -> Bool {
 fn Replica.tail(self, from: Size) -> Tail {
   claim moves.is_tail_of(self, result)
 
-  Tail { edits: @log.edits[min(from, @log.edits.size)..], end: @mark() }
+  Tail { edits: Frozen.of(copy @log.edits[min(from, @log.edits.size)..]), end: @mark() }
 }
 
 fn Replica.offer(self, from: Size) -> Message { :accept(@tail(from), @committed) }
+
+// A node that misses one message of a burst asks for the rest again at each of the later ones.
+fn Replica.offer_again(edit self, from: Size) -> Message {
+  edits = @log.share_from(min(from, @log.edits.size))
+  :accept(Tail { edits, end: @mark() }, @committed)
+}
 
 // The longest prefix that a majority of the region holds, if that's more than is committed.
 fn commit_point(layout: Layout, region: Size, held: Map<NodeId, Size>, committed: Size) -> Size {

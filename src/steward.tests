@@ -24,7 +24,7 @@ fn Desk.receive(edit self, from: NodeId, message: Message) -> List<Action> {
 
 fn Desk.learn_committed(edit self, edits: List<Edit>) -> List<Action> {
   end = Mark { ballot: first_ballot, length: edits.size }
-  tail = Tail { edits, end }
+  tail = Tail { edits: Frozen.of(edits), end }
   @receive(founder, :accept(tail, edits.size))
 }
 
@@ -154,7 +154,11 @@ test "a candidate holds its edits, and appends them as soon as it wins" {
   entry = edit_from(1, 1)
   expect desk.react(:submitted(entry, false)) == []
 
-  vote = Message.promise(desk.replica.promised, Tail { edits: [], end: desk.replica.mark() })
+  vote = Message.promise(desk.replica.promised, Tail {
+    edits: Frozen.of(List<Edit>()),
+    end: desk.replica.mark(),
+  })
+
   var actions = List<Action>()
   for from in everyone { actions.append(desk.receive(from, vote)) }
   expect actions == [:step(:append([entry])), :wake_at(1s)]
@@ -203,7 +207,7 @@ test "an edit counts once, however often it arrives before and after it's commit
 
 fn Desk.learn_leader(edit self, leader: NodeId) {
   end = Mark { ballot: Ballot { round: 1, leader }, length: 0 }
-  _ = @receive(leader, :accept(Tail { edits: [], end }, 0))
+  _ = @receive(leader, :accept(Tail { edits: Frozen.of(List<Edit>()), end }, 0))
 }
 
 test "a neighbor that answers the roll call and then wins the deal isn't replaced" {

@@ -1,0 +1,26 @@
+#!/bin/sh
+# Runs the built program, $PROGRAM, on a deal of 100,000 lines, half of them quotes.
+set -eu
+
+# Takes the milliseconds between lines, and then any options.
+replay() {
+  awk -v gap="$1" 'BEGIN {
+    split("asia europe americas", offices)
+    for (n = 1; n <= 100000; n++) {
+      printf "%dms cocoa %s %s\n", n * gap, offices[int(n / 7) % 3 + 1], n % 2 ? "price " n : "quote"
+    }
+  }' > day.txt
+  shift
+
+  "$PROGRAM" --activity day.txt "$@" > out
+  tail -n 14 out
+  grep -qE '^all +50000 +0 ' out
+  grep -qE '^quotes +50000 +0 ' out
+  [ "$(grep -c 'quotes as of position' out)" = 50000 ]
+}
+
+replay 860 --outage asia-1 2h 20h
+grep -qE '^quotes .*( ms| [0-9]\.[0-9] s)$' out
+
+# With every line at one instant, each lost message has a node ask for the log thousands of times.
+replay 0 --loss 1
