@@ -69,6 +69,10 @@ pub spec fn Record.is_commit_of(self, id: Int) -> Bool {
   @happening is :committed(_, entry) and entry.id == id
 }
 
+pub spec fn Record.is_answer_to(self, id: Int) -> Bool {
+  @happening is :quoted(quotation) and quotation.quote.id == id
+}
+
 pub proof fn commit_has_a_record(records: [Record], id: Int) {
   require has_id(commits(records), id)
   claim any record in records { record.is_commit_of(id) }

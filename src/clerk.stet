@@ -31,6 +31,11 @@ pub type Clerk {
   pub readonly terms: Terms = Terms {},
 }
 
+// Nothing here changes a log, confirms an edit or starts a takeover.
+pub spec fn is_about_quotes(actions: [Action]) -> Bool {
+  every action in actions { action is :send(_, :memo(_)) | :answer(_) }
+}
+
 pub fn Clerk.new() -> Clerk { Clerk {} }
 
 pub fn Clerk.on_asked(edit self, replica: Replica, quote: Quote) -> List<Action> {
@@ -54,6 +59,8 @@ pub fn Clerk.on_memo(edit self, replica: Replica, from: NodeId, memo: Memo) -> L
 
 // Goes ahead with the quotes that waited for the history's edits from `from` on.
 pub fn Clerk.on_commits(edit self, replica: Replica, from: Size) -> List<Action> {
+  claim is_about_quotes(result)
+
   var actions = List<Action>()
   if @held.is_empty() { return actions }
   for entry in replica.history()[from..] {
@@ -67,6 +74,8 @@ pub fn Clerk.on_commits(edit self, replica: Replica, from: Size) -> List<Action>
 }
 
 pub fn Clerk.pursue_all(edit self, replica: Replica) -> List<Action> {
+  claim is_about_quotes(result)
+
   var actions = List<Action>()
   inquiries = @open.keys().sorted_by(inquiry => inquiry.quote.id)
   for inquiry in inquiries { actions.append(@pursue(replica, inquiry)) }
@@ -75,6 +84,8 @@ pub fn Clerk.pursue_all(edit self, replica: Replica) -> List<Action> {
 
 // Takes an inquiry as far as this node can. A candidate holds it until it has won or lost.
 fn Clerk.pursue(edit self, replica: Replica, inquiry: Inquiry) -> List<Action> {
+  claim is_about_quotes(result)
+
   // Only the node that asked hears the answer, so no other follower would know when to let go.
   if replica.role is :follower and inquiry.node != replica.id {
     _ = @open.swap_remove(inquiry)

@@ -64,12 +64,13 @@ type Simulation {
   claim every planned in @agenda.items() { @now <= planned.at }
   claim is_heap(@agenda.items(), is_sooner)
 
-// Nobody stops waiting for an edit before it's committed.
+// Nobody stops waiting for an edit before it's committed, or for a quote before it's answered.
 spec fn waits_outlast_commits(work: Work, waits: [Duration?], timeline: [Record]) -> Bool {
   waits.size == work.requests.size and every id, wait in waits {
     if wait is some(waited) {
       any record in timeline {
-        record.is_commit_of(id) and record.at - work.requests[id].made_at <= waited
+        (record.is_commit_of(id) or record.is_answer_to(id))
+          and record.at - work.requests[id].made_at <= waited
       }
     }
   }

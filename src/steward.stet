@@ -2,7 +2,7 @@
 // take the deal over. A steward reads its node's replica and returns what should be done, so no
 // mistake here can make two histories differ. Times are measured from the start of the run.
 import sorted { SortedMap }
-import ./clerk { Clerk, Memo }
+import ./clerk { Clerk, Memo, is_about_quotes }
 import ./cluster { Input }
 import ./edits { Edit, has_id }
 import ./margin { Grounds, Policy, Standing }
@@ -303,6 +303,8 @@ pub fn Steward.react(
   claim every action in result {
     if action is :send(_, :overdue(retry, _)) {
       (stimulus is :submitted(entry, true) and retry == Retry { id: entry.id, node: replica.id })
+        or (stimulus is :asked(quote, true)
+          and retry == Retry { id: quote.id, node: replica.id, is_quote: true })
         or (stimulus is :heard(_, :overdue(reported, _)) and retry == reported)
         or (old @roll_call is some(call) and call.retry == retry)
     }
@@ -518,6 +520,8 @@ fn Steward.on_replica_stepped(edit self, replica: Replica, now: Duration) -> Lis
 // Quotes go on when the edit that they wait for commits, when the leader changes, and when a new
 // leader has committed what it recovered.
 fn Steward.resume_quotes(edit self, replica: Replica, position: Position) -> List<Action> {
+  claim is_about_quotes(result)
+
   actions = @clerk.on_commits(replica, @seen.committed)
   has_caught_up =
     replica.role is :leader(term) and @seen.committed < term.recovered.length <= replica.committed
