@@ -52,6 +52,16 @@ pub fn Cluster.new(layout: Layout, founder: NodeId) -> Cluster {
   Cluster { layout, founder, replicas, past: proof_only(start) }
 }
 
+// This holds of a cluster and any earlier state of it: no promise or commit is taken back.
+pub spec fn Cluster.comes_after(self, earlier: Cluster) -> Bool {
+  @layout == earlier.layout
+    and @founder == earlier.founder
+    and (every id, before in earlier.replicas {
+      @replicas.get(id) is some(after) and before.promised <= after.promised
+    })
+    and every commit, _ in earlier.past.commits { @past.commits.has(commit) }
+}
+
 // Has one node take one step. A letter can be delivered any number of times, until it's discarded.
 pub fn Cluster.step(edit self, at: NodeId, input: Input) -> Post? {
   require @replicas.has(at)
@@ -61,6 +71,7 @@ pub fn Cluster.step(edit self, at: NodeId, input: Input) -> Post? {
     @replicas.get(id) is some(after) and before.history().is_prefix_of(after.history())
   }
 
+  claim @comes_after(old self)
   claim every id: NodeId {
     id == at or identical(@replicas.get(id), (old @replicas).get(id))
   }

@@ -4,7 +4,7 @@ import ./cluster { Cluster }
 import ./edits { Edit, has_no_repeats, is_in_order }
 import ./messages { Ballot, Mark }
 import ./past { Holding, Past, agree, commit_survives, committed_edits_survive }
-import ./quorum { NodeId, is_majority, is_wide_quorum }
+import ./quorum { NodeId, is_majority, is_wide_quorum, quorums_meet }
 import ./replica { Replica }
 import ./safety { fits }
 
@@ -99,6 +99,69 @@ pub proof fn offices_keep_their_order(cluster: Cluster, id: NodeId) {
 
   spec member = cluster.replicas[id]
   claim is_in_order(member.history())
+}
+
+pub spec fn has_promised_at_most(cluster: Cluster, node: NodeId, ballot: Ballot) -> Bool {
+  cluster.replicas.get(node) is not some(member) or member.promised <= ballot
+}
+
+// A majority of the leader's region has promised no ballot above the leader's.
+pub spec fn is_unchallenged(cluster: Cluster, leader: Replica) -> Bool {
+  is_majority(
+    cluster.layout,
+    leader.id.region,
+    node => has_promised_at_most(cluster, node, leader.promised),
+  )
+}
+
+// If a leader was unchallenged at some earlier time, and has committed what it recovered, then its
+// history has every edit that any node had committed by that time.
+pub proof fn unchallenged_leader_misses_nothing(
+  earlier: Cluster,
+  cluster: Cluster,
+  id: NodeId,
+  other: NodeId,
+) {
+  require cluster.comes_after(earlier), cluster.replicas.has(id), earlier.replicas.has(other)
+  require cluster.replicas[id].is_up_to_date_leader(),
+    is_unchallenged(earlier, cluster.replicas[id])
+
+  spec leader = cluster.replicas[id]
+  claim earlier.replicas[other].committed <= leader.committed
+
+  prove fits(cluster.past, leader) and fits(earlier.past, earlier.replicas[other])
+  prove cluster.past.allows_reign(leader.promised, cluster.past.reigns[leader.promised])
+  prove every commit, _ in earlier.past.commits { commit.length <= leader.committed } by {
+    prove earlier.past.allows_commit(commit, earlier.past.commits[commit])
+    no_higher_ballot_has_won(earlier, leader, commit.ballot)
+    if commit.ballot < leader.promised {
+      commit_survives(cluster.past, commit, Mark {
+        ballot: leader.promised,
+        length: leader.committed,
+      })
+    }
+  }
+}
+
+// A higher ballot's voters would meet the majority that hasn't promised one.
+proof fn no_higher_ballot_has_won(cluster: Cluster, leader: Replica, ballot: Ballot) {
+  require is_unchallenged(cluster, leader), cluster.past.reigns.has(ballot)
+  require cluster.layout.has(leader.id), cluster.past.first <= leader.promised
+  claim ballot <= leader.promised
+
+  reign = cluster.past.reigns[ballot]
+  prove cluster.past.allows_reign(ballot, reign)
+  if ballot != cluster.past.first {
+    quorums_meet(
+      cluster.layout,
+      reign.voters,
+      leader.id.region,
+      node => has_promised_at_most(cluster, node, leader.promised),
+    )
+    prove every node in reign.voters {
+      cluster.replicas.get(node) is some(voter) and ballot <= voter.promised
+    }
+  }
 }
 
 proof fn logs_agree(past: Past, earlier: Replica, later: Replica) {

@@ -49,6 +49,13 @@ pub spec fn reign_of(replica: Replica, term: Term) -> Reign {
   Reign { voters: term.voters, recovered: term.recovered, edits: replica.log.edits }
 }
 
+// Only a leader commits under its ballot, so it knows of all such commits.
+pub spec fn knows_own_commits(past: Past, leader: Replica) -> Bool {
+  every commit, _ in past.commits {
+    commit.ballot != leader.promised or commit.length <= leader.committed
+  }
+}
+
 // The record has all that the replica knows.
 pub spec fn fits(past: Past, replica: Replica) -> Bool {
   replica.layout == past.layout
@@ -69,6 +76,7 @@ pub spec fn fits(past: Past, replica: Replica) -> Bool {
           and replica.accepted == replica.promised
           and identical(past.reigns[replica.accepted], reign_of(replica, term))
           and past.has_answers(replica.promised, term.held)
+          and knows_own_commits(past, replica)
       }
     }
 }
@@ -87,6 +95,7 @@ pub spec fn leads_on(past: Past, replica: Replica) -> Bool {
       or (past.reigns[ballot].recovered == term.recovered
         and past.written(ballot).is_prefix_of(replica.log.edits)))
     and past.has_answers(ballot, term.held)
+    and knows_own_commits(past, replica)
     and replica.committed <= replica.log.edits.size
     and (past.has_committed(ballot, replica.committed)
       or is_held(past.layout, replica.id.region, term.held, replica.committed))
