@@ -1,6 +1,7 @@
 // The rules by which one node gets quotes answered. Only a leader answers, but it may have been
 // replaced without knowing. So it first checks that a majority of its region has promised no higher
 // ballot. A takeover needs a vote from one of them, so none was won before the quote was asked for.
+import ./freshness { Facts }
 import ./messages { Ballot }
 import ./quorum { NodeId }
 import ./replica { Replica }
@@ -44,6 +45,12 @@ pub fn Clerk.on_asked(edit self, replica: Replica, quote: Quote) -> List<Action>
 }
 
 pub fn Clerk.on_memo(edit self, replica: Replica, from: NodeId, memo: Memo) -> List<Action> {
+  claim every facts: Facts {
+    if facts.fit_node(replica, old self) and facts.fit_memo(from, memo) {
+      facts.fit_result(replica, self, result)
+    }
+  }
+
   match memo {
     :inquire(inquiry) => @pursue(replica, inquiry)
     :check(inquiry) => [send(from, :checked(inquiry, replica.promised))]
@@ -60,6 +67,9 @@ pub fn Clerk.on_memo(edit self, replica: Replica, from: NodeId, memo: Memo) -> L
 // Goes ahead with the quotes that waited for the history's edits from `from` on.
 pub fn Clerk.on_commits(edit self, replica: Replica, from: Size) -> List<Action> {
   claim is_about_quotes(result)
+  claim every facts: Facts {
+    if facts.fit_node(replica, old self) { facts.fit_result(replica, self, result) }
+  }
 
   var actions = List<Action>()
   if @held.is_empty() { return actions }
@@ -75,6 +85,9 @@ pub fn Clerk.on_commits(edit self, replica: Replica, from: Size) -> List<Action>
 
 pub fn Clerk.pursue_all(edit self, replica: Replica) -> List<Action> {
   claim is_about_quotes(result)
+  claim every facts: Facts {
+    if facts.fit_node(replica, old self) { facts.fit_result(replica, self, result) }
+  }
 
   var actions = List<Action>()
   inquiries = @open.keys().sorted_by(inquiry => inquiry.quote.id)
@@ -85,6 +98,11 @@ pub fn Clerk.pursue_all(edit self, replica: Replica) -> List<Action> {
 // Takes an inquiry as far as this node can. A candidate holds it until it has won or lost.
 fn Clerk.pursue(edit self, replica: Replica, inquiry: Inquiry) -> List<Action> {
   claim is_about_quotes(result)
+  claim every facts: Facts {
+    if facts.fit_node(replica, old self) and facts.asked.has(inquiry.quote) {
+      facts.fit_result(replica, self, result)
+    }
+  }
 
   // Only the node that asked hears the answer, so no other follower would know when to let go.
   if replica.role is :follower and inquiry.node != replica.id {
@@ -116,10 +134,14 @@ fn Clerk.is_backed(self, replica: Replica, inquiry: Inquiry) -> Bool {
 }
 
 fn Clerk.answer_if_ready(edit self, replica: Replica, inquiry: Inquiry) -> List<Action> {
+  claim every facts: Facts {
+    if facts.fit_node(replica, old self) { facts.fit_result(replica, self, result) }
+  }
+
   if not replica.is_up_to_date_leader() or not @is_backed(replica, inquiry) { return [] }
   if inquiry.quote.previous is some(id) and not replica.has_committed(id) { return [] }
 
-  @terms.apply_all(replica.history()[@position..])
+  @terms.catch_up(replica.history(), @position)
   @position = replica.committed
   quotation = Quotation { quote: inquiry.quote, position: @position, terms: @terms }
   if inquiry.node == replica.id { return [@tell_staff(replica, quotation)] }

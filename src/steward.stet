@@ -5,6 +5,7 @@ import sorted { SortedMap }
 import ./clerk { Clerk, Memo, is_about_quotes }
 import ./cluster { Input }
 import ./edits { Edit, has_id }
+import ./freshness { Facts }
 import ./margin { Grounds, Policy, Standing }
 import ./messages { Ballot, Mark }
 import ./quorum { NodeId, is_majority }
@@ -346,6 +347,13 @@ pub fn Steward.react(
   // Staff are told only of edits that are in this node's history.
   claim confirms_only(result, replica.history())
 
+  // A node that has heard only the truth about quotes says only the truth, to nodes and to staff.
+  claim every facts: Facts {
+    if facts.fit_node(replica, old @clerk) and facts.fit_stimulus(stimulus) {
+      facts.fit_result(replica, @clerk, result)
+    }
+  }
+
   // An edit waits from when it reaches this node until the node sees it committed.
   claim @seen.committed
     == if stimulus is :replica_stepped { replica.committed } else { old @seen.committed }
@@ -489,6 +497,10 @@ fn Steward.on_replica_stepped(edit self, replica: Replica, now: Duration) -> Lis
   proved require replica.committed <= replica.log.edits.size
   claim starts_no_takeover(result) and confirms_only(result, replica.history())
   claim every action in result { action is not :send(_, :roll_call(_)) }
+  claim every facts: Facts {
+    if facts.fit_node(replica, old @clerk) { facts.fit_result(replica, @clerk, result) }
+  }
+
   claim every id: Int {
     @waiting.has(id)
       == ((old @waiting).has(id) and not has_id(replica.history()[old @seen.committed..], id))
