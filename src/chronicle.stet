@@ -17,12 +17,13 @@ pub data Record { at: Duration, node: NodeId, happening: Happening }
 
 pub type Chronicle {
   pub readonly records: List<Record> = [],
-  committed_count: Size = 0,
+  pub readonly committed_count: Size = 0,
   campaign_starts: Map<NodeId, Duration> = Map(),
 }
   claim @committed_count == commits(@records).size
   claim every node: NodeId { @campaign_starts.get(node) == campaign_start(@records, node) }
   claim is_numbered(@records) and endings_match_attempts(@records)
+  claim quotes_match_commits(@records)
 
 // The edits that are recorded as committed, in order.
 pub spec fn commits(records: [Record]) -> [Edit] {
@@ -37,6 +38,14 @@ pub spec fn is_numbered(records: [Record]) -> Bool {
   earlier = records[..records.size - 1]
   is_numbered(earlier)
     and (last.happening is not :committed(position, _) or position == commits(earlier).size)
+}
+
+// Each quotation is true of the commits that were recorded before it.
+pub spec fn quotes_match_commits(records: [Record]) -> Bool {
+  last = records.last() else return true
+  earlier = records[..records.size - 1]
+  quotes_match_commits(earlier)
+    and (last.happening is not :quoted(quotation) or quotation.is_true_of(commits(earlier)))
 }
 
 // When the node last tried a takeover, unless it has won or lost since.
@@ -58,10 +67,13 @@ pub spec fn endings_match_attempts(records: [Record]) -> Bool {
   }
 }
 
-// `after` is `before` with any number of records added, all at this node and time.
+// `after` is `before` with any number of records added, all at this node and time, and none
+// of them a quotation.
 pub spec fn adds_at(before: [Record], after: [Record], node: NodeId, now: Duration) -> Bool {
   before.is_prefix_of(after) and every index in before.size..after.size {
-    after[index].node == node and after[index].at == now
+    after[index].node == node
+      and after[index].at == now
+      and after[index].happening is not :quoted(_)
   }
 }
 
@@ -79,6 +91,20 @@ pub proof fn commit_has_a_record(records: [Record], id: Int) {
 
   earlier = records[..records.size - 1]
   if has_id(commits(earlier), id) { commit_has_a_record(earlier, id) }
+}
+
+// The first `length` positions have all that was committed before this time.
+pub spec fn covers(records: [Record], length: Int, time: Duration) -> Bool {
+  every record in records {
+    if record.happening is :committed(position, _) and record.at < time { position < length }
+  }
+}
+
+pub proof fn commits_cover_all(records: [Record], time: Duration) {
+  require is_numbered(records)
+  claim covers(records, commits(records).size, time)
+
+  if not records.is_empty() { commits_cover_all(records[..records.size - 1], time) }
 }
 
 pub fn Chronicle.new() -> Chronicle { Chronicle {} }
@@ -105,6 +131,7 @@ pub fn Chronicle.note_blocked(edit self, node: NodeId, take silent: List<Size>, 
 }
 
 pub fn Chronicle.note_quotation(edit self, node: NodeId, quotation: Quotation, now: Duration) {
+  proved require quotation.is_true_of(commits(@records))
   claim @records == old @records + [Record { at: now, node, happening: :quoted(quotation) }]
   claim commits(@records) == commits(old @records)
 

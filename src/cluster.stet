@@ -40,6 +40,10 @@ pub type Cluster {
 
 pub fn Cluster.new(layout: Layout, founder: NodeId) -> Cluster {
   require layout.has(founder)
+  claim every _, member in result.replicas { member.committed == 0 }
+  claim every id: NodeId {
+    if layout.has(id) { result.replicas.has(id) }
+  }
 
   spec start = founded(layout, founder)
   var replicas = Map<NodeId, Replica>()

@@ -3,7 +3,7 @@
 import ./clerk { Clerk, Memo }
 import ./cluster { Cluster }
 import ./edits { Edit }
-import ./guarantees { has_promised_at_most, is_unchallenged }
+import ./guarantees { has_promised_at_most, is_unchallenged, unchallenged_leader_misses_nothing }
 import ./messages { Ballot }
 import ./quorum { NodeId }
 import ./replica { Replica }
@@ -12,6 +12,11 @@ import ./terms { Quotation, Quote, terms_of }
 
 // The nodes when a quote was asked for, and the length of their longest history.
 pub data Snapshot { cluster: Cluster, committed: Size }
+
+pub spec fn Snapshot.is_from(self, cluster: Cluster) -> Bool {
+  cluster.comes_after(@cluster)
+    and (@committed == 0 or any _, member in @cluster.replicas { member.committed == @committed })
+}
 
 // The quotes that have been asked for, and the edits that have been committed.
 pub spec data Facts { asked: SpecMap<Quote, Snapshot>, history: List<Edit> }
@@ -80,4 +85,51 @@ pub spec fn Facts.fit_node(self, replica: Replica, clerk: Clerk) -> Bool {
 pub spec fn Facts.fit_result(self, replica: Replica, clerk: Clerk, actions: [Action]) -> Bool {
   @fit_clerk(clerk, replica.promised)
     and every action in actions { @fit_action(replica.id, action) }
+}
+
+pub proof fn facts_fit_replica(facts: Facts, cluster: Cluster, id: NodeId) {
+  require cluster.replicas.has(id), cluster.replicas[id].history().is_prefix_of(facts.history)
+  require every _, then in facts.asked { then.is_from(cluster) }
+  claim facts.fit_replica(cluster.replicas[id])
+
+  leader = cluster.replicas[id]
+  prove every _, then in facts.asked {
+    if leader.is_up_to_date_leader() and is_unchallenged(then.cluster, leader) {
+      then.committed <= leader.committed
+    }
+  } by {
+    prove every other, member in then.cluster.replicas { member.committed <= leader.committed } by {
+      unchallenged_leader_misses_nothing(then.cluster, cluster, id, other)
+    }
+  }
+}
+
+pub spec fn Facts.come_after(self, earlier: Facts) -> Bool {
+  earlier.history.is_prefix_of(@history) and every quote, then in earlier.asked {
+    @asked.get(quote) is some(kept) and identical(kept, then)
+  }
+}
+
+// More quotes and more commits make nothing false.
+pub proof fn facts_still_fit(earlier: Facts, later: Facts) {
+  require later.come_after(earlier)
+  claim every stimulus: Stimulus {
+    if earlier.fit_stimulus(stimulus) { later.fit_stimulus(stimulus) }
+  }
+
+  claim every node: NodeId {
+    every action: Action {
+      if earlier.fit_action(node, action) { later.fit_action(node, action) }
+    }
+  }
+
+  claim every clerk: Clerk {
+    every promised: Ballot {
+      if earlier.fit_clerk(clerk, promised) { later.fit_clerk(clerk, promised) }
+    }
+  }
+
+  prove every length in 0..=earlier.history.size {
+    later.history[..length] == earlier.history[..length]
+  }
 }

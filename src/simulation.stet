@@ -1,9 +1,12 @@
 // Runs one deal's nodes on the simulated network, and records what happens. Deals share nothing but
 // the outages, so each is simulated by itself.
 import random
-import ./chronicle { Chronicle, Record, commits, endings_match_attempts, is_numbered }
+import ./chronicle {
+  Chronicle, Record, commits, covers, endings_match_attempts, is_numbered, quotes_match_commits,
+}
 import ./cluster { Cluster, Input, Post, Ticket }
 import ./edits { Edit, has_id, has_no_repeats, is_in_order }
+import ./freshness { Facts, Snapshot }
 import ./guarantees
 import ./margin { Policy }
 import ./network { Links, Network }
@@ -54,6 +57,7 @@ type Simulation {
   now: Duration = 0s,
   agenda: Heap<Planned> = Heap(),
   planned_count: Int = 0,
+  asked: ProofOnly<SpecMap<Quote, Snapshot>> = proof_only(SpecMap<Quote, Snapshot>()),
 }
   // The recorded commits are exactly the history of the node that's furthest on.
   claim is_longest_history(@cluster.replicas, commits(@chronicle.records))
@@ -63,6 +67,52 @@ type Simulation {
   claim every record in @chronicle.records { record.at <= @now }
   claim every planned in @agenda.items() { @now <= planned.at }
   claim is_heap(@agenda.items(), is_sooner)
+
+  // Each quote has a snapshot from when staff first handed it to a node.
+  claim every quote, then in @asked {
+    then.is_from(@cluster)
+      and is_made(@work, quote.id, @now)
+      and is_fresh(@work, @chronicle.records, quote, then.committed)
+  }
+
+  // All that's said, kept or recorded about quotes fits those snapshots and the commits.
+  claim every planned in @agenda.items() {
+    fits_event(facts_of(@asked, @chronicle), @work, planned.at, planned.event)
+  }
+  claim every id, member in @stewards {
+    @cluster.replicas.get(id) is some(own)
+      and facts_of(@asked, @chronicle).fit_clerk(member.clerk, own.promised)
+  }
+  claim every record in @chronicle.records {
+    if record.happening is :quoted(quotation) {
+      @asked.get(quotation.quote) is some(then) and then.committed <= quotation.position
+    }
+  }
+
+spec fn facts_of(asked: SpecMap<Quote, Snapshot>, chronicle: Chronicle) -> Facts {
+  Facts { asked, history: commits(chronicle.records) }
+}
+
+spec fn Simulation.facts(self) -> Facts { facts_of(@asked, @chronicle) }
+
+spec fn fits_event(facts: Facts, work: Work, at: Duration, event: Event) -> Bool {
+  match event {
+    :submit(id, _) => is_made(work, id, at)
+    :stimulate(_, stimulus) => facts.fit_stimulus(stimulus)
+    :deliver(_, _) | :discard(_) => true
+  }
+}
+
+spec fn is_made(work: Work, id: Int, now: Duration) -> Bool {
+  work.requests.get(id) is some(request) and request.made_at <= now
+}
+
+// Staff asked for this quote, and the first `length` edits have all that was committed before then.
+spec fn is_fresh(work: Work, timeline: [Record], quote: Quote, length: Size) -> Bool {
+  work.requests.get(quote.id) is some(request)
+    and request.errand == :ask(quote)
+    and covers(timeline, length, request.made_at)
+}
 
 // Nobody stops waiting for an edit before it's committed, or for a quote before it's answered.
 spec fn waits_outlast_commits(work: Work, waits: [Duration?], timeline: [Record]) -> Bool {
@@ -87,6 +137,14 @@ pub fn run(setup: Setup, work: Work, take rng: random.Rng) -> Outcome {
   claim endings_match_attempts(result.timeline)
   claim waits_outlast_commits(work, result.waits, result.timeline)
 
+  // No quote is made up, and none is stale.
+  claim quotes_match_commits(result.timeline)
+  claim every record in result.timeline {
+    if record.happening is :quoted(quotation) {
+      is_fresh(work, result.timeline, quotation.quote, quotation.position)
+    }
+  }
+
   var simulation = Simulation(setup, work, rng)
   while simulation.advance() {}
   prove every id, member in simulation.cluster.replicas {
@@ -100,6 +158,8 @@ pub fn run(setup: Setup, work: Work, take rng: random.Rng) -> Outcome {
 }
 
 fn Simulation.new(setup: Setup, work: Work, take rng: random.Rng) -> Simulation {
+  claim result.work == work
+
   nodes = Cluster(setup.layout, work.founder)
   stewards = Map.of(setup.layout.nodes(), id => (id, Steward(nodes.replicas[id], setup.policy)))
   waits: List<Duration?> = List.filled(work.requests.size, none)
@@ -111,6 +171,7 @@ fn Simulation.new(setup: Setup, work: Work, take rng: random.Rng) -> Simulation 
 
 fn Simulation.plan(edit self, at: Duration, take event: Event) {
   require at >= @now
+  proved require fits_event(@facts(), @work, at, event)
   claim identical(self, Simulation { ..old self, agenda: @agenda, planned_count: @planned_count })
 
   @agenda.push(Planned { at, order: @planned_count, event }, is_sooner)
@@ -136,6 +197,8 @@ fn Simulation.advance(edit self) -> Bool {
 
 // Staff try their region's nodes in turn until they have an answer, skipping any that's cut off.
 fn Simulation.submit(edit self, id: Int, turn: Int) {
+  proved require is_made(@work, id, @now)
+
   if @waits[id] is not none { return }
   request = @work.requests[id]
   retry_at = @now + retry_delay(@now - request.made_at)
@@ -146,7 +209,10 @@ fn Simulation.submit(edit self, id: Int, turn: Int) {
       @plan(retry_at, :submit(id, next + 1))
       match request.errand {
         :save(entry) => @stimulate(node, :submitted(entry, turn > 0))
-        :ask(quote) => @stimulate(node, :asked(quote, turn > 0))
+        :ask(quote) => {
+          @take_snapshot(id, quote)
+          @stimulate(node, :asked(quote, turn > 0))
+        }
       }
 
       return
@@ -156,21 +222,45 @@ fn Simulation.submit(edit self, id: Int, turn: Int) {
   @plan(retry_at, :submit(id, turn + 1))
 }
 
+fn Simulation.take_snapshot(edit self, id: Int, quote: Quote) {
+  require quote.id == id
+  proved require is_made(@work, id, @now) and @work.requests[id].errand == :ask(quote)
+  claim identical(self, Simulation { ..old self, asked: @asked }) and @asked.has(quote)
+
+  spec snapshot = Snapshot { cluster: @cluster, committed: @chronicle.committed_count }
+  spec asked = if @asked.has(quote) { @asked } else { @asked.with_entry(quote, snapshot) }
+  proof chronicle.commits_cover_all(@chronicle.records, @now)
+  proof freshness.facts_still_fit(@facts(), facts_of(asked, @chronicle))
+  @asked = proof_only(asked)
+}
+
 // A later moment of the same run.
 spec fn continues(before: Simulation, after: Simulation) -> Bool {
   after.work == before.work
+    and identical(after.asked, before.asked)
     and commits(before.chronicle.records).is_prefix_of(commits(after.chronicle.records))
 }
 
 fn Simulation.stimulate(edit self, node: NodeId, stimulus: Stimulus) {
+  proved require @facts().fit_stimulus(stimulus)
   claim continues(old self, self)
 
+  spec facts = @facts()
+  prove if @cluster.replicas.has(node) { facts.fit_replica(@cluster.replicas[node]) } by {
+    freshness.facts_fit_replica(facts, @cluster, node)
+  }
+
   actions = @stewards[node].react(@cluster.replicas[node], stimulus, @now)
-  for action in actions { @perform(node, action) }
+  prove facts.fit_result(@cluster.replicas[node], @stewards[node].clerk, actions)
+  for action in actions {
+    proof freshness.facts_still_fit(facts, @facts())
+    @perform(node, action)
+  }
 }
 
 fn Simulation.perform(edit self, node: NodeId, action: Action) {
   proved require if action is :confirm(entry) { has_id(commits(@chronicle.records), entry.id) }
+  proved require @facts().fit_action(node, action)
   claim continues(old self, self)
 
   // A node that's cut off tells its staff nothing, and only the first word ends a wait.
@@ -212,6 +302,7 @@ fn Simulation.ends_wait(self, node: NodeId, id: Int) -> Bool {
 fn Simulation.step(edit self, node: NodeId, input: Input) {
   claim continues(old self, self)
 
+  spec facts = @facts()
   spec known = commits(@chronicle.records)
   sent = @cluster.step(node, input)
 
@@ -229,6 +320,7 @@ fn Simulation.step(edit self, node: NodeId, input: Input) {
   @chronicle.note_commits(@cluster.replicas[node], @now)
   @chronicle.note_campaign_end(@cluster.replicas[node], @now)
   prove commits(@chronicle.records) == longest
+  proof freshness.facts_still_fit(facts, facts_of(@asked, @chronicle))
   if sent is some(post) { @carry(node, post) }
   @stimulate(node, :replica_stepped)
 }
