@@ -79,13 +79,34 @@ fn parse_number(text: Str, least: Int, most: Int) -> Int? {
   if least <= number <= most { Int(number) } else { none }
 }
 
+// `previous` is the last of the earlier requests that's an edit from this region, if there's one.
+spec fn is_last_edit(earlier: [Request], region: Size, previous: Int?) -> Bool {
+  (previous is not some(id)
+      or (earlier.get(id)?.errand is some(:save(entry)) and entry.region == region))
+    and every id, request in earlier {
+      if request.errand is :save(entry) and entry.region == region {
+        previous is some(last) and id <= last
+      }
+    }
+}
+
 // A deal starts at the first node of the office on its earliest line.
 pub fn plan(lines: [Line]) -> Work {
   require not lines.is_empty()
+  claim every id, request in result.requests {
+    match request.errand {
+      :save(entry) =>
+        entry.id == id and is_last_edit(result.requests[..id], entry.region, entry.previous)
+      :ask(quote) =>
+        quote.id == id and is_last_edit(result.requests[..id], quote.region, quote.previous)
+    }
+  }
 
   in_order = lines.sorted_by(line => line.at)
   var requests = List<Request>(), last_edits = Map<Size, Int>()
   for id, line in in_order {
+    invariant every region: Size { is_last_edit(requests, region, last_edits.get(region)) }
+
     region = line.office.region()
     previous = last_edits.get(region)
     errand: Errand = match line.action {
