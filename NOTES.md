@@ -62,10 +62,10 @@ These hold for made-up and replayed deals alike.
   aren't on duty each make five edits at once.
 - A run ends an hour after its last day. Edits and quotes that are still waiting then are shown as
   unanswered and left out of the percentiles, and the exit code is still 0.
-- A quote is retried like an edit. An overdue one has a silent leader replaced, and pauses a contest,
-  as an overdue edit does. It stops being overdue when the node where staff retried has the answer.
-- A quote that has reached a node goes ahead as soon as its office's earlier edits commit. One that
-  staff couldn't hand to any node waits for their next retry.
+- A quote is retried like an edit. An overdue one has a silent leader replaced, and pauses a
+  contest, as an overdue edit does. It's overdue until the node where staff retried has the answer.
+- When an edit is confirmed, staff at once ask that node for any quote that was waiting for it. That
+  isn't a retry, and doesn't change when the next one is due.
 - Terms are written as in the edits' lines, so only a price has commas. A history with no committed
   edit ends with `Final terms: no terms`.
 - In an activity file, a comment may be indented, but can't follow an action. A number is only

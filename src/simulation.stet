@@ -37,7 +37,8 @@ pub data Outcome {
 }
 
 type Event =
-  | submit(id: Int, turn: Int)  // Staff have tried or skipped `turn` nodes so far.
+  | submit(id: Int, turn: Int)          // Staff have tried or skipped `turn` nodes so far.
+  | resume(node: NodeId, quote: Quote)  // The node has confirmed the edit that it follows.
   | deliver(to: NodeId, ticket: Ticket)
   | discard(Ticket)
   | stimulate(node: NodeId, stimulus: Stimulus)
@@ -57,6 +58,7 @@ type Simulation {
   now: Duration = 0s,
   agenda: Heap<Planned> = Heap(),
   planned_count: Int = 0,
+  held_quotes: Map<Int, List<Quote>> = Map(),  // By the unconfirmed edit that they follow.
   asked: ProofOnly<SpecMap<Quote, Snapshot>> = proof_only(SpecMap<Quote, Snapshot>()),
 }
   // The recorded commits are exactly the history of the node that's furthest on.
@@ -68,11 +70,15 @@ type Simulation {
   claim every planned in @agenda.items() { @now <= planned.at }
   claim is_heap(@agenda.items(), is_sooner)
 
-  // Each quote has a snapshot from when staff first handed it to a node.
+  // Each quote has a snapshot from when staff first asked for it.
   claim every quote, then in @asked {
     then.is_from(@cluster)
       and is_made(@work, quote.id, @now)
       and is_fresh(@work, @chronicle.records, quote, then.committed)
+  }
+
+  claim every _, quotes in @held_quotes {
+    every quote in quotes { @asked.has(quote) }
   }
 
   // All that's said, kept or recorded about quotes fits those snapshots and the commits.
@@ -98,6 +104,7 @@ spec fn Simulation.facts(self) -> Facts { facts_of(@asked, @chronicle) }
 spec fn fits_event(facts: Facts, work: Work, at: Duration, event: Event) -> Bool {
   match event {
     :submit(id, _) => is_made(work, id, at)
+    :resume(_, quote) => facts.asked.has(quote)
     :stimulate(_, stimulus) => facts.fit_stimulus(stimulus)
     :deliver(_, _) | :discard(_) => true
   }
@@ -187,6 +194,7 @@ fn Simulation.advance(edit self) -> Bool {
   @now = next.at
   match next.event {
     :submit(id, turn) => @submit(id, turn)
+    :resume(node, quote) => if @waits[quote.id] is none { @stimulate(node, :asked(quote, false)) }
     :deliver(to, ticket) => @step(to, :deliver(ticket))
     :discard(ticket) => @cluster.discard(ticket)
     :stimulate(node, stimulus) => @stimulate(node, stimulus)
@@ -201,6 +209,13 @@ fn Simulation.submit(edit self, id: Int, turn: Int) {
 
   if @waits[id] is not none { return }
   request = @work.requests[id]
+  if request.errand is :ask(quote) {
+    @take_snapshot(id, quote)
+    if turn == 0 and quote.previous is some(previous) and @waits[previous] is none {
+      @held_quotes.get_or_insert(previous, []).push(quote)
+    }
+  }
+
   retry_at = @now + retry_delay(@now - request.made_at)
   count = @setup.layout.nodes_per_region
   for next in turn..turn + count {
@@ -209,10 +224,7 @@ fn Simulation.submit(edit self, id: Int, turn: Int) {
       @plan(retry_at, :submit(id, next + 1))
       match request.errand {
         :save(entry) => @stimulate(node, :submitted(entry, turn > 0))
-        :ask(quote) => {
-          @take_snapshot(id, quote)
-          @stimulate(node, :asked(quote, turn > 0))
-        }
+        :ask(quote) => @stimulate(node, :asked(quote, turn > 0))
       }
 
       return
@@ -280,6 +292,7 @@ fn Simulation.perform(edit self, node: NodeId, action: Action) {
     }
     :confirm(entry) => if @ends_wait(node, entry.id) {
       @waits[entry.id] = @now - @work.requests[entry.id].made_at
+      @release_quotes(node, entry.id)
     }
     :answer(quotation) => if @ends_wait(node, quotation.quote.id) {
       @chronicle.note_quotation(node, quotation, @now)
@@ -292,6 +305,20 @@ fn Simulation.perform(edit self, node: NodeId, action: Action) {
     }
     :give_up(regions) => @chronicle.note_blocked(node, regions, @now)
   }
+}
+
+// A quote may be stuck at a failed node, or have reached none. So when the edit that it follows is
+// confirmed, staff ask the node that confirmed it, and don't wait for their next retry.
+fn Simulation.release_quotes(edit self, node: NodeId, edit_id: Int) {
+  claim identical(self, Simulation {
+    ..old self,
+    held_quotes: @held_quotes,
+    agenda: @agenda,
+    planned_count: @planned_count,
+  })
+
+  quotes = @held_quotes.swap_remove(edit_id) else return
+  for quote in quotes { @plan(@now, :resume(node, quote)) }
 }
 
 // Whether staff are still waiting for this request, and can hear the node.

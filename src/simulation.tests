@@ -488,6 +488,14 @@ test "a quote that was lost goes ahead when its office's edit commits, before it
   expect outcome.waited(1, 1160ms, 1185ms) and outcome.waited(2, 420ms, 470ms)
 }
 
+test "a quote that reached no node goes ahead when its office's edit is confirmed" {
+  outages = List.filled_by(3, index => cut_off(:node(node(0, index)), 0s, 5s))
+  outcome = replay(["1s asia pay 1", "1900ms asia quote"], outages)
+
+  // The retry at 5s is at asia-2, so each takes two round trips.
+  expect outcome.waited(0, 4004ms, 4007ms) and outcome.waited(1, 3108ms, 3113ms)
+}
+
 test "a leader that was cut off as it won commits what it recovered within a second of a quote" {
   // Europe commits and confirms its last edit as the vote begins, so nothing is overdue.
   lines: List<Text> =
