@@ -5,7 +5,8 @@ Each deal has its own log and leader. An edit commits on a majority of the leade
 takes about 3 ms there and 100 to 220 ms from abroad. A region that leads the recent edits by a
 margin takes the deal over, which needs a majority in every region. The region that has the deal
 replaces its own silent leader by the same vote, with no lead, as soon as an edit is overdue. Each
-office's edits commit in the order that it made them.
+office's edits commit in the order that it made them. A quote reads a deal's current terms, as
+fast as an edit, once the leader has checked with a majority of its region that it still leads.
 
 This program has the rules that each node follows, a simulated network, and a command that plays the
 staff's day and prints each deal's history and the waiting times.
@@ -20,6 +21,7 @@ Build it with `stet build`, which writes tmp/main.
     tmp/main --summary --days 30 --edits 100               # the waiting times with takeovers
     tmp/main --summary --days 30 --edits 100 --margin 7    # and without: 7 is above the window
     tmp/main --loss 20 --duplicates 20 --nodes 5 --seed 9  # a bad network
+    tmp/main --activity day.txt --margin 2                 # try a margin on a real day
     tmp/main --help
 
 A history has a line for each edit, with the leader that committed it and how long its author
@@ -35,11 +37,41 @@ waited. Lines with a star are takeovers:
 A replacement begins with `* tries to replace asia-1, which doesn't answer`, and counts as a
 takeover.
 
-Each deal is simulated whole, at about 1 KB an edit, and a deal with 900,000 edits takes about 15
-seconds. A run that doesn't fit in memory stops with exit code 102. Three things cost much more:
+### Replaying your own activity
 
-- A long outage, since each waiting edit is retried every minute. With Asia cut off for 8 days, a
-  deal of 2,560 edits takes about 10 seconds and 200 MB.
+`--activity FILE` replays edits and quotes, in place of `--deals`, `--edits`, `--strays` and
+`--rushes`:
+
+    # time  deal   office  action
+    8h30m   cocoa  europe  price 1250
+    9h      cocoa  asia    quote
+
+Spaces or tabs separate the fields, and times are written as for `--outage`. The actions are
+`price N` and `order N` (1 to 1000000000), `pay N` (0 to 365), `ship N` (1 to 53) and `quote`. Lines
+may come in any order, and those with equal times are made in the file's order. A deal is first led
+by node 1 of the office on its earliest line. The run covers whole days through the latest line's,
+or `--days` if that's more. A bad line or an unreadable file exits with 2.
+
+A quote's line has the time when staff got the answer, and the node that gave it to them:
+
+      1  08:30:00.002  europe-1         1    2.5 ms  europe prices it at $1,250 a tonne
+      1  09:00:00.173  asia-1              173.6 ms  asia quotes as of position 1: $1,250 a tonne
+    Final terms: $1,250 a tonne
+
+A quote waits for its own office's earlier edits. It's retried like an edit, and can have a silent
+leader replaced, but never counts toward a takeover. Those that are never answered are listed among
+the uncommitted edits, and the waiting times have a last row for quotes.
+
+### Time and memory
+
+Each deal is simulated whole, at about 1 KB an edit, and a deal with 900,000 edits takes about 15
+seconds. A day of 100,000 lines, half of them quotes, takes under 2 seconds, or about 5 seconds and
+400 MB if they're all at one instant. A run that doesn't fit in memory stops with exit code 102.
+Three things cost much more:
+
+- A long outage, since each waiting edit or quote is retried every minute. With Asia cut off for 8
+  days, a deal of 2,560 edits takes about 10 seconds and 200 MB. So does that day of 100,000 lines,
+  with one office cut off for 8 hours.
 - Hundreds of nodes, since time grows with up to the cube of their number. `--nodes 400` takes about
   5 seconds.
 - A huge window, which is counted again for each edit from abroad. One that holds all of a deal's
@@ -60,7 +92,8 @@ and assume that no node forgets its state or forges a message. Most are in src/g
   without a vote from each region.
 - No edit is in a log twice, and a leader appends only the edits that it's given, unaltered.
 - Each edit names the one that its office made before it, and no history has it ahead of that one,
-  or without it. The simulated staff are proved to name the right one, in src/workday.stet.
+  or without it. Made-up and replayed edits, and quotes, are proved to name the right one, in
+  src/workday.stet and src/activity.stet.
 - A replica acts on what reaches it. A leader adds every edit that it's given once that edit's turn
   has come, and commits as soon as a majority of its own region has answered, with no other region.
   A node votes for any ballot that isn't below its promise, and a candidate wins as soon as it has
@@ -74,14 +107,16 @@ These hold for each decision of a node's steward, in src/steward.stet:
   these: the node's history, the later commits that the answers to its roll call told of, and the
   other edits that it's waiting on, in the order of their numbers. An edit waits from when it
   reaches the node until the steward is shown that it's committed.
+- A roll call that a quote started never takes a deal from another region, and a quote is never one
+  of the edits that count.
 - It tries only after a majority in every region has answered its roll call.
 - It answers a roll call with its latest ballot, all the commits that it has and the caller lacks,
-  and whether it has the retried edit. It reports no retry that it has made up.
+  and whether it has the retried edit or quote's answer. It reports no retry that it has made up.
 - It tries to replace a leader in its own region only if a retry started the roll call, the node
   where staff retried has answered that it lacks the edit, and that leader hasn't answered. The
   edit isn't in its own history either, unless the retry is from abroad and the edit was there
   before the roll call. The leader is the latest that the node, the report of the retry or any
-  answer knows of.
+  answer knows of. For a retried quote, what the node has to lack is the answer.
 - When all that holds and a majority in every region has answered, it does try, at any margin.
 - It confirms an edit only if that edit is in the node's history.
 
@@ -90,6 +125,10 @@ run's record, before it's put into words.
 
 - The recorded commits are exactly the history of the node that's furthest on, numbered in order,
   with no edit twice, and each after the edit that it names as its office's previous one.
+- No quote is made up. Each was asked for, and shows exactly the last price, order, payment and
+  shipping as of a position that was committed when staff got the answer.
+- No quote is stale. That position includes every edit that was committed before the time when it
+  was asked for, and its office's previous edit, and so all of that office's earlier ones.
 - Staff are told of a commit only after it happens: no wait ends before the time recorded for its
   edit's commit. A confirmation by a node that's cut off ends no wait.
 - A takeover's end is recorded only after its attempt, and at most once. A win has the number of
@@ -99,10 +138,12 @@ run's record, before it's put into words.
 ## What's only tested
 
 - That anything gets done from end to end: that a region with a lead does try, that takeovers
-  finish, and that every edit gets in and is confirmed once the network works again.
+  finish, and that every edit is confirmed and every quote answered once the network works again.
 - That with three or more nodes to a region, and one of them cut off once, every edit is confirmed
-  within 10 seconds. That includes getting word of a retry to the leader's region, and pausing a
-  contest between busy offices.
+  and every quote answered within 10 seconds. That includes getting word of a retry to the leader's
+  region, and pausing a contest between busy offices.
+- That a quote needs no other region, is as fast as an edit, and goes ahead as soon as its office's
+  edits commit. And that a node knows which of its quotes are still unanswered.
 - That a blocked takeover leaves the present leader working, and names the silent regions.
 - That a roll call's answers add up to what a majority of any region knew when it began. The proofs
   cover what each node answers, and what the caller does with the answers that it gets.
@@ -115,7 +156,8 @@ run's record, before it's put into words.
 - That the simulator records each event at the node and the time where it happened, and that a loser
   gives way to some other node that really tried.
 - When staff retry and nodes send reminders, and who wins a tie.
-- The simulated network and staff, the report's words and percentiles, and the options.
+- The simulated network and staff, the report's words, percentiles and final terms, the options, and
+  reading an activity file and putting its lines in order.
 
 ## What's checked as it runs
 
@@ -126,7 +168,7 @@ It isn't proved that the program never stops on such a check.
 
 | Part | Modules |
 |-|-|
-| A node's rules | `replica` keeps the log, `steward` routes edits and decides on takeovers, with `quorum`, `margin`, `edits` and `messages` |
+| A node's rules | `replica` keeps the log, `steward` routes edits and decides on takeovers, `clerk` answers quotes, with `quorum`, `margin`, `edits`, `terms` and `messages` |
 | The simulation | `cluster`, `network`, `offices`, `workday`, `simulation`, `chronicle` |
-| The command | `main`, `report` |
-| The proof, in reading order | `moves`, `past`, `safety`, `recording`, `guarantees` |
+| The command | `main`, `activity`, `report` |
+| The proof, in reading order | `moves`, `past`, `safety`, `recording`, `guarantees`, `freshness` |
