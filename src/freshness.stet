@@ -128,8 +128,4 @@ pub proof fn facts_still_fit(earlier: Facts, later: Facts) {
       if earlier.fit_clerk(clerk, promised) { later.fit_clerk(clerk, promised) }
     }
   }
-
-  prove every length in 0..=earlier.history.size {
-    later.history[..length] == earlier.history[..length]
-  }
 }

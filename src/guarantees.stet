@@ -158,9 +158,6 @@ proof fn no_higher_ballot_has_won(cluster: Cluster, leader: Replica, ballot: Bal
       leader.id.region,
       node => has_promised_at_most(cluster, node, leader.promised),
     )
-    prove every node in reign.voters {
-      cluster.replicas.get(node) is some(voter) and ballot <= voter.promised
-    }
   }
 }
 

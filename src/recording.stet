@@ -71,11 +71,6 @@ proof fn reign_stays_allowed(past: Past, next: Past, ballot: Ballot, reign: Reig
   claim next.allows_reign(ballot, reign)
 }
 
-proof fn commit_stays_allowed(past: Past, next: Past, mark: Mark, held: Map<NodeId, Size>) {
-  require grows(past, next), past.allows_commit(mark, held)
-  claim next.allows_commit(mark, held)
-}
-
 pub proof fn record_stays_sound(past: Past, replica: Replica) {
   require past.is_sound(), is_recordable(past, replica)
   claim recorded(past, replica).is_sound()
@@ -86,13 +81,7 @@ pub proof fn record_stays_sound(past: Past, replica: Replica) {
     reign_stays_allowed(past, next, ballot, reign)
   }
 
-  prove every mark, held in next.commits { next.allows_commit(mark, held) } by {
-    if past.allows_commit(mark, held) { commit_stays_allowed(past, next, mark, held) }
-  }
-
-  prove every holding: Holding {
-    if next.holdings.has(holding) { next.has_mark(holding.mark) }
-  }
+  prove every mark, held in next.commits { next.allows_commit(mark, held) }
 }
 
 pub proof fn replica_fits_its_record(past: Past, replica: Replica) {

@@ -26,11 +26,7 @@ pub fn Terms.catch_up(edit self, history: [Edit], from: Size) {
   require from <= history.size
   claim if old self == terms_of(history[..from]) { self == terms_of(history) }
 
-  for at in from..history.size {
-    invariant if old self == terms_of(history[..from]) { self == terms_of(history[..at]) }
-
-    @apply(history[at].change)
-  }
+  for at in from..history.size { @apply(history[at].change) }
 }
 
 pub fn Terms.apply(edit self, change: Change) {
