@@ -1,5 +1,11 @@
 # Notes
 
+## Open question
+Should giving up withdraw an edit? Staff stop retrying it, but rule 6 says that every edit gets in,
+and rules 7 and 9 let none of its office's later edits or quotes go ahead without it. So the rules
+are kept: the office goes on resending the edit, even one that had reached no node, and it may be
+committed hours after staff left. Withdrawing it would mean changing rules 6 to 9.
+
 ## Rules that must always hold
 1. Every office sees the same history of a deal: each log position has one value, for good.
 2. A takeover never loses a committed edit. It recovers them all before it adds its own.
@@ -14,12 +20,15 @@
 7. In every history, each office's edits are in the order that it made them, with none skipped,
    whatever the network does.
 8. With three or more nodes to a region, if one node is cut off once and nothing else goes wrong,
-   every edit is confirmed and every quote is answered within 10 seconds.
+   every edit is confirmed and every quote is answered within 10 seconds. Staff who give up sooner
+   miss the answer, but their edit is still confirmed to their office in that time.
 9. Whatever the network does, a quote is never stale or made up. It shows exactly the terms as of a
    committed position, which includes every edit committed before it was asked for, and every
    earlier edit that its office made to that deal.
 10. A quote needs the leader and a majority of the leader's region, and no other region. It takes no
     position, isn't a recent edit, holds up no edit, and starts no takeover from another region.
+11. With `--patience`, no reported wait is longer than that time, and nobody gives up sooner.
+12. A run in which nobody gives up prints what it would without `--patience`, and one more line.
 
 These hold for made-up and replayed deals alike.
 
@@ -40,7 +49,7 @@ These hold for made-up and replayed deals alike.
   another region for a second. That keeps rule 8 when busy offices fight over a deal.
 - If two takeovers tie, the deal ends up in the later region of Asia, Europe and the Americas.
 - The region that has a deal replaces its own silent leader when an edit from any office is overdue,
-  at any margin. An edit is overdue once staff retry it, and with none overdue, nobody is replaced.
+  at any margin. An edit is overdue once it's sent again, and with none overdue, nobody is replaced.
   A node counts as the leader from when it asks for votes, so it's replaced in the same way.
 - A replacement's attempt is printed with no score, whether or not the region has a lead. Its win,
   loss or block is printed and counted as a takeover's is.
@@ -61,7 +70,16 @@ These hold for made-up and replayed deals alike.
 - Shifts are 00:00 to 09:00, 08:00 to 17:00 and 15:00 to 24:00 UTC. In a rush, the two offices that
   aren't on duty each make five edits at once.
 - A run ends an hour after its last day. Edits and quotes that are still waiting then are shown as
-  unanswered and left out of the percentiles, and the exit code is still 0.
+  unanswered and left out of the percentiles, and the exit code is still 0. If their patience runs
+  out at that very moment, staff have given up.
+- An edit that staff gave up on is resent when their retries would have been, until it's confirmed.
+  So it holds up its office's later edits and quotes as any stuck edit does, which can be for up to
+  a minute after an outage, and staff may give up on those too.
+- A resend starts no takeover from another region, though the edit still counts as a recent one. It
+  makes the edit overdue only in the edit's first 10 seconds, for rule 8.
+- A quote that staff gave up on isn't asked for again, and a later answer to it has no line.
+- Patience is compared with the exact wait, which is then rounded for printing as usual. So with
+  `--patience 1990ms`, a wait of 1.98 seconds is printed as `2.0 s`.
 - A quote is retried like an edit. An overdue one has a silent leader replaced, and pauses a
   contest, as an overdue edit does. It's overdue until the node where staff retried has the answer.
 - When an edit is confirmed, staff at once ask that node for any quote that was waiting for it. That
