@@ -3,7 +3,7 @@ import unicode
 import ./chronicle { Happening, Record }
 import ./edits { Change, Edit }
 import ./offices { Office, node_name }
-import ./simulation { Outcome, Work }
+import ./simulation { Outcome, Wait, Work }
 import ./terms { Terms }
 
 pub fn history(name: Str, work: Work, outcome: Outcome) -> Text {
@@ -26,12 +26,12 @@ pub fn history(name: Str, work: Work, outcome: Outcome) -> Text {
   for id, request in work.requests {
     event = match request.errand {
       :save(entry) if not is_committed[id] => "not committed: {describe_edit(entry)}"
-      :ask(quote) if outcome.waits[id] is none =>
+      :ask(quote) if outcome.waits[id] is not :answered(_) =>
         "not answered: {Office.of_region(quote.region).name} asks for a quote"
       else => continue
     }
 
-    rows.push(clock(request.made_at) + ["", "", "unanswered", event])
+    rows.push(clock(request.made_at) + ["", "", describe_wait(outcome.waits[id]), event])
   }
 
   "Deal {name}, first led by {node_name(work.founder)}\n"
@@ -110,8 +110,11 @@ fn describe_terms(terms: Terms) -> Text {
   if parts.is_empty() { "no terms" } else { parts.join(", ") }
 }
 
-fn describe_wait(wait: Duration?) -> Text {
-  if wait is some(took) { span(took) } else { "unanswered" }
+fn describe_wait(wait: Wait) -> Text {
+  match wait {
+    :answered(took) => span(took)
+    :unanswered => "unanswered"
+  }
 }
 
 // The day, from 1, and the time of day.
@@ -159,7 +162,7 @@ pub fn Summary.add(edit self, work: Work, outcome: Outcome) {
 
   for id, request in work.requests {
     office = Office.of_region(request.errand.region())
-    sample = Sample { office, is_local: is_local[id], wait: outcome.waits[id] }
+    sample = Sample { office, is_local: is_local[id], wait: outcome.waits[id].time() }
     match request.errand {
       :save(_) => @samples.push(sample)
       :ask(_) => @quote_samples.push(sample)

@@ -25,7 +25,7 @@ fn sample_outcome() -> Outcome {
       Record { at: 18h + 170ms, node: node(1, 0), happening: :won(2, 170ms) },
       Record { at: 18h + 61s, node: node(1, 0), happening: :committed(2, edit_from(1, 2)) },
     ],
-    waits: [3ms, 162ms, 61s, none],
+    waits: [:answered(3ms), :answered(162ms), :answered(61s), :unanswered],
   }
 }
 
@@ -79,7 +79,8 @@ test "blocked attempts share a line only for one region and one cause, with noth
 }
 
 test "an edit that's committed but never confirmed has a position and no wait" {
-  outcome = Outcome { ..sample_outcome(), waits: [3ms, none, 61s, none] }
+  var outcome = sample_outcome()
+  outcome.waits[1] = :unanswered
   expect history("1", sample_work(), outcome).lines()[3]
     == "  1  09:00:00.082  asia-1           2  unanswered  europe prices it at $1 a tonne"
 }
@@ -150,7 +151,7 @@ test "quotes have lines with no position, and a row of their own in the summary"
 
   happening = Happening.quoted(Quotation { quote: answered, position: 0, terms: Terms {} })
   record = Record { at: 1h + 165ms, node: node(1, 1), happening }
-  outcome = Outcome { timeline: [record], waits: [165ms, none, none] }
+  outcome = Outcome { timeline: [record], waits: [:answered(165ms), :unanswered, :unanswered] }
   expect history("tea", work, outcome) == """
     Deal tea, first led by asia-1
     day  time (UTC)    node      position        wait  event

@@ -73,7 +73,7 @@ pub fn expect_true_quotes(work: Work, outcome: Outcome) {
     (id, included) = (quotation.quote.id, history[..quotation.position])
     request = work.requests[id]
     expect request.errand == :ask(quotation.quote) and record.node.region == quotation.quote.region
-    expect outcome.waits[id] == record.at - request.made_at
+    expect outcome.waits[id] == :answered(record.at - request.made_at)
     expect quotation.terms == last_terms(included)
     expect quotation.position >= commit_times.count(at => at < request.made_at)
     own_edits = edits_of(work.requests[..id]).filter(entry => entry.region == record.node.region)
@@ -82,7 +82,7 @@ pub fn expect_true_quotes(work: Work, outcome: Outcome) {
   }
 
   expect quoted.sorted() == work.requests.filter_map(request => {
-    if request.errand is :ask(quote) and outcome.waits[quote.id] is not none {
+    if request.errand is :ask(quote) and outcome.waits[quote.id] is :answered(_) {
       quote.id
     } else {
       none

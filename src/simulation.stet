@@ -31,9 +31,16 @@ pub data Request { errand: Errand, made_at: Duration }
 // A deal's first leader, and its edits and quotes. The id of each is its index in `requests`.
 pub data Work { founder: NodeId, requests: List<Request> }
 
+// How staff's wait for an edit or a quote ended.
+pub type Wait = answered(Duration) | unanswered
+
+pub fn Wait.time(self) -> Duration? {
+  if self is :answered(took) { took } else { none }
+}
+
 pub data Outcome {
   timeline: List<Record>,
-  waits: List<Duration?>,  // For each request, how long staff waited. None if that never ended.
+  waits: List<Wait>,  // One for each request.
 }
 
 type Event =
@@ -142,7 +149,7 @@ pub fn run(setup: Setup, work: Work, take rng: random.Rng) -> Outcome {
   claim is_numbered(result.timeline) and has_no_repeats(commits(result.timeline))
   claim is_in_order(commits(result.timeline))
   claim endings_match_attempts(result.timeline)
-  claim waits_outlast_commits(work, result.waits, result.timeline)
+  claim waits_outlast_commits(work, result.waits.map(wait => wait.time()), result.timeline)
 
   // No quote is made up, and none is stale.
   claim quotes_match_commits(result.timeline)
@@ -161,7 +168,13 @@ pub fn run(setup: Setup, work: Work, take rng: random.Rng) -> Outcome {
     guarantees.no_edit_appears_twice(simulation.cluster, id)
   }
 
-  Outcome { timeline: (take simulation.chronicle).into_records(), waits: take simulation.waits }
+  waits = simulation.waits.map(wait => if wait is some(took) {
+    Wait.answered(took)
+  } else {
+    Wait.unanswered
+  })
+
+  Outcome { timeline: (take simulation.chronicle).into_records(), waits }
 }
 
 fn Simulation.new(setup: Setup, work: Work, take rng: random.Rng) -> Simulation {

@@ -38,7 +38,7 @@ fn Outcome.winners(self) -> List<NodeId> {
 }
 
 fn Outcome.waited(self, id: Int, low: Duration, high: Duration) -> Bool {
-  @waits[id] is some(wait) and low <= wait <= high
+  @waits[id] is :answered(wait) and low <= wait <= high
 }
 
 test "an office waits for a distant leader until it has earned the deal" {
@@ -60,7 +60,8 @@ test "two offices compete, one wins, and the edits of both get in" {
   outcome = play([(:europe, 1s, 5), (:americas, 1s, 5)])
   expect outcome.timeline.count(record => record.happening is :tried(_)) == 2
   expect outcome.timeline.count(record => record.happening is :lost(_)) == 1
-  expect outcome.winners().size == 1 and outcome.waits.all(wait => wait is some(took) and took < 1s)
+  expect outcome.winners().size == 1
+    and outcome.waits.all(wait => wait is :answered(took) and took < 1s)
 }
 
 test "a history says who gave way to whom, what the winner recovered and how long it took" {
@@ -151,7 +152,7 @@ test "a region that fails during the vote holds the takeover up until it's back"
 
 test "an edit that can't reach a majority is still waiting at the end" {
   outages = [cut_off(:node(node(0, 1)), 0s, 2h), cut_off(:node(node(0, 2)), 0s, 2h)]
-  expect play([(:asia, 1s, 1)], outages) == Outcome { timeline: [], waits: [none] }
+  expect play([(:asia, 1s, 1)], outages) == Outcome { timeline: [], waits: [:unanswered] }
 }
 
 // No news reaches a node that's cut off, so this test has to prompt it to confirm.
@@ -173,7 +174,7 @@ test "a node that's cut off confirms nothing, and the first confirmation ends th
 test "staff whose node is cut off before it answers hear from the next one, a second later" {
   outcome = play([(:europe, 1s, 1)], [cut_off(:node(node(1, 0)), 1100ms, 1500ms)])
   expect outcome.timeline is [commit] and commit.at < 1100ms
-  expect outcome.waits == [1s]
+  expect outcome.waits == [:answered(1s)]
 }
 
 test "staff skip a node that's cut off, and can't submit while all of theirs are" {
@@ -358,7 +359,7 @@ test "a failed leader's own region waits for the first retry before it calls the
 
 test "a run goes on until its end, and no longer" {
   outcome = play([(:asia, 1h - 5ms, 1), (:asia, 1h - 1ms, 1)])
-  expect outcome.waited(0, 2ms, 4ms) and outcome.waits[1] is none
+  expect outcome.waited(0, 2ms, 4ms) and outcome.waits[1] is :unanswered
 }
 
 test "a region that's back from an outage doesn't take the deal on the lead that it had before" {
@@ -375,7 +376,7 @@ test "a node that's back from an outage leaves the deal with a neighbor that won
 
 test "staff who skipped a node don't retry at the one that failed to answer" {
   outages = [cut_off(:node(node(1, 0)), 0s, 1h), cut_off(:node(node(1, 1)), 1100ms, 1500ms)]
-  expect play([(:europe, 1s, 1)], outages).waits == [1s]
+  expect play([(:europe, 1s, 1)], outages).waits == [:answered(1s)]
 }
 
 test "retries go round the nodes that aren't cut off, each in its turn" (is_cut: [Bool; 5]) {
@@ -438,7 +439,7 @@ test "with one node cut off once, every edit is confirmed within ten seconds" (s
   for _ in 0..10 {
     network = Network { outages: [aimed_outage(calm, layout, edit rng)] }
     outcome = run(Setup { ..setup, network }, work, network_rng)
-    expect outcome.waits.all(wait => wait is some(took) and took <= 10s)
+    expect outcome.waits.all(wait => wait is :answered(took) and took <= 10s)
   }
 }
 
@@ -449,7 +450,7 @@ test "busy offices that keep taking the deal from each other leave nobody waitin
   var rng = random.new(seed)
   bursts = List.filled_by(1500, turn => (Office.all[rng.below(3)], turn * 20ms, 1))
   setup = Setup { ..setup_with([]), policy: Policy { window: 1, margin: 1 } }
-  expect run(setup, work_of(bursts), rng).waits.all(wait => wait is some(took) and took < 3s)
+  expect run(setup, work_of(bursts), rng).waits.all(wait => wait is :answered(took) and took < 3s)
 }
 
 fn replay(lines: [Text], outages: [Outage] = []) -> Outcome {
@@ -464,7 +465,7 @@ test "on a calm network a quote is as fast as an edit, and needs no third region
 
 test "a quote isn't answered without a majority of the leader's region" {
   outages = [1, 2].map(index => cut_off(:node(node(0, index)), 0s, 2h))
-  expect replay(["1s asia quote"], outages) == Outcome { timeline: [], waits: [none] }
+  expect replay(["1s asia quote"], outages) == Outcome { timeline: [], waits: [:unanswered] }
 }
 
 test "quotes neither add to a region's lead nor push its edits out of the window" {
@@ -520,7 +521,7 @@ test "with one node cut off once, every quote has a true answer within ten secon
     needed_at = work.requests[rng.below(work.requests.size)].made_at
     if needed_at > outage.from and rng.chance(0.5) { outage.until = needed_at }
     outcome = run(Setup { ..setup, network: Network { outages: [outage] } }, work, network_rng)
-    expect outcome.waits.all(wait => wait is some(took) and took <= 10s)
+    expect outcome.waits.all(wait => wait is :answered(took) and took <= 10s)
     expect_true_quotes(work, outcome)
   }
 }
@@ -535,6 +536,6 @@ test "a quote doesn't wait long while two other offices keep taking the deal" (s
   }))
 
   outcome = run(Setup { ..setup_with([]), policy: Policy { window: 1, margin: 1 } }, work, rng)
-  expect outcome.waits.all(wait => wait is some(took) and took < 3s)
+  expect outcome.waits.all(wait => wait is :answered(took) and took < 3s)
   expect_true_quotes(work, outcome)
 }

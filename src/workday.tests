@@ -79,7 +79,7 @@ fn expect_each_edit_once(work: Work, outcome: Outcome) {
 
       // Nobody is told that an edit is committed before it is.
       made_at = work.requests[entry.id].made_at
-      expect outcome.waits[entry.id] is some(wait) and made_at <= record.at <= made_at + wait
+      expect outcome.waits[entry.id] is :answered(wait) and made_at <= record.at <= made_at + wait
     }
   }
 
@@ -186,7 +186,7 @@ test "on a bad network, a replayed deal keeps the same rules, and its quotes are
   }
 
   outcome = simulation.run(setup, work, rng)
-  expect outcome.waits.all(wait => wait is not none)
+  expect outcome.waits.all(wait => wait is :answered(_))
   expect_true_quotes(work, outcome)
   expect_each_edit_once(work, outcome)
   expect_lawful_takeovers(setup, work, outcome)
