@@ -23,7 +23,7 @@ pub type Note =
   | present(Answer)
   | memo(Memo)
 
-// The id of an edit or a quote that staff have had to submit again, and the node where they did.
+// The id of an edit or a quote that has had to be sent again, and the node that it was sent to.
 pub data Retry { id: Int, node: NodeId, is_quote: Bool = false }
 
 // Any node can see that an edit is committed, but only a quote's own node hears its answer.
@@ -52,6 +52,7 @@ pub data Answer {
 pub type Stimulus =
   | submitted(entry: Edit, is_retry: Bool)  // by this region's staff
   | asked(quote: Quote, is_retry: Bool)     // by them too
+  | resent(entry: Edit, is_overdue: Bool)   // by their office, after they gave up on it
   | heard(from: NodeId, note: Note)
   | replica_stepped
   | woken
@@ -105,7 +106,7 @@ pub type Steward {
   policy: Policy,
   pub readonly clerk: Clerk = Clerk(),
   waiting: SortedMap<Int, Edit> = SortedMap(),  // Seen here, and not yet known to be committed.
-  owed: Set<Int> = Set(),                       // Those of them that staff submitted to this node.
+  owed: Set<Int> = Set(),                       // Those of them that its office sent to this node.
   seen: Position,
   stalled_since: Duration = 0s,
   next_reminder: Duration? = none,
@@ -157,7 +158,7 @@ pub spec fn confirms_only(actions: [Action], history: [Edit]) -> Bool {
 }
 
 spec fn brings(stimulus: Stimulus, id: Int) -> Bool {
-  (stimulus is :submitted(entry, _) and entry.id == id)
+  (stimulus is :submitted(entry, _) | :resent(entry, _) and entry.id == id)
     or (stimulus is :heard(_, :forward(edits)) and has_id(edits, id))
 }
 
@@ -216,6 +217,12 @@ spec fn begins(replica: Replica, stimulus: Stimulus, call: RollCall) -> Bool {
         and not call.had_lead
         and call.retry == Retry { id: quote.id, node: replica.id, is_quote: true }
     }
+    :resent(entry, true) => {
+      call.promised == replica.promised
+        and not call.had_lead
+        and not call.is_unannounced
+        and call.retry == Retry { id: entry.id, node: replica.id }
+    }
     :heard(_, :overdue(retry, promised)) => {
       call.promised == max(replica.promised, promised)
         and not call.had_lead
@@ -257,9 +264,9 @@ pub fn Steward.react(
   proved require replica.committed <= replica.log.edits.size
 
   // A node tries to take a deal from another region only while its own leads the recent edits by
-  // the margin, and never for a quote. It replaces a leader in its own region only for an overdue
-  // edit or quote, and if that leader is silent. The leader is the latest that this node or any
-  // answer knows of.
+  // the margin, and never for a quote or a resend. It replaces a leader in its own region only for
+  // an overdue edit or quote, and if that leader is silent. The leader is the latest that this node
+  // or any answer knows of.
   claim starts_no_takeover(result)
     or (result is [:take_over(grounds)]
       and old @roll_call is some(call)
@@ -303,7 +310,8 @@ pub fn Steward.react(
   // No node reports a retry that it has made up.
   claim every action in result {
     if action is :send(_, :overdue(retry, _)) {
-      (stimulus is :submitted(entry, true) and retry == Retry { id: entry.id, node: replica.id })
+      (stimulus is :submitted(entry, true) | :resent(entry, true)
+          and retry == Retry { id: entry.id, node: replica.id })
         or (stimulus is :asked(quote, true)
           and retry == Retry { id: quote.id, node: replica.id, is_quote: true })
         or (stimulus is :heard(_, :overdue(reported, _)) and retry == reported)
@@ -369,6 +377,7 @@ pub fn Steward.react(
   match stimulus {
     :submitted(entry, is_retry) => @on_submitted(replica, entry, is_retry, now)
     :asked(quote, is_retry) => @on_asked(replica, quote, is_retry, now)
+    :resent(entry, is_overdue) => @on_resent(replica, entry, is_overdue, now)
     :heard(from, :memo(memo)) => {
       actions = @clerk.on_memo(replica, from, memo)
       if memo is :inquire(_) { actions + @hurry_for_quote(replica, now) } else { actions }
@@ -409,6 +418,24 @@ fn Steward.on_submitted(
   had_lead = now >= @truce_until and @seems_ahead(replica)
   if not is_nearby and not had_lead { return actions }
   actions + @call_roll(replica, retry, replica.promised, had_lead, now)
+}
+
+// Nobody is waiting for this edit, so it's no reason to take the deal from another region.
+fn Steward.on_resent(
+  edit self,
+  replica: Replica,
+  entry: Edit,
+  is_overdue: Bool,
+  now: Duration,
+) -> List<Action> {
+  proved require replica.committed <= replica.log.edits.size
+  claim confirms_only(result, replica.history())
+
+  if replica.has_committed(entry.id) { return [:confirm(entry)] }
+  @owed.add(entry.id)
+  actions = @take_on(replica, [entry]) + @hurry_vote(replica, now)
+  if not is_overdue { return actions }
+  actions + @on_overdue(replica, Retry { id: entry.id, node: replica.id }, replica.promised, now)
 }
 
 fn Steward.on_asked(
