@@ -113,6 +113,7 @@ fn describe_terms(terms: Terms) -> Text {
 fn describe_wait(wait: Wait) -> Text {
   match wait {
     :answered(took) => span(took)
+    :gave_up => "gave up"
     :unanswered => "unanswered"
   }
 }

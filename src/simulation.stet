@@ -15,7 +15,16 @@ import ./replica { Replica }
 import ./steward { Action, Steward, Stimulus, confirms_only, retry_delay }
 import ./terms { Quote }
 
-pub data Setup { layout: Layout, policy: Policy, network: Network, ends_at: Duration }
+// With one node cut off, an edit has to be confirmed in this time, however soon staff give up.
+const failover_limit = 10s
+
+pub data Setup {
+  layout: Layout,
+  policy: Policy,
+  network: Network,
+  ends_at: Duration,
+  patience: Duration? = none,  // How long staff wait. Without it, they never give up.
+}
 
 pub type Errand = save(Edit) | ask(Quote)
 
@@ -32,7 +41,7 @@ pub data Request { errand: Errand, made_at: Duration }
 pub data Work { founder: NodeId, requests: List<Request> }
 
 // How staff's wait for an edit or a quote ended.
-pub type Wait = answered(Duration) | unanswered
+pub type Wait = answered(Duration) | gave_up | unanswered
 
 pub fn Wait.time(self) -> Duration? {
   if self is :answered(took) { took } else { none }
@@ -60,7 +69,7 @@ type Simulation {
   links: Links,
   cluster: Cluster,
   stewards: Map<NodeId, Steward>,
-  waits: List<Duration?>,
+  waits: List<Duration?>,  // Until each answer. An edit's may have come after staff gave up.
   chronicle: Chronicle = Chronicle(),
   now: Duration = 0s,
   agenda: Heap<Planned> = Heap(),
@@ -168,13 +177,22 @@ pub fn run(setup: Setup, work: Work, take rng: random.Rng) -> Outcome {
     guarantees.no_edit_appears_twice(simulation.cluster, id)
   }
 
-  waits = simulation.waits.map(wait => if wait is some(took) {
-    Wait.answered(took)
-  } else {
-    Wait.unanswered
+  waits = List.filled_by(work.requests.size, id => {
+    setup.wait_of(work.requests[id], simulation.waits[id])
   })
 
   Outcome { timeline: (take simulation.chronicle).into_records(), waits }
+}
+
+// An answer at the last moment counts. So does giving up at the run's last moment.
+fn Setup.wait_of(self, request: Request, answered_after: Duration?) -> Wait {
+  if answered_after is some(took) and not @is_too_long(took) { return :answered(took) }
+  if @patience is some(patience) and patience <= @ends_at - request.made_at { return :gave_up }
+  :unanswered
+}
+
+fn Setup.is_too_long(self, waited: Duration) -> Bool {
+  @patience is some(patience) and waited > patience
 }
 
 fn Simulation.new(setup: Setup, work: Work, take rng: random.Rng) -> Simulation {
@@ -207,7 +225,9 @@ fn Simulation.advance(edit self) -> Bool {
   @now = next.at
   match next.event {
     :submit(id, turn) => @submit(id, turn)
-    :resume(node, quote) => if @waits[quote.id] is none { @stimulate(node, :asked(quote, false)) }
+    :resume(node, quote) => if @waits[quote.id] is none and not @is_too_late(quote.id) {
+      @stimulate(node, :asked(quote, false))
+    }
     :deliver(to, ticket) => @step(to, :deliver(ticket))
     :discard(ticket) => @cluster.discard(ticket)
     :stimulate(node, stimulus) => @stimulate(node, stimulus)
@@ -217,25 +237,30 @@ fn Simulation.advance(edit self) -> Bool {
 }
 
 // Staff try their region's nodes in turn until they have an answer, skipping any that's cut off.
+// When they give up, a quote is dropped. But their office goes on resending an edit, since none of
+// its later edits or quotes may go ahead without it.
 fn Simulation.submit(edit self, id: Int, turn: Int) {
   proved require is_made(@work, id, @now)
 
   if @waits[id] is not none { return }
   request = @work.requests[id]
   if request.errand is :ask(quote) {
+    if @is_too_late(id) { return }
     @take_snapshot(id, quote)
     if turn == 0 and quote.previous is some(previous) and @waits[previous] is none {
       @held_quotes.get_or_insert(previous, []).push(quote)
     }
   }
 
-  retry_at = @now + retry_delay(@now - request.made_at)
+  age = @now - request.made_at
+  retry_at = @now + retry_delay(age)
   count = @setup.layout.nodes_per_region
   for next in turn..turn + count {
     node = NodeId { region: request.errand.region(), index: (@work.founder.index + next) % count }
     if @setup.network.serves_staff(node, @now) {
       @plan(retry_at, :submit(id, next + 1))
       match request.errand {
+        :save(entry) if @is_too_late(id) => @stimulate(node, :resent(entry, age <= failover_limit))
         :save(entry) => @stimulate(node, :submitted(entry, turn > 0))
         :ask(quote) => @stimulate(node, :asked(quote, turn > 0))
       }
@@ -307,7 +332,8 @@ fn Simulation.perform(edit self, node: NodeId, action: Action) {
       @waits[entry.id] = @now - @work.requests[entry.id].made_at
       @release_quotes(node, entry.id)
     }
-    :answer(quotation) => if @ends_wait(node, quotation.quote.id) {
+    :answer(quotation) => if @ends_wait(node, quotation.quote.id)
+        and not @is_too_late(quotation.quote.id) {
       @chronicle.note_quotation(node, quotation, @now)
       @waits[quotation.quote.id] = @now - @work.requests[quotation.quote.id].made_at
     }
@@ -334,7 +360,12 @@ fn Simulation.release_quotes(edit self, node: NodeId, edit_id: Int) {
   for quote in quotes { @plan(@now, :resume(node, quote)) }
 }
 
-// Whether staff are still waiting for this request, and can hear the node.
+// Whether staff would have given up on this request by now.
+fn Simulation.is_too_late(self, id: Int) -> Bool {
+  @setup.is_too_long(@now - @work.requests[id].made_at)
+}
+
+// Whether the office still lacks an answer to this request, and can hear the node.
 fn Simulation.ends_wait(self, node: NodeId, id: Int) -> Bool {
   @waits[id] is none and @setup.network.serves_staff(node, @now)
 }

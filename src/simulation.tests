@@ -404,10 +404,7 @@ test "retries go round the nodes that aren't cut off, each in its turn" (is_cut:
 test "a stuck edit holds up only its own office's later ones, which get in as soon as it does" {
   bursts = [(Office.europe, 1s, 1), (Office.europe, 1300ms, 1), (Office.americas, 1400ms, 1)]
   outcome = play(bursts, [cut_off(:region(:europe), 0s, 1200ms)])
-  expect outcome.timeline.filter_map(record => {
-    if record.happening is :committed(_, entry) { entry.id } else { none }
-  }) == [2, 0, 1]
-
+  expect outcome.committed_ids() == [2, 0, 1]
   expect outcome.waited(2, 200ms, 225ms) and outcome.waited(0, 1160ms, 1185ms)
   expect outcome.waited(1, 860ms, 885ms)
 }
@@ -538,4 +535,113 @@ test "a quote doesn't wait long while two other offices keep taking the deal" (s
   outcome = run(Setup { ..setup_with([]), policy: Policy { window: 1, margin: 1 } }, work, rng)
   expect outcome.waits.all(wait => wait is :answered(took) and took < 3s)
   expect_true_quotes(work, outcome)
+}
+
+fn replay_with_patience(patience: Duration, lines: [Text], outages: [Outage] = []) -> Outcome {
+  run(Setup { ..setup_with(outages), patience }, replayed(lines), random.new(1))
+}
+
+fn Outcome.committed_ids(self) -> List<Int> {
+  @timeline.filter_map(record => {
+    if record.happening is :committed(_, entry) { entry.id } else { none }
+  })
+}
+
+fn every_node_cut_off(region: Size, from: Duration, until: Duration) -> List<Outage> {
+  List.filled_by(3, index => cut_off(:node(node(region, index)), from, until))
+}
+
+test "an answer at the last moment counts, and a later one is ignored" {
+  lines: List<Text> = ["0s asia pay 1", "1s europe {each("pay 2", "quote")}"]
+  patient = replay(lines)
+  :answered(took) = patient.waits[1] else panic("a calm network gave no answer")
+  expect replay_with_patience(took, lines) == patient
+
+  // The edit is committed all the same, but the quote has no line.
+  outcome = replay_with_patience(took - 1us, lines)
+  expect outcome.waits == [patient.waits[0], :gave_up]
+  expect outcome.timeline == patient.timeline.filter(record => record.happening is not :quoted(_))
+}
+
+test "staff have given up if their patience runs out by the end of the run" {
+  lines: List<Text> = ["50m europe {each("pay 2", "quote")}"]
+  outages = every_node_cut_off(1, 0s, 2h)
+  expect replay_with_patience(10m, lines, outages).waits == [:gave_up]
+  expect replay_with_patience(10m + 1us, lines, outages).waits == [:unanswered]
+}
+
+test "staff who have given up start no more takeovers" {
+  lines = List<Text>.filled(3, "1s europe pay 2") + ["0s asia quote"]
+  outcome = replay_with_patience(5s, lines, [cut_off(:region(:asia), 500ms, 10m)])
+  expect outcome.timeline.last_where(record => record.happening is :blocked(_))?.at == 7s
+  expect outcome.attempts() == [] and outcome.committed_ids() == [1, 2, 3]
+}
+
+test "a quote is retried at the last moment, and not after it" {
+  lines: List<Text> = ["0s asia price 900", "2s {each(Office.all).name} quote"]
+  outages = [cut_off(:node(node(0, 0)), 1s, 1h)]
+  expect replay_with_patience(1s, lines, outages).attempts() == [(0, :silent_leader(node(0, 0)))]
+  expect replay_with_patience(1s - 1us, lines, outages).attempts() == []
+}
+
+test "a quote that staff gave up on isn't asked for when its office's edit is confirmed" {
+  lines: List<Text> = ["1s asia pay 1", "1s asia quote"]
+  setup = Setup { ..setup_with(every_node_cut_off(0, 0s, 1m)), patience: 5s }
+  var simulation = Simulation(setup, replayed(lines), random.new(1))
+  while simulation.advance() {
+    expect simulation.stewards.all((_, member) => member.clerk.owed.is_empty())
+  }
+
+  expect simulation.waits is [some(_), none]
+}
+
+test "an edit that staff gave up on still gets in, and their later work goes on as usual" {
+  // The edit is lost on its way to the leader, or else reaches no node at all.
+  outages = each([cut_off(:region(:europe), 0s, 5m)][..], every_node_cut_off(1, 0s, 5m)[..])
+  lines: List<Text> = [
+    "0s asia pay 1",
+    "1s europe price 950",
+    "9m europe quote",
+    "10m europe pay 2",
+  ]
+  expect replay_with_patience(30s, lines[..2], outages).committed_ids() == [0, 1]
+
+  outcome = replay_with_patience(30s, lines, outages)
+  expect outcome.waits[1] is :gave_up and [2, 3].all(id => outcome.waited(id, 160ms, 185ms))
+  expect outcome.committed_ids() == [0, 1, 3]
+  expect_true_quotes(replayed(lines), outcome)
+}
+
+test "staff have their full patience for an edit that's behind one that they gave up on" {
+  lines: List<Text> = ["1s asia pay 1", "21s asia pay 2"]
+  outcome = replay_with_patience(30s, lines, every_node_cut_off(0, 0s, 41s))
+  expect outcome.waits[0] is :gave_up and outcome.waited(1, 21s, 22s)
+}
+
+test "an edit that staff gave up on is overdue only in its first ten seconds" {
+  // The leader has failed, and can't be replaced until the Americas are back.
+  (back, attempts) = each((9500ms, 1), (11500ms, 0))
+  outages = [cut_off(:node(node(0, 0)), 0s, 10m), cut_off(:region(:americas), 0s, back)]
+  outcome = replay_with_patience(500ms, ["0s asia pay 1"], outages)
+  expect outcome.attempts().size == attempts and outcome.committed_ids() == [0]
+}
+
+test "with one node cut off once, an edit is confirmed in ten seconds however soon staff give up" (
+  seed: Int,
+) {
+  var rng = random.new(seed)
+  work = random_activity(edit rng)
+  layout = Layout { regions: 3, nodes_per_region: [3, 3, 4, 5, 14][rng.below(5)] }
+  policy = Policy { window: rng.between(1, 6), margin: rng.between(1, 4) }
+  setup = Setup { ..setup_with([]), layout, policy, patience: rng.between(1, 300) * 10ms }
+  network_rng = random.new(seed)
+  calm = run(Setup { ..setup, patience: none }, work, network_rng)
+  for _ in 0..5 {
+    network = Network { outages: [aimed_outage(calm, layout, edit rng)] }
+    var simulation = Simulation(Setup { ..setup, network }, work, network_rng)
+    while simulation.advance() {}
+    for entry in edits_of(work.requests) {
+      expect simulation.waits[entry.id] is some(took) and took <= 10s
+    }
+  }
 }
