@@ -17,6 +17,8 @@ const overtime = 1h
 // These describe made-up activity, so they can't be used beside `--activity`.
 const habit_options = ["--deals", "--edits", "--strays", "--rushes"]
 
+type Patience = Duration where it > 0s, "must be more than zero"
+
 // Simulates sales staff in Asia, Europe and the Americas editing deals, and their regions taking
 // the deals over from each other. Prints each deal's history, and how long the staff waited.
 data Options {
@@ -34,7 +36,8 @@ data Options {
 
   // cut off a region or a node, as in `europe 9h 10h` or `asia-2 30m 26h`
   outages: List<(Place, Duration, Duration)>,
-  summary: Bool,  // leave out the histories
+  patience: Patience?,  // how long staff wait before they give up, as in `30s`
+  summary: Bool,        // leave out the histories
 
   // replay a file of lines such as `8h30m cocoa europe price 1250` or `9h cocoa asia quote`
   activity: cli.File?,
@@ -48,6 +51,7 @@ Options is cli.Cli {
   loss as "--loss PERCENT",
   duplicates as "--duplicates PERCENT",
   outages as "--outage PLACE FROM UNTIL",
+  patience as "--patience TIME",
   activity as "--activity FILE"
 }
 
@@ -58,6 +62,7 @@ fn Options.setup(self) -> Setup {
     policy: Policy { window: @window, margin: @margin },
     network: Network { loss: @loss, duplicates: @duplicates, outages },
     ends_at: @days * workday.day + overtime,
+    patience: @patience,
   }
 }
 
@@ -74,7 +79,7 @@ fn main() -> u8 {
 
 fn play_made_up_deals(options: Options) {
   setup = options.setup()
-  var summary = report.Summary()
+  var summary = report.Summary(shows_giving_up: options.patience is not none)
   for deal in 0..options.deals {
     // The work is drawn first, so a seed gives the same edits under any policy or network.
     var rng = random.stream(options.seed, deal)
@@ -112,7 +117,7 @@ fn is_given(option: Str) -> Bool { Env.args().any(argument => argument.cut('=').
 
 fn replay(recorded: Activity, options: Options) {
   setup = options.setup()
-  var summary = report.Summary(shows_quotes: true)
+  var summary = report.Summary(shows_quotes: true, shows_giving_up: options.patience is not none)
   for deal, name in recorded.deals.keys() {
     work = activity.plan(recorded.deals[name])
     outcome = simulation.run(setup, work, random.stream(options.seed, deal))

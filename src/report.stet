@@ -138,15 +138,19 @@ data Sample { office: Office, is_local: Bool?, wait: Duration? }
 
 pub type Summary {
   shows_quotes: Bool,
+  shows_giving_up: Bool,
   samples: List<Sample> = [],
   quote_samples: List<Sample> = [],
   takeover_times: List<Duration> = [],
   tried: Int = 0,
   lost: Int = 0,
   blocked: Int = 0,
+  gave_up: Int = 0,
 }
 
-pub fn Summary.new(shows_quotes: Bool = false) -> Summary { Summary { shows_quotes } }
+pub fn Summary.new(shows_quotes: Bool = false, shows_giving_up: Bool = false) -> Summary {
+  Summary { shows_quotes, shows_giving_up }
+}
 
 pub fn Summary.add(edit self, work: Work, outcome: Outcome) {
   var is_local: List<Bool?> = List.filled(work.requests.size, none)
@@ -161,6 +165,7 @@ pub fn Summary.add(edit self, work: Work, outcome: Outcome) {
     }
   }
 
+  @gave_up += outcome.waits.count(wait => wait is :gave_up)
   for id, request in work.requests {
     office = Office.of_region(request.errand.region())
     sample = Sample { office, is_local: is_local[id], wait: outcome.waits[id].time() }
@@ -188,6 +193,7 @@ pub fn Summary.text(self) -> Text {
     + "\nTakeovers: {@tried} tried, {won} won, {@lost} lost, {@tried - won - @lost} undecided\n"
     + "Median time to win the vote: {percentile(@takeover_times.sorted(), 50)}\n"
     + "Times blocked before a vote: {@blocked}\n"
+    + if @shows_giving_up { "Times staff gave up: {@gave_up}\n" } else { "" }
 }
 
 fn wait_row(title: Str, samples: [Sample]) -> List<Text> {
