@@ -192,3 +192,59 @@ test "on a bad network, a replayed deal keeps the same rules, and its quotes are
   expect_lawful_takeovers(setup, work, outcome)
   expect_true_endings(outcome)
 }
+
+fn troubled_setup(work: Work, edit rng: random.Rng) -> Setup {
+  layout = Layout { regions: 3, nodes_per_region: rng.between(1, 5) }
+  outages = outages_during(work, layout, edit rng)
+  Setup {
+    layout,
+    policy: Policy { window: rng.between(3, 6), margin: rng.between(1, 3) },
+    network: Network { loss: [0, 5, 30][rng.below(3)], duplicates: 20, outages },
+    ends_at: 30h,
+  }
+}
+
+test "on a bad network, giving up loses no edit, skips none and makes no quote stale" (seed: Int) {
+  var rng = random.new(seed)
+  work = random_activity(edit rng)
+  patience = rng.between(1, 100) * [1ms, 30ms, 1s][rng.below(3)]
+  setup = Setup { ..troubled_setup(work, edit rng), patience }
+  outcome = simulation.run(setup, work, rng)
+  expect outcome.waits.all(
+    wait => wait is :gave_up or (wait is :answered(took) and took <= patience)
+  )
+  expect_true_quotes(work, outcome)
+  expect_lawful_takeovers(setup, work, outcome)
+  expect_true_endings(outcome)
+
+  history = outcome.timeline.filter_map(record => {
+    if record.happening is :committed(_, entry) { entry } else { none }
+  })
+
+  // Sorting is stable, so this compares each office's edits in order.
+  expect history.sorted_by(entry => entry.region)
+    == edits_of(work.requests).sorted_by(entry => entry.region)
+}
+
+// The same run with endless patience says who gives up first, and when.
+test "patience changes nothing until somebody has waited that long" (seed: Int) {
+  var rng = random.new(seed)
+  work = random_activity(edit rng)
+  setup = troubled_setup(work, edit rng)
+  network_rng = random.new(seed)
+  patient = simulation.run(setup, work, network_rng)
+  times = patient.waits.map(wait => wait.time() else panic("the network never came back"))
+  longest = times.max() else panic("nobody did anything")
+  expect simulation.run(Setup { ..setup, patience: longest }, work, network_rng) == patient
+
+  patience = times[rng.below(times.size)]
+  first = times.find_where(took => took > patience) else return
+  left_at = work.requests[first].made_at + patience
+  outcome = simulation.run(Setup { ..setup, patience }, work, network_rng)
+  expect outcome.waits[first] is :gave_up
+  expect outcome.timeline.filter(record => record.at <= left_at)
+    == patient.timeline.filter(record => record.at <= left_at)
+  for id, request in work.requests {
+    if request.made_at + times[id] <= left_at { expect outcome.waits[id] == patient.waits[id] }
+  }
+}
