@@ -80,6 +80,7 @@ type Simulation {
   // The recorded commits are exactly the history of the node that's furthest on.
   claim is_longest_history(@cluster.replicas, commits(@chronicle.records))
   claim waits_outlast_commits(@work, @waits, @chronicle.records)
+  claim quotes_come_in_time(@setup, @work, @chronicle.records)
 
   // Time never runs backward.
   claim every record in @chronicle.records { record.at <= @now }
@@ -149,6 +150,29 @@ spec fn waits_outlast_commits(work: Work, waits: [Duration?], timeline: [Record]
   }
 }
 
+spec fn is_in_time(setup: Setup, request: Request, at: Duration) -> Bool {
+  setup.patience is not some(patience) or at - request.made_at <= patience
+}
+
+// No wait is longer than staff's patience. Those with no answer have given up just if it ran out.
+spec fn keeps_to_patience(setup: Setup, request: Request, wait: Wait) -> Bool {
+  patience = setup.patience else return wait is not :gave_up
+  match wait {
+    :answered(took) => took <= patience
+    :gave_up => setup.ends_at - request.made_at >= patience
+    :unanswered => setup.ends_at - request.made_at < patience
+  }
+}
+
+spec fn quotes_come_in_time(setup: Setup, work: Work, timeline: [Record]) -> Bool {
+  every record in timeline {
+    if record.happening is :quoted(quotation) {
+      work.requests.get(quotation.quote.id) is some(request)
+        and is_in_time(setup, request, record.at)
+    }
+  }
+}
+
 spec fn is_longest_history(replicas: Map<NodeId, Replica>, edits: [Edit]) -> Bool {
   (every _, member in replicas { member.history().is_prefix_of(edits) })
     and (edits.is_empty() or any _, member in replicas { member.history() == edits })
@@ -159,6 +183,9 @@ pub fn run(setup: Setup, work: Work, take rng: random.Rng) -> Outcome {
   claim is_in_order(commits(result.timeline))
   claim endings_match_attempts(result.timeline)
   claim waits_outlast_commits(work, result.waits.map(wait => wait.time()), result.timeline)
+
+  claim every id, wait in result.waits { keeps_to_patience(setup, work.requests[id], wait) }
+  claim quotes_come_in_time(setup, work, result.timeline)
 
   // No quote is made up, and none is stale.
   claim quotes_match_commits(result.timeline)
@@ -186,6 +213,13 @@ pub fn run(setup: Setup, work: Work, take rng: random.Rng) -> Outcome {
 
 // An answer at the last moment counts. So does giving up at the run's last moment.
 fn Setup.wait_of(self, request: Request, answered_after: Duration?) -> Wait {
+  claim keeps_to_patience(self, request, result)
+  claim if answered_after is some(took) and (@patience is not some(patience) or took <= patience) {
+    result == :answered(took)
+  } else {
+    result is not :answered(_)
+  }
+
   if answered_after is some(took) and not @is_too_long(took) { return :answered(took) }
   if @patience is some(patience) and patience <= @ends_at - request.made_at { return :gave_up }
   :unanswered
@@ -196,7 +230,7 @@ fn Setup.is_too_long(self, waited: Duration) -> Bool {
 }
 
 fn Simulation.new(setup: Setup, work: Work, take rng: random.Rng) -> Simulation {
-  claim result.work == work
+  claim result.work == work and result.setup == setup
 
   nodes = Cluster(setup.layout, work.founder)
   stewards = Map.of(setup.layout.nodes(), id => (id, Steward(nodes.replicas[id], setup.policy)))
@@ -218,7 +252,7 @@ fn Simulation.plan(edit self, at: Duration, take event: Event) {
 
 // Handles the next event. Returns false if the run is over.
 fn Simulation.advance(edit self) -> Bool {
-  claim @work == old @work
+  claim @work == old @work and @setup == old @setup
 
   next = @agenda.pop(is_sooner) else return false
   if next.at > @setup.ends_at { return false }
@@ -287,6 +321,7 @@ fn Simulation.take_snapshot(edit self, id: Int, quote: Quote) {
 // A later moment of the same run.
 spec fn continues(before: Simulation, after: Simulation) -> Bool {
   after.work == before.work
+    and after.setup == before.setup
     and identical(after.asked, before.asked)
     and commits(before.chronicle.records).is_prefix_of(commits(after.chronicle.records))
 }
@@ -318,6 +353,18 @@ fn Simulation.perform(edit self, node: NodeId, action: Action) {
     @waits
       == if (old @setup).network.serves_staff(node, @now) and (old @waits)[entry.id] is none {
         (old @waits).with_item_at(entry.id, @now - @work.requests[entry.id].made_at)
+      } else {
+        old @waits
+      }
+  }
+
+  // Staff take the first answer to a quote that they hear in time.
+  claim if action is :answer(quotation) {
+    id = quotation.quote.id
+    is_heard = @setup.network.serves_staff(node, @now) and (old @waits)[id] is none
+    @waits
+      == if is_heard and is_in_time(@setup, @work.requests[id], @now) {
+        (old @waits).with_item_at(id, @now - @work.requests[id].made_at)
       } else {
         old @waits
       }
