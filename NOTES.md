@@ -49,7 +49,7 @@ These hold for made-up and replayed deals alike.
   another region for a second. That keeps rule 8 when busy offices fight over a deal.
 - If two takeovers tie, the deal ends up in the later region of Asia, Europe and the Americas.
 - The region that has a deal replaces its own silent leader when an edit from any office is overdue,
-  at any margin. An edit is overdue once it's sent again, and with none overdue, nobody is replaced.
+  at any margin. An edit is overdue once staff retry it, and with none overdue, nobody is replaced.
   A node counts as the leader from when it asks for votes, so it's replaced in the same way.
 - A replacement's attempt is printed with no score, whether or not the region has a lead. Its win,
   loss or block is printed and counted as a takeover's is.
@@ -75,8 +75,8 @@ These hold for made-up and replayed deals alike.
 - An edit that staff gave up on is resent when their retries would have been, until it's confirmed.
   So it holds up its office's later edits and quotes as any stuck edit does, which can be for up to
   a minute after an outage, and staff may give up on those too.
-- A resend starts no takeover from another region, though the edit still counts as a recent one. It
-  makes the edit overdue only in the edit's first 10 seconds, for rule 8.
+- A resend starts no takeover from another region, though the edit still counts as a recent one. In
+  the edit's first 10 seconds it makes the edit overdue, as a retry does, for rule 8.
 - A quote that staff gave up on isn't asked for again, and a later answer to it has no line.
 - Patience is compared with the exact wait, which is then rounded for printing as usual. So with
   `--patience 1990ms`, a wait of 1.98 seconds is printed as `2.0 s`.

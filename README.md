@@ -22,6 +22,7 @@ Build it with `stet build`, which writes tmp/main.
     tmp/main --summary --days 30 --edits 100 --margin 7    # and without: 7 is above the window
     tmp/main --loss 20 --duplicates 20 --nodes 5 --seed 9  # a bad network
     tmp/main --activity day.txt --margin 2                 # try a margin on a real day
+    tmp/main --outage europe 9h 14h --patience 30s         # how often would staff walk away?
     tmp/main --help
 
 A history has a line for each edit, with the leader that committed it and how long its author
@@ -62,6 +63,19 @@ A quote waits for its own office's earlier edits. It's retried like an edit, and
 leader replaced, but never counts toward a takeover. Those that are never answered are listed among
 the uncommitted edits, and the waiting times have a last row for quotes.
 
+### Letting staff give up
+
+With `--patience TIME`, staff give up on an edit or a quote that has no answer that long after they
+made it. An answer at exactly that time still counts. The wait is shown as `gave up`, and counts as
+unanswered in the waiting times. The report ends with `Times staff gave up: N`.
+
+      1  10:00:02.488  asia-1           2   gave up  europe prices it at $800 a tonne
+      1  11:00:00.165  europe-1            165.4 ms  europe quotes as of position 2: $800 a tonne
+      1  09:05:00.000                       gave up  not answered: europe asks for a quote
+
+Giving up drops a quote, but doesn't withdraw an edit. The office's later edits and quotes can't go
+ahead without it, so the office resends it, and it gets in once the network works.
+
 ### Time and memory
 
 Each deal is simulated whole, at about 1 KB an edit, and a deal with 900,000 edits takes about 15
@@ -71,7 +85,7 @@ Three things cost much more:
 
 - A long outage, since each waiting edit or quote is retried every minute. With Asia cut off for 8
   days, a deal of 2,560 edits takes about 10 seconds and 200 MB. So does that day of 100,000 lines,
-  with one office cut off for 8 hours.
+  with one office cut off for 8 hours. `--patience` saves little, since edits are still resent.
 - Hundreds of nodes, since time grows with up to the cube of their number. `--nodes 400` takes about
   5 seconds.
 - A huge window, which is counted again for each edit from abroad. One that holds all of a deal's
@@ -107,8 +121,8 @@ These hold for each decision of a node's steward, in src/steward.stet:
   these: the node's history, the later commits that the answers to its roll call told of, and the
   other edits that it's waiting on, in the order of their numbers. An edit waits from when it
   reaches the node until the steward is shown that it's committed.
-- A roll call that a quote started never takes a deal from another region, and a quote is never one
-  of the edits that count.
+- A roll call that a quote or a resend started never takes a deal from another region, and a quote
+  is never one of the edits that count.
 - It tries only after a majority in every region has answered its roll call.
 - It answers a roll call with its latest ballot, all the commits that it has and the caller lacks,
   and whether it has the retried edit or quote's answer. It reports no retry that it has made up.
@@ -116,7 +130,8 @@ These hold for each decision of a node's steward, in src/steward.stet:
   where staff retried has answered that it lacks the edit, and that leader hasn't answered. The
   edit isn't in its own history either, unless the retry is from abroad and the edit was there
   before the roll call. The leader is the latest that the node, the report of the retry or any
-  answer knows of. For a retried quote, what the node has to lack is the answer.
+  answer knows of. For a retried quote, what the node has to lack is the answer. An overdue resend
+  of an edit that staff gave up on counts as a retry.
 - When all that holds and a majority in every region has answered, it does try, at any margin.
 - It confirms an edit only if that edit is in the node's history.
 
@@ -131,6 +146,9 @@ run's record, before it's put into words.
   was asked for, and its office's previous edit, and so all of that office's earlier ones.
 - Staff are told of a commit only after it happens: no wait ends before the time recorded for its
   edit's commit. A confirmation by a node that's cut off ends no wait.
+- No wait is longer than `--patience`, and no quote is recorded after that time. The first answer
+  that staff hear within it is their wait. Those with none have given up if their time ran out by
+  the end of the run, and are otherwise unanswered. Without the option, nobody gives up.
 - A takeover's end is recorded only after its attempt, and at most once. A win has the number of
   edits that the winner recovered and the time since its attempt. A loss names the owner of the
   ballot that the loser now follows.
@@ -138,10 +156,14 @@ run's record, before it's put into words.
 ## What's only tested
 
 - That anything gets done from end to end: that a region with a lead does try, that takeovers
-  finish, and that every edit is confirmed and every quote answered once the network works again.
+  finish, and that once the network works again, every edit is confirmed and every quote that staff
+  still want is answered.
 - That with three or more nodes to a region, and one of them cut off once, every edit is confirmed
-  and every quote answered within 10 seconds. That includes getting word of a retry to the leader's
-  region, and pausing a contest between busy offices.
+  and every quote answered within 10 seconds, if staff wait that long. That includes getting word of
+  a retry to the leader's region, and pausing a contest between busy offices.
+- That staff go on retrying until their patience runs out and then stop, that their later work goes
+  on as usual, and that patience changes nothing until somebody gives up. That an edit which they
+  gave up on still gets in, and within the 10 seconds above.
 - That a quote needs no other region, is as fast as an edit, and goes ahead as soon as its office's
   edits commit. And that a node knows which of its quotes are still unanswered.
 - That a blocked takeover leaves the present leader working, and names the silent regions.
