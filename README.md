@@ -93,9 +93,12 @@ Three things cost much more:
 
 ## What's proved
 
+### The log
+
 These hold for any number of regions and nodes, however messages are lost, delayed, reordered or
-repeated, and whenever nodes choose to act. They're about the replicas' code that the command runs,
-and assume that no node forgets its state or forges a message. Most are in src/guarantees.stet.
+repeated, and whenever nodes choose to act. They're about the code that the command runs, and assume
+that no node forgets its state or forges a message. A node's history is the committed part of its
+log. The claims are mostly in src/guarantees.stet and src/replica.stet.
 
 - Each log position has one value. Any two nodes' histories agree, and a node's history only grows.
 - From the moment a node wins a takeover, its log starts with every edit that any node has committed
@@ -105,38 +108,41 @@ and assume that no node forgets its state or forges a message. Most are in src/g
 - Every leader but a deal's first was elected by a majority in every region. So none is elected
   without a vote from each region.
 - No edit is in a log twice, and a leader appends only the edits that it's given, unaltered.
-- Each edit names the one that its office made before it, and no history has it ahead of that one,
-  or without it. Made-up and replayed edits, and quotes, are proved to name the right one, in
-  src/workday.stet and src/activity.stet.
-- A replica acts on what reaches it. A leader adds every edit that it's given once that edit's turn
-  has come, and commits as soon as a majority of its own region has answered, with no other region.
-  A node votes for any ballot that isn't below its promise, and a candidate wins as soon as it has
-  counted a majority in every region. These claims, in src/replica.stet, are each about one step.
-  That the steps happen is only tested.
+- Each edit and quote names its office's previous edit in the list of work that's simulated. No
+  history has an edit ahead of the one that it names, or without it. That the list has all that
+  staff did, in the order that they did it, is only tested.
+- A node acts on what reaches it. A leader adds each edit whose turn has come, and commits as soon
+  as a majority of its own region has answered. A node votes for a takeover unless it knows of one
+  that outranks it, and a takeover wins as soon as it has counted a majority in every region. That
+  these steps get to happen is only tested.
 
-These hold for each decision of a node's steward, in src/steward.stet:
+### When a node tries a takeover
 
-- It tries to take a deal from another region only when its own leads every other by the margin,
-  and the score that it reports is the true count. The edits that count are the last `--window` of
-  these: the node's history, the later commits that the answers to its roll call told of, and the
-  other edits that it's waiting on, in the order of their numbers. An edit waits from when it
-  reaches the node until the steward is shown that it's committed.
-- A roll call that a quote or a resend started never takes a deal from another region, and a quote
-  is never one of the edits that count.
-- It tries only after a majority in every region has answered its roll call.
-- It answers a roll call with its latest ballot, all the commits that it has and the caller lacks,
-  and whether it has the retried edit or quote's answer. It reports no retry that it has made up.
-- It tries to replace a leader in its own region only if a retry started the roll call, the node
-  where staff retried has answered that it lacks the edit, and that leader hasn't answered. The
-  edit isn't in its own history either, unless the retry is from abroad and the edit was there
-  before the roll call. The leader is the latest that the node, the report of the retry or any
-  answer knows of. For a retried quote, what the node has to lack is the answer. An overdue resend
-  of an edit that staff gave up on counts as a retry.
-- When all that holds and a majority in every region has answered, it does try, at any margin.
-- It confirms an edit only if that edit is in the node's history.
+Before it asks for votes, a node holds a roll call, to see who answers and what it has missed. These
+hold for each decision that a node makes, and the claims are in src/steward.stet. That a roll call
+starts when it should, and stays open long enough for the answers, is only tested.
 
-These hold for every simulated run, in src/simulation.stet and src/chronicle.stet. They stop at the
-run's record, before it's put into words.
+- A node tries only after a majority in every region has answered its roll call.
+- It tries to take a deal from another region only when its own leads every other by the margin, and
+  the score that it reports is the true count.
+- The edits that count are the last `--window` that it knows of: its history, then the later commits
+  that the roll call told of, then the other edits that have reached it, oldest first.
+- A quote never counts. Neither a quote nor the resending of an edit that staff gave up on starts a
+  takeover from another region.
+- It tries to replace a leader in its own region only if that leader, the latest that it has heard
+  of, hasn't answered, and an edit or a quote is overdue. That means that it was retried or resent
+  at some node, and that node has answered that it still lacks the commit, or the quote's answer.
+- It replaces nobody for an edit that's in its own history, unless another region reported that edit
+  overdue when it was there already.
+- If the roll call is still open when the conditions for a replacement are met, it does try, at any
+  margin.
+- It answers a roll call truthfully: with the latest leader that it knows of, the commits that it
+  has and the caller lacks, and whether it has what's overdue. It makes up no retry.
+
+### A whole run
+
+These hold for every simulated run, and the claims are in src/simulation.stet and
+src/chronicle.stet. They stop at the run's record, before it's put into words.
 
 - The recorded commits are exactly the history of the node that's furthest on, numbered in order,
   with no edit twice, and each after the edit that it names as its office's previous one.
@@ -144,14 +150,17 @@ run's record, before it's put into words.
   shipping as of a position that was committed when staff got the answer.
 - No quote is stale. That position includes every edit that was committed before the time when it
   was asked for, and its office's previous edit, and so all of that office's earlier ones.
-- Staff are told of a commit only after it happens: no wait ends before the time recorded for its
-  edit's commit. A confirmation by a node that's cut off ends no wait.
-- No wait is longer than `--patience`, and no quote is recorded after that time. The first answer
-  that staff hear within it is their wait. Those with none have given up if their time ran out by
-  the end of the run, and are otherwise unanswered. Without the option, nobody gives up.
+- Staff are told of a commit only after it happens. A node confirms only edits that are in its own
+  history, and a node that's cut off ends nobody's wait.
+- No wait is longer than `--patience`, though rounding can make a printed one look so, and no quote
+  is recorded after that time.
+- An edit or a quote with no recorded wait is `gave up` if its patience ran out by the end of the
+  run, and otherwise `unanswered`. Without the option, nobody gives up.
+- When staff first hear an answer in time, their wait is noted. That it's kept until the run ends,
+  so that staff who got an answer are never shown as `gave up`, is only tested.
 - A takeover's end is recorded only after its attempt, and at most once. A win has the number of
-  edits that the winner recovered and the time since its attempt. A loss names the owner of the
-  ballot that the loser now follows.
+  edits that the winner recovered and the time since its attempt. A loss names the node that the
+  loser now follows.
 
 ## What's only tested
 
