@@ -59,3 +59,55 @@ Each input is an activity file, with `;` between its lines.
          print t + 2 "ms d europe pay 30"
          if (t % 100 == 0) print t + 48 "ms d americas ship 9"
          if (t % 20000 == 0) print t + 387 "ms d asia price 9" } }' > busy.txt
+
+## 2027-01-08, second review, at 0f2a9b8
+
+The code is the same as at the review above, so its bug and its questions still stand.
+
+### What I tried
+- 5,000 runs of made-up deals, with 1 to 11 nodes, outages, loss and duplicates. Without
+  `--patience`, each printed just what the build from before that option (f545eae) prints. I worked
+  out the table of waits and the takeover counts again from the histories, and checked each takeover
+  line against the margin and the outages. None was wrong.
+- 20,000 replays with 3 to 12 nodes to a region, in which a minority of each region fails, comes
+  back and fails again during commits and votes. Every edit and quote was answered in 10 seconds.
+- 1,000 contests between busy offices, most with duplicates, up to 100%. None took over 5 seconds.
+- Repeated and misspelled options, odd ways to write a time, UTF-16, two files joined, a 50 MB
+  comment, a full disk, and the report fed back in as activity.
+- About 100 large runs with dense bursts, duplicates, and outages that overlap. Those led to the bug.
+
+### Bug
+**A dense burst of edits takes over 14 GB on a network that both loses and repeats messages.**
+
+    seq 0 99999 | awk '{ print int($1 / 100) "ms d asia price 900" }' > burst.txt
+    tmp/main --summary --activity burst.txt --loss 20 --duplicates 20
+
+- Right: a few hundred MB. README.md gives about 1 KB an edit, and 400 MB for 100,000 lines at one
+  instant. None of its three costly things is here, and the rates are those of its own "bad
+  network". The same lines, all at `0ms`, take 391 MB with the same options.
+- Seen: it passed 14 GB after 16 seconds, and I stopped it. The first 25,000 lines take 565 MB, and
+  the first 50,000 take 3.4 GB. With `--loss 5 --duplicates 5` the whole file finishes, in 13 GB,
+  with every edit confirmed. It takes 889 MB with only `--loss 20`, 385 MB with only
+  `--duplicates 20`, and 235 MB with neither.
+- It needs a bulk load, since these 100,000 edits come in one second. Over ten seconds (`$1 / 10`)
+  they take 1.9 GB. A like burst over a minute took under 250 MB.
+
+### For the owner to decide
+I don't count these as bugs. The first is an activity file, with `;` between its lines.
+
+1. **A takeover that's seven hours old can stop a working deal for eleven more.**
+   `1h c asia price 900; 2h c europe price 800; 3h c asia price 910; 7h c asia price 920;
+   10h c asia price 950`, with
+   `--window 1 --margin 1 --outage europe 2h200ms 9h --outage americas 6h 20h`. Europe is cut off
+   just as it asks for votes, and Asia goes on committing. Back at 09:00, Europe deposes Asia,
+   though its lead is long gone and the Americas have been out for three hours. Nothing commits
+   until 20:00. The $950 waits 10 hours, or 2.6 ms if Europe's outage starts 100 ms sooner. NOTES.md
+   allows it, as it does item 4 above, but here the Americas fail four hours after the check.
+2. **Activity can be left out with no warning, and exit code 0.** `--activity a.txt --activity b.txt`
+   replays only b.txt. And a file whose lines end in a bare carriage return, and whose first line is
+   a comment, is read as one comment, so the report has no edits.
+3. **Some outages cost several times what README.md's figures suggest.** The answers looked right.
+   - 100,000 edits over a day, a third from each office in turn, take 31 seconds with
+     `--outage asia 8h 24h`. Adding `--outage europe 0h 9h` makes it 92.
+   - 100,000 edits from Europe in the first minute of a deal that Asia leads take 6 seconds with
+     `--outage europe 0h 10m30s`. Adding `--margin 7` makes it 44.
