@@ -849,3 +849,17 @@ test "the times that staff gave up are counted over every deal" with scenarios {
     expect output.ends_with("Times staff gave up: 6\n")
   })
 }
+
+test "an edit that staff gave up on long ago has a failed leader replaced" with scenarios {
+  (office, outage, due) =
+    each(("europe", "europe 2h 4h", "04:02"), ("asia", "americas 3h 3h1m", "03:03"))
+  (late_edit, event) = ("3h c {office} price 950", "{office} prices it at $950 a tonne")
+  options = "--patience 30s --outage asia-1 2h 26h --outage {outage}"
+  with_tool(() => {
+    output = replay_of(["1h c asia price 900", late_edit], options)
+    expect output.contains("* tries to replace asia-1") and output.contains("Final terms: $950")
+    expect output.lines().first_where(line => line.ends_with(event)) is some(commit)
+      and commit.words().list() is ["1", time, _, "2", "gave", "up", ..]
+      and time < due
+  })
+}
