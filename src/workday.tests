@@ -248,3 +248,48 @@ test "patience changes nothing until somebody has waited that long" (seed: Int) 
     if request.made_at + times[id] <= left_at { expect outcome.waits[id] == patient.waits[id] }
   }
 }
+
+// Fewer than half of each region's nodes fail for good. Those that lead the deal are likeliest to.
+fn lasting_failures(setup: Setup, work: Work, edit rng: random.Rng) -> List<Outage> {
+  records = simulation.run(setup, work, rng).timeline
+  nodes = setup.layout.nodes()
+  var failed = List<NodeId>(), outages = List<Outage>()
+  for _ in 0..rng.between(1, 6) {
+    record = records[rng.below(records.size)]
+    node = if rng.chance(0.7) { record.node } else { nodes[rng.below(nodes.size)] }
+    failed_nearby = failed.count(other => other.region == node.region)
+    if failed.has(node) or 2 * (failed_nearby + 1) >= setup.layout.nodes_per_region { continue }
+
+    failed.push(node)
+    from = record.at + rng.between(-200, 200) * [1ms, 100ms][rng.below(2)]
+    outages.push(Outage { place: :node(node), from, until: setup.ends_at + 1h })
+  }
+
+  outages
+}
+
+test "once a majority in every region can be reached, every edit gets in, given up or not" (
+  seed: Int,
+) {
+  var rng = random.new(seed)
+  work = random_activity(edit rng)
+  var setup = troubled_setup(work, edit rng)
+  setup.layout.nodes_per_region += 2
+  setup.patience = if rng.chance(0.8) {
+    rng.between(1, 100) * [1ms, 1s][rng.below(2)]
+  } else {
+    none
+  }
+
+  // Every other outage is over within three hours.
+  setup.ends_at = 4h
+  setup.network.outages.append(lasting_failures(setup, work, edit rng))
+  outcome = simulation.run(setup, work, rng)
+  history = outcome.timeline.filter_map(record => {
+    if record.happening is :committed(_, entry) { entry } else { none }
+  })
+
+  expect history.sorted_by(entry => entry.id) == edits_of(work.requests)
+  expect outcome.waits.all(wait => wait is not :unanswered)
+  expect_lawful_takeovers(setup, work, outcome)
+}
