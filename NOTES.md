@@ -1,11 +1,5 @@
 # Notes
 
-## Open question
-Should giving up withdraw an edit? Staff stop retrying it, but rule 6 says that every edit gets in,
-and rules 7 and 9 let none of its office's later edits or quotes go ahead without it. So the rules
-are kept: the office goes on resending the edit, even one that had reached no node, and it may be
-committed hours after staff left. Withdrawing it would mean changing rules 6 to 9.
-
 ## Rules that must always hold
 1. Every office sees the same history of a deal: each log position has one value, for good.
 2. A takeover never loses a committed edit. It recovers them all before it adds its own.
@@ -15,8 +9,8 @@ committed hours after staff left. Withdrawing it would mean changing rules 6 to 
    expire, so a region that's wholly unreachable blocks every takeover that it hasn't voted for.
 5. A region that doesn't have the deal tries for it only after leading recent edits by the margin,
    even when the leader has failed.
-6. No edit is in a history twice, however often it's sent, and once the network works, every edit
-   gets in.
+6. No edit is in a history twice, however often it's sent. Once a majority in every region can be
+   reached, every edit gets in, whether or not staff gave up on it.
 7. In every history, each office's edits are in the order that it made them, with none skipped,
    whatever the network does.
 8. With three or more nodes to a region, if one node is cut off once and nothing else goes wrong,
@@ -75,8 +69,8 @@ These hold for made-up and replayed deals alike.
 - An edit that staff gave up on is resent when their retries would have been, until it's confirmed.
   So it holds up its office's later edits and quotes as any stuck edit does, which can be for up to
   a minute after an outage, and staff may give up on those too.
-- A resend starts no takeover from another region, though the edit still counts as a recent one. In
-  the edit's first 10 seconds it makes the edit overdue, as a retry does, for rule 8.
+- A resend makes the edit overdue, as a retry does, however long ago staff gave up. It starts no
+  takeover from another region, though the edit still counts as a recent one.
 - A quote that staff gave up on isn't asked for again, and a later answer to it has no line.
 - Patience is compared with the exact wait, which is then rounded for printing as usual. So with
   `--patience 1990ms`, a wait of 1.98 seconds is printed as `2.0 s`.

@@ -73,8 +73,9 @@ unanswered in the waiting times. The report ends with `Times staff gave up: N`.
       1  11:00:00.165  europe-1            165.4 ms  europe quotes as of position 2: $800 a tonne
       1  09:05:00.000                       gave up  not answered: europe asks for a quote
 
-Giving up drops a quote, but doesn't withdraw an edit. The office's later edits and quotes can't go
-ahead without it, so the office resends it, and it gets in once the network works.
+Giving up drops a quote, but never withdraws an edit, even one that then replaces a newer price. The
+office resends it, and it has a silent leader replaced just as if staff were waiting. It gets in
+once a majority in every region can be reached.
 
 ### Time and memory
 
@@ -165,8 +166,8 @@ src/chronicle.stet. They stop at the run's record, before it's put into words.
 ## What's only tested
 
 - That anything gets done from end to end: that a region with a lead does try, that takeovers
-  finish, and that once the network works again, every edit is confirmed and every quote that staff
-  still want is answered.
+  finish, and that once a majority in every region can be reached, every edit gets in and every
+  quote that staff still want is answered.
 - That with three or more nodes to a region, and one of them cut off once, every edit is confirmed
   and every quote answered within 10 seconds, if staff wait that long. That includes getting word of
   a retry to the leader's region, and pausing a contest between busy offices.

@@ -15,9 +15,6 @@ import ./replica { Replica }
 import ./steward { Action, Steward, Stimulus, confirms_only, retry_delay }
 import ./terms { Quote }
 
-// With one node cut off, an edit has to be confirmed in this time, however soon staff give up.
-const failover_limit = 10s
-
 pub data Setup {
   layout: Layout,
   policy: Policy,
@@ -286,15 +283,14 @@ fn Simulation.submit(edit self, id: Int, turn: Int) {
     }
   }
 
-  age = @now - request.made_at
-  retry_at = @now + retry_delay(age)
+  retry_at = @now + retry_delay(@now - request.made_at)
   count = @setup.layout.nodes_per_region
   for next in turn..turn + count {
     node = NodeId { region: request.errand.region(), index: (@work.founder.index + next) % count }
     if @setup.network.serves_staff(node, @now) {
       @plan(retry_at, :submit(id, next + 1))
       match request.errand {
-        :save(entry) if @is_too_late(id) => @stimulate(node, :resent(entry, age <= failover_limit))
+        :save(entry) if @is_too_late(id) => @stimulate(node, :resent(entry))
         :save(entry) => @stimulate(node, :submitted(entry, turn > 0))
         :ask(quote) => @stimulate(node, :asked(quote, turn > 0))
       }

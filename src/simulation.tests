@@ -618,12 +618,12 @@ test "staff have their full patience for an edit that's behind one that they gav
   expect outcome.waits[0] is :gave_up and outcome.waited(1, 21s, 22s)
 }
 
-test "an edit that staff gave up on is overdue only in its first ten seconds" {
+test "an edit that staff gave up on stays overdue, however long ago that was" {
   // The leader has failed, and can't be replaced until the Americas are back.
-  (back, attempts) = each((9500ms, 1), (11500ms, 0))
+  back = each(9500ms, 11500ms, 8m)
   outages = [cut_off(:node(node(0, 0)), 0s, 10m), cut_off(:region(:americas), 0s, back)]
   outcome = replay_with_patience(500ms, ["0s asia pay 1"], outages)
-  expect outcome.attempts().size == attempts and outcome.committed_ids() == [0]
+  expect outcome.attempts() == [(0, :silent_leader(node(0, 0)))] and outcome.committed_ids() == [0]
 }
 
 test "with one node cut off once, an edit is confirmed in ten seconds however soon staff give up" (

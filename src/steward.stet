@@ -52,7 +52,7 @@ pub data Answer {
 pub type Stimulus =
   | submitted(entry: Edit, is_retry: Bool)  // by this region's staff
   | asked(quote: Quote, is_retry: Bool)     // by them too
-  | resent(entry: Edit, is_overdue: Bool)   // by their office, after they gave up on it
+  | resent(Edit)                            // by their office, after they gave up on it
   | heard(from: NodeId, note: Note)
   | replica_stepped
   | woken
@@ -158,7 +158,7 @@ pub spec fn confirms_only(actions: [Action], history: [Edit]) -> Bool {
 }
 
 spec fn brings(stimulus: Stimulus, id: Int) -> Bool {
-  (stimulus is :submitted(entry, _) | :resent(entry, _) and entry.id == id)
+  (stimulus is :submitted(entry, _) | :resent(entry) and entry.id == id)
     or (stimulus is :heard(_, :forward(edits)) and has_id(edits, id))
 }
 
@@ -217,7 +217,7 @@ spec fn begins(replica: Replica, stimulus: Stimulus, call: RollCall) -> Bool {
         and not call.had_lead
         and call.retry == Retry { id: quote.id, node: replica.id, is_quote: true }
     }
-    :resent(entry, true) => {
+    :resent(entry) => {
       call.promised == replica.promised
         and not call.had_lead
         and not call.is_unannounced
@@ -310,7 +310,7 @@ pub fn Steward.react(
   // No node reports a retry that it has made up.
   claim every action in result {
     if action is :send(_, :overdue(retry, _)) {
-      (stimulus is :submitted(entry, true) | :resent(entry, true)
+      (stimulus is :submitted(entry, true) | :resent(entry)
           and retry == Retry { id: entry.id, node: replica.id })
         or (stimulus is :asked(quote, true)
           and retry == Retry { id: quote.id, node: replica.id, is_quote: true })
@@ -377,7 +377,7 @@ pub fn Steward.react(
   match stimulus {
     :submitted(entry, is_retry) => @on_submitted(replica, entry, is_retry, now)
     :asked(quote, is_retry) => @on_asked(replica, quote, is_retry, now)
-    :resent(entry, is_overdue) => @on_resent(replica, entry, is_overdue, now)
+    :resent(entry) => @on_resent(replica, entry, now)
     :heard(from, :memo(memo)) => {
       actions = @clerk.on_memo(replica, from, memo)
       if memo is :inquire(_) { actions + @hurry_for_quote(replica, now) } else { actions }
@@ -420,21 +420,15 @@ fn Steward.on_submitted(
   actions + @call_roll(replica, retry, replica.promised, had_lead, now)
 }
 
-// Nobody is waiting for this edit, so it's no reason to take the deal from another region.
-fn Steward.on_resent(
-  edit self,
-  replica: Replica,
-  entry: Edit,
-  is_overdue: Bool,
-  now: Duration,
-) -> List<Action> {
+// This edit is overdue, but nobody is waiting, so it's no reason to take the deal from another
+// region.
+fn Steward.on_resent(edit self, replica: Replica, entry: Edit, now: Duration) -> List<Action> {
   proved require replica.committed <= replica.log.edits.size
   claim confirms_only(result, replica.history())
 
   if replica.has_committed(entry.id) { return [:confirm(entry)] }
   @owed.add(entry.id)
   actions = @take_on(replica, [entry]) + @hurry_vote(replica, now)
-  if not is_overdue { return actions }
   actions + @on_overdue(replica, Retry { id: entry.id, node: replica.id }, replica.promised, now)
 }
 

@@ -323,17 +323,16 @@ test "a resent edit is passed on and confirmed, but starts no takeover from anot
   var desk = Desk(node(1, 0))
   (earlier, entry) = ([1, 2, 3].map(id => edit_from(1, id)), edit_from(1, 4))
   _ = desk.learn_committed(earlier)
-  expect desk.react(:resent(entry, false)) == [:send(founder, :forward([entry]))]
-  expect desk.react(:resent(entry, true)) is [:send(_, :forward(_)), :send(_, :overdue(_, _))]
+  expect desk.react(:resent(entry)) is [forward, :send(_, :overdue(_, _))]
+    and forward == :send(founder, :forward([entry]))
   expect desk.learn_committed(earlier + [entry]) == [:confirm(entry)]
-  expect desk.react(:resent(entry, each(false, true))) == [:confirm(entry)]
+  expect desk.react(:resent(entry)) == [:confirm(entry)]
 }
 
-test "a resent edit has a silent neighbor replaced only if it's overdue" {
+test "a resent edit has a silent neighbor replaced" {
   var desk = Desk(node(0, 1))
   entry = edit_from(0, 1)
-  expect desk.react(:resent(entry, false)) == [:send(founder, :forward([entry]))]
-  _ = desk.react(:resent(entry, true))
+  expect desk.react(:resent(entry)).has(:send(founder, :forward([entry])))
   expect desk.hear_present(everyone.filter(id => id != founder))
     == [:take_over(:silent_leader(founder))]
 }
