@@ -863,3 +863,30 @@ test "an edit that staff gave up on long ago has a failed leader replaced" with 
       and time < due
   })
 }
+
+test "a second --activity is refused in either spelling, and other options repeat" with scenarios {
+  (first, second) = (each(" ", "="), each(" b.txt", "=b.txt", "=a.txt"))
+  with_tool(() => {
+    write_file("a.txt", "1h cocoa asia price 900\n")
+    write_file("b.txt", "1h tea europe price 800\n")
+    expect_refusal("--activity{first}a.txt --summary --activity{second}", "--activity")
+    expect output_of("--nodes 5 --activity a.txt --nodes 1")
+      == output_of("--activity a.txt --nodes 1")
+  })
+}
+
+test "a carriage return with no line feed after it makes its line bad, even in a comment"
+    with scenarios {
+  with_tool(() => {
+    for (contents, line) in [
+      ("# Monday\r1h cocoa asia price 900\r2h cocoa asia quote\r", 1),
+      ("# Monday\r\n1h cocoa asia price 900\r\n# later\r2h cocoa asia price 950\r\n", 3),
+      ("\n1h co\rcoa asia price 900\n", 2),
+      ("\n# twice\r\r\n", 2),
+      ("\n# at the end\r", 2),
+    ] {
+      write_file("day.txt", contents)
+      expect_refusal("--activity day.txt", "line {line}:")
+    }
+  })
+}
