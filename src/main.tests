@@ -890,3 +890,45 @@ test "a carriage return with no line feed after it makes its line bad, even in a
     }
   })
 }
+
+table Content | text: Str {
+  change      | "1h tea asia pay 5"
+  quote       | "2h rice europe quote"
+  comment     | "# a note"
+  blank       | ""
+}
+
+table Ending | text: Str {
+  unix       | "\n"
+  windows    | "\r\n"
+  old_mac    | "\r"
+}
+
+data GivenFile { lines: List<(Content, Ending)>, is_joined: Bool } where lines.size <= 4
+
+type GivenFiles = List<GivenFile> where 1 <= it.size <= 2
+
+test "a replay covers all the activity that it was given, or is refused" (files: GivenFiles)
+    with scenarios {
+  with_tool(() => {
+    var arguments = "--summary"
+    for number, file in files {
+      write_file(
+        "{number}.txt",
+        file.lines.map(((content, end)) => content.text + end.text).join(""),
+      )
+      arguments += " --activity{if file.is_joined { "=" } else { " " }}{number}.txt"
+    }
+
+    lines = files.flat_map(file => file.lines)
+    result = run_command(arguments)
+    if result.exit_code == 0 {
+      expect overall_waits(result.stdout)[1].to_int() == lines.count(line => line.0 is :change)
+      quotes = result.stdout.lines().first_where(line => line.starts_with("quotes "))
+      expect quotes?.words().get(1)?.to_int() == lines.count(line => line.0 is :quote)
+    } else {
+      expect result.exit_code == 2 and result.stdout == ""
+      expect files.size > 1 or lines.any(line => line.1 is :old_mac)
+    }
+  })
+}
