@@ -23,6 +23,7 @@
     position, isn't a recent edit, holds up no edit, and starts no takeover from another region.
 11. With `--patience`, no reported wait is longer than that time, and nobody gives up sooner.
 12. A run in which nobody gives up prints what it would without `--patience`, and one more line.
+13. A replay covers all the activity that it was given, or is refused.
 
 These hold for made-up and replayed deals alike.
 
@@ -82,5 +83,6 @@ These hold for made-up and replayed deals alike.
   edit ends with `Final terms: no terms`.
 - In an activity file, a comment may be indented, but can't follow an action. A number is only
   digits. A line is bad if it's after day 10,000,000, or if it's no comment and isn't UTF-8.
+- Any option but `--activity` may be repeated. Outages add up, and of the others the last counts.
 - A line at exactly `24h` is on day 2. Every deal runs to the same end, and a deal's earliest line
   chooses its first leader even if that line is a quote.

@@ -51,7 +51,9 @@ Spaces or tabs separate the fields, and times are written as for `--outage`. The
 `price N` and `order N` (1 to 1000000000), `pay N` (0 to 365), `ship N` (1 to 53) and `quote`. Lines
 may come in any order, and those with equal times are made in the file's order. A deal is first led
 by node 1 of the office on its earliest line. The run covers whole days through the latest line's,
-or `--days` if that's more. A bad line or an unreadable file exits with 2.
+or `--days` if that's more. Lines end in a line feed, with or without a carriage return before it.
+Any other carriage return makes its line bad, even in a comment. A bad line, an unreadable file or a
+second `--activity` exits with 2.
 
 A quote's line has the time when staff got the answer, and the node that gave it to them:
 

@@ -11,6 +11,7 @@ const separators = ascii_set(" \t")
 
 pub table Problem | message: LogLine {
   not_utf8        | "it isn't UTF-8"
+  bare_return     | "it has a carriage return with no line feed after it"
   too_short       | "expected a time, a deal, an office and an action"
   bad_time        | "the time has to be a length of time, such as 9h or 8h30m"
   too_late        | "the time is after the last day that --days allows"
@@ -33,7 +34,11 @@ pub type Activity {
 
 pub fn Activity.new() -> Activity { Activity {} }
 
+// Takes a line without its ending.
 pub fn Activity.add_line(edit self, bytes: [u8]) {
+  // Some programs end lines this way, so even a comment could have activity after one.
+  if bytes.has('\r') { fail Problem.bare_return }
+
   content = bytes.trim_chars(separators)
   if content.is_empty() or content.starts_with("#") { return }
 

@@ -93,8 +93,12 @@ fn play_made_up_deals(options: Options) {
 }
 
 fn replay_file(path: Path, options: Options) -> u8 {
-  if habit_options.first_where(name => is_given(name)) is some(name) {
+  if habit_options.first_where(name => times_given(name) > 0) is some(name) {
     return cli.report(cli.invalid("quorums", "{name} can't be used with --activity"))
+  }
+
+  if times_given("--activity") > 1 {
+    return cli.report(cli.invalid("quorums", "--activity can only be given once"))
   }
 
   var recorded = Activity(), line_number = 0
@@ -112,8 +116,8 @@ fn replay_file(path: Path, options: Options) -> u8 {
   0
 }
 
-// Options can't tell a default from the same value when it's typed.
-fn is_given(option: Str) -> Bool { Env.args().any(argument => argument.cut('=').0 == option) }
+// Options can't tell a default from the same value when it's typed, and keep only a repeat's last.
+fn times_given(option: Str) -> Int { Env.args().count(argument => argument.cut('=').0 == option) }
 
 fn replay(recorded: Activity, options: Options) {
   setup = options.setup()
