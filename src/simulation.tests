@@ -645,3 +645,62 @@ test "with one node cut off once, an edit is confirmed in ten seconds however so
     }
   }
 }
+
+// Nodes and regions are cut off for weeks, from about when they act. Some never come back.
+fn long_outages(setup: Setup, work: Work, edit rng: random.Rng) -> List<Outage> {
+  calm = run(Setup { ..setup, patience: none }, work, rng)
+  List.filled_by(rng.between(1, 3), _ => {
+    aimed = aimed_outage(calm, setup.layout, edit rng)
+    region = Place.region(Office.all[rng.below(3)])
+    place = if rng.chance(0.5) { aimed.place } else { region }
+    cut_off(place, aimed.from, aimed.from + rng.between(10, 40) * 24h)
+  })
+}
+
+// Staff have stopped asking for each quote, and their office has had each edit confirmed.
+fn Simulation.has_nothing_outstanding(self) -> Bool {
+  @work.requests.all(request => match request.errand {
+    :save(entry) => @waits[entry.id] is not none
+    :ask(quote) => @waits[quote.id] is not none or @is_too_late(quote.id)
+  })
+}
+
+test "days with nothing outstanding take next to no steps, whatever is cut off" (seed: Int) {
+  var rng = random.new(seed)
+  for _ in 0..10 {
+    bursts = List.filled_by(rng.between(1, 3), turn => {
+      action = ["pay 5", "quote"][rng.below(2)]
+      List<Text>.filled(rng.between(1, 4), "{turn + 1}s {Office.all[rng.below(3)].name} {action}")
+    })
+
+    work = replayed(bursts.flat_map(lines => lines))
+    layout = Layout { regions: 3, nodes_per_region: rng.between(1, 4) }
+    var setup = Setup { ..setup_with([]), layout, ends_at: 30 * 24h, patience: 5s }
+    setup.network = Network {
+      loss: [0, 0, 10, 100][rng.below(4)],
+      outages: long_outages(setup, work, edit rng),
+    }
+
+    var simulation = Simulation(setup, work, rng)
+    while simulation.now < 10m and simulation.advance() {}
+    if not simulation.has_nothing_outstanding() { continue }
+
+    // An outage's end may finish a vote, and nodes have to catch up. A step a minute would be
+    // 43,200.
+    var steps = 0
+    while simulation.advance() {
+      steps += 1
+      expect steps <= 2000
+    }
+  }
+}
+
+test "a node that's back from idle weeks has caught up within a minute, and serves as usual" {
+  // The deal moves to the Americas without it, and asia-1 fails, so nobody would pass its edit on.
+  (back, action) = (20 * 24h + each(0s, 20s, 40s), each("pay 3", "quote"))
+  lines = List<Text>.filled(5, "1s americas pay 2")
+    + ["0s asia pay 1", "{(back + 61s).seconds()}s europe {action}"]
+  outages = [cut_off(:node(node(1, 0)), 0s, back), cut_off(:node(node(0, 0)), 1m, 30 * 24h)]
+  outcome = run(Setup { ..setup_with(outages), ends_at: 30 * 24h }, replayed(lines), random.new(1))
+  expect outcome.winners() == [node(2, 0)] and outcome.waited(6, 90ms, 105ms)
+}
