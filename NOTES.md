@@ -59,6 +59,8 @@ These hold for made-up and replayed deals alike.
 - Edits that an office makes at one instant, as in a rush, are in the order that it submits them.
 - Staff retry an unconfirmed edit at their region's next node after a second. Retries slow to a
   tenth of the time waited so far, and at most a minute apart.
+- A leader or a candidate reminds nodes that haven't answered on the same schedule, even of an idle
+  deal. So a node that's back from an outage hears from it within a minute.
 - A wait runs from when an edit is made until a node in its region confirms it.
 - A region that's cut off still works inside. A node that's cut off reaches nobody, not even its
   staff, and keeps all its state. Outage times count from midnight UTC on day 1.

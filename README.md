@@ -84,6 +84,7 @@ once a majority in every region can be reached.
 Each deal is simulated whole, at about 1 KB an edit, and a deal with 900,000 edits takes about 15
 seconds. A day of 100,000 lines, half of them quotes, takes under 2 seconds, or about 5 seconds and
 400 MB if they're all at one instant. A run that doesn't fit in memory stops with exit code 102.
+Days with no edit or quote outstanding cost next to nothing, whatever is cut off.
 Three things cost much more:
 
 - A long outage, since each waiting edit or quote is retried every minute. With Asia cut off for 8
@@ -189,7 +190,8 @@ src/chronicle.stet. They stop at the run's record, before it's put into words.
   commit at once, so that no edit counts as both committed and waiting.
 - That the simulator records each event at the node and the time where it happened, and that a loser
   gives way to some other node that really tried.
-- When staff retry and nodes send reminders, and who wins a tie.
+- When staff retry and nodes send reminders, and who wins a tie. That idle days are cheap, and that
+  a node which comes back has caught up a minute later.
 - The simulated network and staff, the report's words, percentiles and final terms, the options, and
   reading an activity file and putting its lines in order.
 

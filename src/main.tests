@@ -932,3 +932,31 @@ test "a replay covers all the activity that it was given, or is refused" (files:
     }
   })
 }
+
+test "the whole report of an idle node that's cut off for 100,000 days" with scenarios {
+  expected = """
+    Deal cocoa, first led by asia-1
+    day  time (UTC)    node    position    wait  event
+      1  01:00:00.000  asia-1         1  0.0 ms  asia prices it at $900 a tonne
+      1  02:00:00.000  asia-1            0.0 ms  asia quotes as of position 1: $900 a tonne
+    Final terms: $900 a tonne
+
+    Waiting times
+                    edits  unanswered  median     95%  longest
+    from asia           1           0  0.0 ms  0.0 ms   0.0 ms
+    from europe         0           0       -       -        -
+    from americas       0           0       -       -        -
+    leader at home      1           0  0.0 ms  0.0 ms   0.0 ms
+    leader abroad       0           0       -       -        -
+    all                 1           0  0.0 ms  0.0 ms   0.0 ms
+    quotes              1           0  0.0 ms  0.0 ms   0.0 ms
+
+    Takeovers: 0 tried, 0 won, 0 lost, 0 undecided
+    Median time to win the vote: -
+    Times blocked before a vote: 0
+
+    """
+
+  options = "--nodes 1 --days 100000 --outage europe-1 0h 100000d"
+  expect_replay(["1h cocoa asia price 900", "2h cocoa asia quote"], options, expected)
+}

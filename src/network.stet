@@ -55,6 +55,16 @@ fn Network.is_cut(self, from: NodeId, to: NodeId, now: Duration) -> Bool {
   @outages.any(outage => outage.is_on(now) and outage.place.has(from) != outage.place.has(to))
 }
 
+// Whether a message that's sent now has any chance.
+pub fn Network.can_reach(self, from: NodeId, to: NodeId, now: Duration) -> Bool {
+  from == to or (@loss < 100 and not @is_cut(from, to, now))
+}
+
+// Until then, no node can reach one that it can't reach now.
+pub fn Network.next_outage_end(self, now: Duration) -> Duration? {
+  @outages.map(outage => outage.until).filter(until => until > now).min()
+}
+
 // As over TCP, messages from one node to another arrive in order. Only a duplicate comes late.
 pub type Links { network: Network, rng: random.Rng, last_arrivals: Map<(NodeId, NodeId), Duration> }
 

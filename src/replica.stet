@@ -109,6 +109,18 @@ pub fn Replica.reminder(self) -> Outgoing? {
   }
 }
 
+// Whether a reminder would tell that node anything that it hasn't answered for already.
+pub fn Replica.has_news_for(self, node: NodeId) -> Bool {
+  match @role {
+    :follower => false
+    :candidate(voters) => not voters.has(node)
+    :leader(term) => {
+      (term.held.get(node) else 0) < @log.edits.size
+        or (term.informed.get(node) else 0) < @committed
+    }
+  }
+}
+
 pub fn Replica.receive(edit self, from: NodeId, message: Message) -> Outgoing? {
   claim moves.is_same_node(old self, self)
   claim moves.responds(old self, self, from, message)

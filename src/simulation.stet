@@ -69,6 +69,7 @@ type Simulation {
   waits: List<Duration?>,  // Until each answer. An edit's may have come after staff gave up.
   chronicle: Chronicle = Chronicle(),
   now: Duration = 0s,
+  busy_until: Duration = 0s,  // The latest retry that's planned. Nothing is outstanding after it.
   agenda: Heap<Planned> = Heap(),
   planned_count: Int = 0,
   held_quotes: Map<Int, List<Quote>> = Map(),  // By the unconfirmed edit that they follow.
@@ -284,6 +285,7 @@ fn Simulation.submit(edit self, id: Int, turn: Int) {
   }
 
   retry_at = @now + retry_delay(@now - request.made_at)
+  @busy_until = max(@busy_until, retry_at)
   count = @setup.layout.nodes_per_region
   for next in turn..turn + count {
     node = NodeId { region: request.errand.region(), index: (@work.founder.index + next) % count }
@@ -367,7 +369,10 @@ fn Simulation.perform(edit self, node: NodeId, action: Action) {
   }
 
   match action {
-    :step(input) => @step(node, input)
+    :step(input) => {
+      @step(node, input)
+      if input is :remind and @now > @busy_until { @skip_futile_reminders(node) }
+    }
     :send(to, note) => for at in @links.send(node, to, @now) {
       @plan(at, :stimulate(to, :heard(node, note)))
     }
@@ -387,6 +392,26 @@ fn Simulation.perform(edit self, node: NodeId, action: Action) {
     }
     :give_up(regions) => @chronicle.note_blocked(node, regions, @now)
   }
+}
+
+// A node reminds those that are cut off for as long as they are, even of a deal that's idle. That
+// changes nothing until an outage ends, so the run goes straight to its first reminder from then.
+fn Simulation.skip_futile_reminders(edit self, node: NodeId) {
+  claim identical(self, Simulation {
+    ..old self,
+    stewards: @stewards,
+    agenda: @agenda,
+    planned_count: @planned_count,
+  })
+
+  (member, network) = (@cluster.replicas[node], @setup.network)
+  for other in @setup.layout.nodes() {
+    if member.has_news_for(other) and network.can_reach(node, other, @now) { return }
+  }
+
+  until = network.next_outage_end(@now) else @setup.ends_at
+  due = @stewards[node].skip_reminders(until) else return
+  @plan(due, :stimulate(node, :woken))
 }
 
 // A quote may be stuck at a failed node, or have reached none. So when the edit that it follows is

@@ -15,6 +15,8 @@ import ./terms { Quotation, Quote }
 // Well above the slowest round trip between two regions.
 pub const timeout = 1s
 
+const longest_retry_delay = 1m
+
 // What stewards say to each other.
 pub type Note =
   | forward(List<Edit>)
@@ -124,7 +126,9 @@ pub fn Steward.new(replica: Replica, policy: Policy) -> Steward {
 }
 
 // Retries slow down during a long outage, but add at most a tenth to a wait of over ten seconds.
-pub fn retry_delay(waited: Duration) -> Duration { (waited / 10).clamp(timeout, 1m) }
+pub fn retry_delay(waited: Duration) -> Duration {
+  (waited / 10).clamp(timeout, longest_retry_delay)
+}
 
 spec fn Steward.waiting_edits(self) -> [Edit] { @waiting.entries().map(item => item.value) }
 
@@ -574,6 +578,20 @@ fn Steward.plan_reminder(edit self, replica: Replica, now: Duration) -> List<Act
   due = now + retry_delay(now - @stalled_since)
   @next_reminder = due
   [:wake_at(due)]
+}
+
+// Moves on as if the reminders before `until` had been sent and lost, and says when the next is
+// due. This is no rule of a node's, since only the simulator can know that they would be.
+pub fn Steward.skip_reminders(edit self, until: Duration) -> Duration? {
+  var due = try @next_reminder
+  if due >= until { return none }
+  while due < until {
+    delay = retry_delay(due - @stalled_since)
+    due += if delay == longest_retry_delay { (until - due).round_up(delay) } else { delay }
+  }
+
+  @next_reminder = due
+  due
 }
 
 // A candidate that's back from a long outage answers roll calls, so nobody replaces it. Edits would

@@ -83,6 +83,21 @@ test "reminders slow down with the time since the last progress, and stop once a
   expect desk.react(:woken, 1h + 12100ms) == []
 }
 
+test "skipping reminders leads to the same one as sending them would" (ms: u32) {
+  var desk = Desk(founder)
+  _ = desk.replica.append([edit_from(0, 1)])
+  _ = desk.react(:replica_stepped, 1h)
+  var skipping = copy desk, due = 1h + 1s
+  until = 1h + Int(ms) % each(20_000, 2_000_000) * 1ms
+  while due < until {
+    [:wake_at(next), :step(:remind)] = desk.react(:woken, due) else panic("no reminder was sent")
+    due = next
+  }
+
+  expect (skipping.steward.skip_reminders(until) else (1h + 1s)) == due
+  expect skipping.react(:woken, due) == desk.react(:woken, due)
+}
+
 test retry_delay {
   0s  => 1s
   50s => 5s
