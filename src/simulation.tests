@@ -1,3 +1,4 @@
+import tasks
 import ./margin { Grounds, Standing }
 import ./network { Outage, Place }
 import ./offices { Office }
@@ -703,4 +704,26 @@ test "a node that's back from idle weeks has caught up within a minute, and serv
   outages = [cut_off(:node(node(1, 0)), 0s, back), cut_off(:node(node(0, 0)), 1m, 30 * 24h)]
   outcome = run(Setup { ..setup_with(outages), ends_at: 30 * 24h }, replayed(lines), random.new(1))
   expect outcome.winners() == [node(2, 0)] and outcome.waited(6, 90ms, 105ms)
+}
+
+test "whatever the network loses or repeats, a burst's memory is in step with its size" (
+  seed: Int,
+) {
+  set_time_limit(120s)
+  var rng = random.new(seed)
+  (count, gap, office_count) = (2000, rng.between(10, 1000) * 1us, rng.between(1, 3))
+  work =
+    work_of(List.filled_by(count, turn => (Office.all[rng.below(office_count)], turn * gap, 1)))
+  network = Network { loss: rng.between(1, 40), duplicates: rng.between(0, 100) }
+  setup = Setup {
+    ..setup_with([]),
+    network,
+    policy: Policy { window: 6, margin: rng.between(1, 7) },
+  }
+
+  is_confirmed = tasks.isolated(limits: tasks.Limits { memory: count * 10_000 }, () => {
+    run(setup, work, random.new(seed)).waits.all(wait => wait is :answered(_))
+  })
+
+  expect is_confirmed
 }
