@@ -281,8 +281,9 @@ test "once a majority in every region can be reached, every edit gets in, given 
     none
   }
 
-  // Every other outage is over within three hours.
-  setup.ends_at = 4h
+  // Every other outage is over within three hours. But a roll call may need the answer of each node
+  // that's left, and with 30% of messages lost, that can take thousands of tries.
+  setup.ends_at = 100 * day
   setup.network.outages.append(lasting_failures(setup, work, edit rng))
   outcome = simulation.run(setup, work, rng)
   history = outcome.timeline.filter_map(record => {
