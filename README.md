@@ -83,9 +83,10 @@ once a majority in every region can be reached.
 
 Each deal is simulated whole, at about 1 KB an edit, and a deal with 900,000 edits takes about 15
 seconds. A day of 100,000 lines, half of them quotes, takes under 2 seconds, or about 5 seconds and
-400 MB if they're all at one instant. A run that doesn't fit in memory stops with exit code 102.
-Days with no edit or quote outstanding cost next to nothing, whatever is cut off.
-Three things cost much more:
+400 MB if they're all at one instant. Memory grows in step with the number of edits on a bad network
+too: 100,000 in one second, with 20% of messages lost and 20% repeated, take about 9 seconds and
+330 MB. A run that doesn't fit in memory stops with exit code 102. Days with no edit or quote
+outstanding cost next to nothing, whatever is cut off. Three things cost much more:
 
 - A long outage, since each waiting edit or quote is retried every minute. With Asia cut off for 8
   days, a deal of 2,560 edits takes about 10 seconds and 200 MB. So does that day of 100,000 lines,
@@ -192,6 +193,7 @@ src/chronicle.stet. They stop at the run's record, before it's put into words.
   gives way to some other node that really tried.
 - When staff retry and nodes send reminders, and who wins a tie. That idle days are cheap, and that
   a node which comes back has caught up a minute later.
+- That a burst's memory grows in step with its edits.
 - The simulated network and staff, the report's words, percentiles and final terms, the options, and
   reading an activity file and putting its lines in order.
 
@@ -204,7 +206,7 @@ It isn't proved that the program never stops on such a check.
 
 | Part | Modules |
 |-|-|
-| A node's rules | `replica` keeps the log, `steward` routes edits and decides on takeovers, `clerk` answers quotes, with `quorum`, `margin`, `edits`, `terms` and `messages` |
+| A node's rules | `replica` keeps the log, `steward` routes edits and decides on takeovers, `clerk` answers quotes, with `quorum`, `margin`, `edits`, `excerpt`, `terms` and `messages` |
 | The simulation | `cluster`, `network`, `offices`, `workday`, `simulation`, `chronicle` |
 | The command | `main`, `activity`, `report` |
 | The proof, in reading order | `moves`, `past`, `safety`, `recording`, `guarantees`, `freshness` |

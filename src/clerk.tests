@@ -1,4 +1,5 @@
 import ./edits { Edit }
+import ./excerpt { Excerpt }
 import ./messages { Tail }
 import ./samples { edit_from, node, three_by_three }
 
@@ -92,7 +93,7 @@ test "a new leader answers nothing until it has committed what it recovered" {
   _ = desk.replica.campaign()
   expect desk.inquire(inquiry) == []
 
-  tail = Tail { edits: Frozen.of(predecessor.replica.log.edits), end: predecessor.replica.mark() }
+  tail = Tail { excerpt: Excerpt(predecessor.replica.log.edits), end: predecessor.replica.mark() }
   for from in three_by_three.nodes() {
     _ = desk.replica.receive(from, :promise(desk.replica.promised, tail))
   }

@@ -1,4 +1,5 @@
 // The edits that staff make to a deal, and a node's log of them.
+import ./excerpt { Excerpt }
 
 pub type Change =
   | price(dollars_per_tonne: Int)
@@ -19,9 +20,13 @@ pub type Log {
 
   // Where each id first appears. Truncating leaves stale entries, so a lookup checks its answer.
   positions: Map<Int, Size> = Map(),
-  shared_ends: Map<Size, Frozen<List<Edit>>> = Map(),  // By where each starts.
+
+  // A copy of the edits from `shared_from` on, as far as the log went when it was last shared.
+  shared: Excerpt = Excerpt(),
+  shared_from: Size = 0,
 }
-  claim every from, end in @shared_ends { from <= @edits.size and end[..] == @edits[from..] }
+  claim @shared_from + @shared.size <= @edits.size
+    and @shared.edits() == @edits[@shared_from..@shared_from + @shared.size]
   claim every at, entry in @edits {
     @positions.get(entry.id) is some(first) and first <= at and @edits[first].id == entry.id
   }
@@ -62,13 +67,23 @@ pub fn Log.is_ready_for(self, entry: Edit) -> Bool {
   @find(entry.id) is none and (entry.previous is not some(id) or @find(id) is not none)
 }
 
-// The edits from a position on. They're copied only once, however often they're asked for.
-pub fn Log.share_from(edit self, from: Size) -> Frozen<List<Edit>> {
+// The edits from a position on. While they're often asked for, only those that are new since the
+// last time get copied.
+pub fn Log.share_from(edit self, from: Size) -> Excerpt {
   require from <= @edits.size
-  claim result[..] == @edits[from..] and @edits == old @edits
+  claim result.edits() == @edits[from..] and @edits == old @edits
 
-  if not @shared_ends.has(from) { @shared_ends[from] = Frozen.of(copy @edits[from..]) }
-  @shared_ends[from]
+  // Bridging a gap is only worthwhile if it's no longer than the copy that would be thrown away.
+  if from < @shared_from or from > @shared_from + 2 * @shared.size { @restart_sharing(from) }
+  @shared.extend(@edits[@shared_from + @shared.size..])
+  @shared.share_from(from - @shared_from)
+}
+
+fn Log.restart_sharing(edit self, from: Size) {
+  require from <= @edits.size
+
+  @shared = Excerpt()
+  @shared_from = from
 }
 
 pub fn Log.push(edit self, entry: Edit) {
@@ -76,7 +91,6 @@ pub fn Log.push(edit self, entry: Edit) {
 
   if @find(entry.id) is none { @positions[entry.id] = @edits.size }
   @edits.push(entry)
-  @shared_ends.clear()
 }
 
 // Keeps the first `kept` edits, and puts `edits` after them.
@@ -84,7 +98,7 @@ pub fn Log.replace_from(edit self, kept: Size, edits: [Edit]) {
   require kept <= @edits.size
   claim @edits == (old @edits)[..kept] + edits
 
+  if kept < @shared_from + @shared.size { @restart_sharing(kept) }
   @edits.truncate(kept)
-  @shared_ends.clear()
   for entry in edits { @push(entry) }
 }

@@ -1,5 +1,5 @@
 // What the replicas of a deal say to each other.
-import ./edits { Edit }
+import ./excerpt { Excerpt }
 import ./quorum { NodeId }
 
 // One node's turn at leading a deal. The higher round wins, and the node's id breaks a tie.
@@ -14,9 +14,9 @@ pub data Mark { ballot: Ballot, length: Size }
 Mark is Ordered
 
 // The last edits of the sender's log, and where that log ends.
-pub data Tail { edits: Frozen<List<Edit>>, end: Mark } where edits.size <= end.length
+pub data Tail { excerpt: Excerpt, end: Mark } where excerpt.size <= end.length
 
-pub fn Tail.from(self) -> Size { @end.length - @edits.size }
+pub fn Tail.from(self) -> Size { @end.length - @excerpt.size }
 
 pub type Message =
   | prepare(ballot: Ballot, from: Size)    // a candidate asks for votes, and for logs from there on

@@ -55,7 +55,7 @@ pub spec fn merges(before: Replica, tail: Tail, edits: [Edit], reached: Mark) ->
   reached == tail.end
     and tail.from() <= kept <= tail.end.length
     and kept <= before.log.edits.size
-    and edits == before.log.edits[..kept] + tail.edits[kept - tail.from()..]
+    and edits == before.log.edits[..kept] + tail.excerpt.edits()[kept - tail.from()..]
 }
 
 pub spec fn accepts(before: Replica, after: Replica, tail: Tail, committed: Size) -> Bool {
@@ -109,7 +109,7 @@ pub spec fn responds(before: Replica, after: Replica, from: NodeId, message: Mes
 }
 
 pub spec fn is_tail_of(sender: Replica, tail: Tail) -> Bool {
-  tail.end == sender.mark() and tail.edits == sender.log.edits[tail.from()..]
+  tail.end == sender.mark() and tail.excerpt.edits() == sender.log.edits[tail.from()..]
 }
 
 // The message describes its sender, as it is when it sends it.

@@ -1,6 +1,7 @@
 // The rules by which one node keeps one deal's log. They keep the log safe whenever they're called,
 // and have no clock. Each step returns the message to send, if there's one.
 import ./edits { Edit, Log, has_id, has_no_repeats, may_follow }
+import ./excerpt { Excerpt }
 import ./messages { Ballot, Mark, Message, Outgoing, Tail }
 import ./moves
 import ./quorum { Layout, NodeId, is_majority, is_wide_quorum }
@@ -280,7 +281,7 @@ fn Replica.catch_up(edit self, tail: Tail) -> Bool {
   if tail.end <= @mark() { return true }
   kept = @shared_with(tail.end.ballot)
   if tail.from() > kept { return false }
-  @log.replace_from(kept, tail.edits[kept - tail.from()..])
+  @log.replace_from(kept, tail.excerpt.list_from(kept - tail.from()))
   @accepted = tail.end.ballot
   true
 }
@@ -288,15 +289,15 @@ fn Replica.catch_up(edit self, tail: Tail) -> Bool {
 fn Replica.tail(self, from: Size) -> Tail {
   claim moves.is_tail_of(self, result)
 
-  Tail { edits: Frozen.of(copy @log.edits[min(from, @log.edits.size)..]), end: @mark() }
+  Tail { excerpt: Excerpt(@log.edits[min(from, @log.edits.size)..]), end: @mark() }
 }
 
 fn Replica.offer(self, from: Size) -> Message { :accept(@tail(from), @committed) }
 
 // A node that misses one message of a burst asks for the rest again at each of the later ones.
 fn Replica.offer_again(edit self, from: Size) -> Message {
-  edits = @log.share_from(min(from, @log.edits.size))
-  :accept(Tail { edits, end: @mark() }, @committed)
+  excerpt = @log.share_from(min(from, @log.edits.size))
+  :accept(Tail { excerpt, end: @mark() }, @committed)
 }
 
 // The longest prefix that a majority of the region holds, if that's more than is committed.

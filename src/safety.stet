@@ -15,7 +15,7 @@ pub spec fn has_log(past: Past, edits: [Edit], mark: Mark) -> Bool {
 
 pub spec fn has_tail(past: Past, tail: Tail) -> Bool {
   past.has_mark(tail.end)
-    and tail.edits == past.written(tail.end.ballot)[tail.from()..tail.end.length]
+    and tail.excerpt.edits() == past.written(tail.end.ballot)[tail.from()..tail.end.length]
 }
 
 // The record bears the message out.

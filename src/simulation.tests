@@ -721,7 +721,10 @@ test "whatever the network loses or repeats, a burst's memory is in step with it
     policy: Policy { window: 6, margin: rng.between(1, 7) },
   }
 
-  is_confirmed = tasks.isolated(limits: tasks.Limits { memory: count * 10_000 }, () => {
+  // All of a short burst's messages are on their way at once, and each repeat has its own answer.
+  // The limit also counts the spare room in lists, which can be as much again.
+  memory = count * (15_000 + 500 * network.duplicates)
+  is_confirmed = tasks.isolated(limits: tasks.Limits { memory }, () => {
     run(setup, work, random.new(seed)).waits.all(wait => wait is :answered(_))
   })
 

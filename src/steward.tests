@@ -1,3 +1,4 @@
+import ./excerpt { Excerpt }
 import ./messages { Message, Tail }
 import ./samples { edit_from, node, three_by_three }
 import ./terms { Terms }
@@ -24,7 +25,7 @@ fn Desk.receive(edit self, from: NodeId, message: Message) -> List<Action> {
 
 fn Desk.learn_committed(edit self, edits: List<Edit>) -> List<Action> {
   end = Mark { ballot: first_ballot, length: edits.size }
-  tail = Tail { edits: Frozen.of(edits), end }
+  tail = Tail { excerpt: Excerpt(edits), end }
   @receive(founder, :accept(tail, edits.size))
 }
 
@@ -169,10 +170,8 @@ test "a candidate holds its edits, and appends them as soon as it wins" {
   entry = edit_from(1, 1)
   expect desk.react(:submitted(entry, false)) == []
 
-  vote = Message.promise(desk.replica.promised, Tail {
-    edits: Frozen.of(List<Edit>()),
-    end: desk.replica.mark(),
-  })
+  vote =
+    Message.promise(desk.replica.promised, Tail { excerpt: Excerpt(), end: desk.replica.mark() })
 
   var actions = List<Action>()
   for from in everyone { actions.append(desk.receive(from, vote)) }
@@ -222,7 +221,7 @@ test "an edit counts once, however often it arrives before and after it's commit
 
 fn Desk.learn_leader(edit self, leader: NodeId) {
   end = Mark { ballot: Ballot { round: 1, leader }, length: 0 }
-  _ = @receive(leader, :accept(Tail { edits: Frozen.of(List<Edit>()), end }, 0))
+  _ = @receive(leader, :accept(Tail { excerpt: Excerpt(), end }, 0))
 }
 
 test "a neighbor that answers the roll call and then wins the deal isn't replaced" {
