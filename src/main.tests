@@ -960,3 +960,73 @@ test "the whole report of an idle node that's cut off for 100,000 days" with sce
   options = "--nodes 1 --days 100000 --outage europe-1 0h 100000d"
   expect_replay(["1h cocoa asia price 900", "2h cocoa asia quote"], options, expected)
 }
+
+test "the whole report of an order of one tonne and one day to pay" with scenarios {
+  lines = [
+    "# a sample\r",
+    "1h cocoa asia order 21\r",
+    "2h cocoa asia pay 0\r",
+    "3h cocoa asia quote\r",
+    "\r",
+    "4h cocoa asia order 1\r",
+    "5h cocoa asia pay 1\r",
+    "6h cocoa asia quote\r",
+  ]
+  expected = """
+    Deal cocoa, first led by asia-1
+    day  time (UTC)    node    position    wait  event
+      1  01:00:00.000  asia-1         1  0.0 ms  asia sets the order to 21 tonnes
+      1  02:00:00.000  asia-1         2  0.0 ms  asia allows 0 days to pay
+      1  03:00:00.000  asia-1            0.0 ms  asia quotes as of position 2: 21 tonnes, 0 days to pay
+      1  04:00:00.000  asia-1         3  0.0 ms  asia sets the order to 1 tonne
+      1  05:00:00.000  asia-1         4  0.0 ms  asia allows 1 day to pay
+      1  06:00:00.000  asia-1            0.0 ms  asia quotes as of position 4: 1 tonne, 1 day to pay
+    Final terms: 1 tonne, 1 day to pay
+
+    Waiting times
+                    edits  unanswered  median     95%  longest
+    from asia           4           0  0.0 ms  0.0 ms   0.0 ms
+    from europe         0           0       -       -        -
+    from americas       0           0       -       -        -
+    leader at home      4           0  0.0 ms  0.0 ms   0.0 ms
+    leader abroad       0           0       -       -        -
+    all                 4           0  0.0 ms  0.0 ms   0.0 ms
+    quotes              2           0  0.0 ms  0.0 ms   0.0 ms
+
+    Takeovers: 0 tried, 0 won, 0 lost, 0 undecided
+    Median time to win the vote: -
+    Times blocked before a vote: 0
+
+    """
+
+  expect_replay(lines, "--nodes 1", expected)
+}
+
+test "the whole report of one tonne and one day that are never committed" with scenarios {
+  lines = ["1h cocoa asia price 900", "9h cocoa europe order 1", "16h cocoa americas pay 1"]
+  expected = """
+    Deal cocoa, first led by asia-1
+    day  time (UTC)    node    position        wait  event
+      1  01:00:00.000  asia-1         1      0.0 ms  asia prices it at $900 a tonne
+      1  09:00:00.000                    unanswered  not committed: europe sets the order to 1 tonne
+      1  16:00:00.000                    unanswered  not committed: americas allows 1 day to pay
+    Final terms: $900 a tonne
+
+    Waiting times
+                    edits  unanswered  median     95%  longest
+    from asia           1           0  0.0 ms  0.0 ms   0.0 ms
+    from europe         1           1       -       -        -
+    from americas       1           1       -       -        -
+    leader at home      1           0  0.0 ms  0.0 ms   0.0 ms
+    leader abroad       0           0       -       -        -
+    all                 3           2  0.0 ms  0.0 ms   0.0 ms
+    quotes              0           0       -       -        -
+
+    Takeovers: 0 tried, 0 won, 0 lost, 0 undecided
+    Median time to win the vote: -
+    Times blocked before a vote: 0
+
+    """
+
+  expect_replay(lines, "--nodes 1 --outage asia 0h 26h", expected)
+}
