@@ -81,8 +81,8 @@ These hold for made-up and replayed deals alike.
   contest, as an overdue edit does. It's overdue until the node where staff retried has the answer.
 - When an edit is confirmed, staff at once ask that node for any quote that was waiting for it. That
   isn't a retry, and doesn't change when the next one is due.
-- Terms are written as in the edits' lines, so only a price has commas. A history with no committed
-  edit ends with `Final terms: no terms`.
+- Terms are written as in the edits' lines, so only a price has commas, and only 1 takes a singular
+  unit. A history with no committed edit ends with `Final terms: no terms`.
 - In an activity file, a comment may be indented, but can't follow an action. A number is only
   digits. A line is bad if it's after day 10,000,000, or if it's no comment and isn't UTF-8.
 - Any option but `--activity` may be repeated. Outages add up, and of the others the last counts.

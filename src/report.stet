@@ -95,8 +95,8 @@ fn describe_edit(entry: Edit) -> Text {
 fn describe_change(change: Change) -> Text {
   match change {
     :price(dollars) => "prices it at ${dollars.with_commas()} a tonne"
-    :quantity(tonnes) => "sets the order to {tonnes} tonnes"
-    :payment(days) => "allows {days} days to pay"
+    :quantity(tonnes) => "sets the order to {amount(tonnes, "tonne")}"
+    :payment(days) => "allows {amount(days, "day")} to pay"
     :shipping(week) => "books shipping for week {week}"
   }
 }
@@ -104,10 +104,15 @@ fn describe_change(change: Change) -> Text {
 fn describe_terms(terms: Terms) -> Text {
   var parts = List<Text>()
   if terms.price is some(dollars) { parts.push("${dollars.with_commas()} a tonne") }
-  if terms.quantity is some(tonnes) { parts.push("{tonnes} tonnes") }
-  if terms.payment is some(days) { parts.push("{days} days to pay") }
+  if terms.quantity is some(tonnes) { parts.push(amount(tonnes, "tonne")) }
+  if terms.payment is some(days) { parts.push("{amount(days, "day")} to pay") }
   if terms.shipping is some(week) { parts.push("shipping week {week}") }
   if parts.is_empty() { "no terms" } else { parts.join(", ") }
+}
+
+// `with_noun` would add commas, which only a price has.
+fn amount(number: Int, unit: Str) -> Text {
+  if number == 1 { "1 {unit}" } else { "{number} {unit}s" }
 }
 
 fn describe_wait(wait: Wait) -> Text {

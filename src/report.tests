@@ -170,13 +170,13 @@ test "quotes have lines with no position, and a row of their own in the summary"
 }
 
 test "wherever an amount is printed, its unit is singular just for 1" (drawn: u32) {
-  amount = each(0, 1, Int(drawn))
-  (change, unit) = each((Change.quantity(amount), "tonne"), (Change.payment(amount), "day"))
+  number = each(0, 1, Int(drawn))
+  (change, unit) = each((Change.quantity(number), "tonne"), (Change.payment(number), "day"))
   var terms = Terms {}
   terms.apply(change)
   for text in [describe_change(change), describe_terms(terms)] {
     words = text.words().list()
-    at = words.find("{amount}") else panic("the amount isn't in plain digits")
-    expect words[at + 1].strip_prefix(unit) == if amount == 1 { "" } else { "s" }
+    at = words.find("{number}") else panic("the amount isn't in plain digits")
+    expect words[at + 1].strip_prefix(unit) == if number == 1 { "" } else { "s" }
   }
 }
