@@ -1030,3 +1030,33 @@ test "the whole report of one tonne and one day that are never committed" with s
 
   expect_replay(lines, "--nodes 1 --outage asia 0h 26h", expected)
 }
+
+test "the whole report of an edit that gets in after staff gave up" with scenarios {
+  lines = ["1h cocoa asia price 900", "2h cocoa asia price 950", "3h cocoa asia quote"]
+  expected = """
+    Deal cocoa, first led by asia-1
+    day  time (UTC)    node    position     wait  event
+      1  01:00:00.000  asia-1         1   0.0 ms  asia prices it at $900 a tonne
+      1  02:00:05.000  asia-1         2  gave up  asia prices it at $950 a tonne
+      1  03:00:00.000  asia-1             0.0 ms  asia quotes as of position 2: $950 a tonne
+    Final terms: $950 a tonne
+
+    Waiting times
+                    edits  unanswered  median     95%  longest
+    from asia           2           1  0.0 ms  0.0 ms   0.0 ms
+    from europe         0           0       -       -        -
+    from americas       0           0       -       -        -
+    leader at home      2           1  0.0 ms  0.0 ms   0.0 ms
+    leader abroad       0           0       -       -        -
+    all                 2           1  0.0 ms  0.0 ms   0.0 ms
+    quotes              1           0  0.0 ms  0.0 ms   0.0 ms
+
+    Takeovers: 0 tried, 0 won, 0 lost, 0 undecided
+    Median time to win the vote: -
+    Times blocked before a vote: 0
+    Times staff gave up: 1
+
+    """
+
+  expect_replay(lines, "--nodes 1 --patience 3s --outage asia-1 2h 2h5s", expected)
+}
