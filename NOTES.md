@@ -32,7 +32,8 @@ These hold for made-up and replayed deals alike.
 - Recent edits are the last ones that a node knows of, whatever their age: the committed ones, and
   then those that it's still waiting on. A region has to lead every other by the margin.
 - Before it asks for votes, a node checks that a majority in every region answers within a second.
-  If not, the takeover is reported as blocked, and the leader is left alone.
+  If not, the takeover is reported as blocked, and the leader is left alone. Each check starts
+  afresh, so with heavy loss and only a bare majority working, a replacement can take hours.
 - The answers to that check tell the node of commits that it has missed, and those count as recent
   edits. So a lead from before an outage doesn't take a deal.
 - If a region fails after that check and before it votes, the deal takes no edits until it's back,
