@@ -132,7 +132,7 @@ test "wrong options are refused with a reason" with scenarios {
 }
 
 // One message more or less would change the network's draws, and so the waits in these reports.
-fn expect_output(arguments: Str, expected: Str) {
+pub fn expect_output(arguments: Str, expected: Str) {
   with_tool(() => { expect output_of(arguments) == expected })
 }
 
@@ -430,7 +430,7 @@ test "options for made-up activity are refused beside a file, even at their defa
   })
 }
 
-fn expect_replay(lines: [Str], options: Str, expected: Str) {
+pub fn expect_replay(lines: [Str], options: Str, expected: Str) {
   with_tool(() => { expect replay_of(lines, options) == expected })
 }
 
