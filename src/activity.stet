@@ -3,7 +3,7 @@ import cli
 import ./edits { Change, Edit }
 import ./offices { Office }
 import ./quorum { NodeId }
-import ./simulation { Errand, Request, Work }
+import ./requests { Errand, Request, Work }
 import ./terms { Quote }
 import ./workday { Days, day }
 

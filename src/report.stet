@@ -3,7 +3,8 @@ import unicode
 import ./chronicle { Happening, Record }
 import ./edits { Change, Edit }
 import ./offices { Office, node_name }
-import ./simulation { Outcome, Wait, Work }
+import ./requests { Work }
+import ./simulation { Outcome, Wait }
 import ./terms { Terms }
 
 pub fn history(name: Str, work: Work, outcome: Outcome) -> Text {

@@ -1,6 +1,6 @@
 import ./margin { Standing }
 import ./samples { edit_from, node }
-import ./simulation { Errand, Request }
+import ./requests { Errand, Request }
 import ./terms { Quotation, Quote }
 
 fn sample_work() -> Work {

@@ -4,7 +4,8 @@ import ./activity { Activity }
 import ./edits { Edit }
 import ./offices { Office }
 import ./quorum { Layout, NodeId }
-import ./simulation { Outcome, Request, Work }
+import ./requests { Request, Work }
+import ./simulation { Outcome }
 import ./terms { Terms }
 
 pub const three_by_three = Layout { regions: 3, nodes_per_region: 3 }

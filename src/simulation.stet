@@ -12,6 +12,7 @@ import ./margin { Policy }
 import ./network { Links, Network }
 import ./quorum { Layout, NodeId }
 import ./replica { Replica }
+import ./requests { Request, Work }
 import ./steward { Action, Steward, Stimulus, confirms_only, retry_delay }
 import ./terms { Quote }
 
@@ -22,20 +23,6 @@ pub data Setup {
   ends_at: Duration,
   patience: Duration? = none,  // How long staff wait. Without it, they never give up.
 }
-
-pub type Errand = save(Edit) | ask(Quote)
-
-pub fn Errand.region(self) -> Size {
-  match self {
-    :save(entry) => entry.region
-    :ask(quote) => quote.region
-  }
-}
-
-pub data Request { errand: Errand, made_at: Duration }
-
-// A deal's first leader, and its edits and quotes. The id of each is its index in `requests`.
-pub data Work { founder: NodeId, requests: List<Request> }
 
 // How staff's wait for an edit or a quote ended.
 pub type Wait = answered(Duration) | gave_up | unanswered

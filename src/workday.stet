@@ -4,7 +4,7 @@ import ./edits { Change, Edit }
 import ./network { Percent }
 import ./offices { Office }
 import ./quorum { Count, NodeId }
-import ./simulation { Request, Work }
+import ./requests { Request, Work }
 
 pub const day = 24h
 
