@@ -42,7 +42,7 @@ pub spec fn Facts.fit_memo(self, from: NodeId, memo: Memo) -> Bool {
 
 pub spec fn Facts.fit_stimulus(self, stimulus: Stimulus) -> Bool {
   match stimulus {
-    :asked(quote, _) => @asked.has(quote)
+    :requested(:ask(quote), _) => @asked.has(quote)
     :heard(from, :memo(memo)) => @fit_memo(from, memo)
     else => true
   }

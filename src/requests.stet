@@ -5,6 +5,13 @@ import ./terms { Quote }
 
 pub type Errand = save(Edit) | ask(Quote)
 
+pub fn Errand.id(self) -> Int {
+  match self {
+    :save(entry) => entry.id
+    :ask(quote) => quote.id
+  }
+}
+
 pub fn Errand.region(self) -> Size {
   match self {
     :save(entry) => entry.region

@@ -13,7 +13,7 @@ import ./network { Links, Network }
 import ./quorum { Layout, NodeId }
 import ./replica { Replica }
 import ./requests { Request, Work }
-import ./steward { Action, Steward, Stimulus, confirms_only, retry_delay }
+import ./steward { Action, Sending, Steward, Stimulus, retry_delay }
 import ./terms { Quote }
 
 pub data Setup {
@@ -245,7 +245,7 @@ fn Simulation.advance(edit self) -> Bool {
   match next.event {
     :submit(id, turn) => @submit(id, turn)
     :resume(node, quote) => if @waits[quote.id] is none and not @is_too_late(quote.id) {
-      @stimulate(node, :asked(quote, false))
+      @stimulate(node, :requested(:ask(quote), :first))
     }
     :deliver(to, ticket) => @step(to, :deliver(ticket))
     :discard(ticket) => @cluster.discard(ticket)
@@ -278,12 +278,8 @@ fn Simulation.submit(edit self, id: Int, turn: Int) {
     node = NodeId { region: request.errand.region(), index: (@work.founder.index + next) % count }
     if @setup.network.serves_staff(node, @now) {
       @plan(retry_at, :submit(id, next + 1))
-      match request.errand {
-        :save(entry) if @is_too_late(id) => @stimulate(node, :resent(entry))
-        :save(entry) => @stimulate(node, :submitted(entry, turn > 0))
-        :ask(quote) => @stimulate(node, :asked(quote, turn > 0))
-      }
-
+      sending: Sending = if @is_too_late(id) { :resend } else if turn > 0 { :retry } else { :first }
+      @stimulate(node, :requested(request.errand, sending))
       return
     }
   }
@@ -377,7 +373,7 @@ fn Simulation.perform(edit self, node: NodeId, action: Action) {
       @chronicle.note_attempt(node, grounds, @now)
       @step(node, :campaign)
     }
-    :give_up(regions) => @chronicle.note_blocked(node, regions, @now)
+    :report_blocked(regions) => @chronicle.note_blocked(node, regions, @now)
   }
 }
 

@@ -10,7 +10,8 @@ import ./margin { Grounds, Policy, Standing }
 import ./messages { Ballot, Mark }
 import ./quorum { NodeId, is_majority }
 import ./replica { Replica }
-import ./terms { Quotation, Quote }
+import ./requests { Errand }
+import ./terms { Quotation }
 
 // Well above the slowest round trip between two regions.
 pub const timeout = 1s
@@ -51,10 +52,14 @@ pub data Answer {
   is_retry_settled: Bool,  // Whether the sender has the retried edit, or the quote's answer.
 }
 
+// Why an office sends an edit or a quote. After the first time, it's overdue.
+pub type Sending =
+  | first
+  | retry   // staff are still waiting
+  | resend  // staff have given up, but the edit still has to get in
+
 pub type Stimulus =
-  | submitted(entry: Edit, is_retry: Bool)  // by this region's staff
-  | asked(quote: Quote, is_retry: Bool)     // by them too
-  | resent(Edit)                            // by their office, after they gave up on it
+  | requested(errand: Errand, sending: Sending)  // by this region's office
   | heard(from: NodeId, note: Note)
   | replica_stepped
   | woken
@@ -65,15 +70,15 @@ pub type Action =
   | confirm(Edit)      // tell the staff that it's committed
   | answer(Quotation)  // give it to the staff
   | wake_at(Duration)
-  | take_over(Grounds)                   // have the replica campaign
-  | give_up(silent_regions: List<Size>)  // a takeover is blocked
+  | take_over(Grounds)                          // have the replica campaign
+  | report_blocked(silent_regions: List<Size>)  // too few answered for a takeover
 
 // Votes depose the leader even if there are too few of them to elect another. So before a node asks
 // for any, it checks that enough nodes answer. A blocked takeover then leaves the leader working.
 data RollCall {
   started: Duration,
   had_lead: Bool,  // Whether this region's staff started it, and the region seemed to lead.
-  retry: Retry?,   // The retry that started it, until that retry's node says that it has the edit.
+  retry: Retry?,   // The retry that started it, until that retry's node says that it's settled.
 
   // Whether that retry is from abroad, of an edit that was in this node's history already. A leader
   // can fail after it has told its neighbors of a commit, and before other regions hear.
@@ -162,7 +167,7 @@ pub spec fn confirms_only(actions: [Action], history: [Edit]) -> Bool {
 }
 
 spec fn brings(stimulus: Stimulus, id: Int) -> Bool {
-  (stimulus is :submitted(entry, _) | :resent(entry) and entry.id == id)
+  (stimulus is :requested(:save(entry), _) and entry.id == id)
     or (stimulus is :heard(_, :forward(edits)) and has_id(edits, id))
 }
 
@@ -207,25 +212,20 @@ spec fn is_neighbor_gone(
 
 spec fn begins(replica: Replica, stimulus: Stimulus, call: RollCall) -> Bool {
   call.missed.is_empty() and match stimulus {
-    :submitted(entry, is_retry) => {
+    :requested(:save(entry), sending) => {
       call.promised == replica.promised
+        and not (call.had_lead and sending is :resend)
         and not call.is_unannounced
-        and if is_retry {
-          call.retry == Retry { id: entry.id, node: replica.id }
-        } else {
+        and if sending is :first {
           call.retry is none
+        } else {
+          call.retry == Retry { id: entry.id, node: replica.id }
         }
     }
-    :asked(quote, true) => {
+    :requested(:ask(quote), :retry | :resend) => {
       call.promised == replica.promised
         and not call.had_lead
         and call.retry == Retry { id: quote.id, node: replica.id, is_quote: true }
-    }
-    :resent(entry) => {
-      call.promised == replica.promised
-        and not call.had_lead
-        and not call.is_unannounced
-        and call.retry == Retry { id: entry.id, node: replica.id }
     }
     :heard(_, :overdue(retry, promised)) => {
       call.promised == max(replica.promised, promised)
@@ -314,9 +314,9 @@ pub fn Steward.react(
   // No node reports a retry that it has made up.
   claim every action in result {
     if action is :send(_, :overdue(retry, _)) {
-      (stimulus is :submitted(entry, true) | :resent(entry)
+      (stimulus is :requested(:save(entry), :retry | :resend)
           and retry == Retry { id: entry.id, node: replica.id })
-        or (stimulus is :asked(quote, true)
+        or (stimulus is :requested(:ask(quote), :retry | :resend)
           and retry == Retry { id: quote.id, node: replica.id, is_quote: true })
         or (stimulus is :heard(_, :overdue(reported, _)) and retry == reported)
         or (old @roll_call is some(call) and call.retry == retry)
@@ -379,15 +379,14 @@ pub fn Steward.react(
   }
 
   match stimulus {
-    :submitted(entry, is_retry) => @on_submitted(replica, entry, is_retry, now)
-    :asked(quote, is_retry) => @on_asked(replica, quote, is_retry, now)
-    :resent(entry) => @on_resent(replica, entry, now)
+    :requested(errand, sending) => @on_requested(replica, errand, sending, now)
     :heard(from, :memo(memo)) => {
       actions = @clerk.on_memo(replica, from, memo)
       if memo is :inquire(_) { actions + @hurry_for_quote(replica, now) } else { actions }
     }
     :heard(_, :forward(edits)) => @take_on(replica, edits) + @hurry_vote(replica, now)
-    :heard(_, :overdue(retry, promised)) => @on_overdue(replica, retry, promised, now)
+    :heard(_, :overdue(retry, promised)) =>
+      @consider_takeover(replica, retry, promised, may_use_lead: false, now: now)
     :heard(from, :roll_call(question)) => {
       if question.retry is not none { @call_truce_if_contested(now) }
       [:send(from, :present(answer_to(question, replica, @clerk)))]
@@ -398,73 +397,60 @@ pub fn Steward.react(
   }
 }
 
-fn Steward.on_submitted(
+fn Steward.on_requested(
   edit self,
   replica: Replica,
-  entry: Edit,
-  is_retry: Bool,
+  errand: Errand,
+  sending: Sending,
   now: Duration,
 ) -> List<Action> {
   proved require replica.committed <= replica.log.edits.size
   claim confirms_only(result, replica.history())
 
-  if replica.has_committed(entry.id) { return [:confirm(entry)] }
-  @owed.add(entry.id)
-  var actions = @take_on(replica, [entry]) + @hurry_vote(replica, now)
-  if replica.role is not :follower { return actions }
+  actions = match errand {
+    :save(entry) => {
+      if replica.has_committed(entry.id) { return [:confirm(entry)] }
+      @owed.add(entry.id)
+      @take_on(replica, [entry]) + @hurry_vote(replica, now)
+    }
+    :ask(quote) => @clerk.on_asked(replica, quote) + @hurry_for_quote(replica, now)
+  }
 
-  retry: Retry? = if is_retry { Retry { id: entry.id, node: replica.id } } else { none }
-  is_nearby = replica.promised.leader.region == replica.id.region
-  if is_nearby and not is_retry { return actions }
-  actions.append(@report_abroad(replica, retry, replica.promised))
-  if @roll_call is not none { return actions }
+  retry: Retry? = match sending {
+    :first => none
+    :retry | :resend => Retry { id: errand.id(), node: replica.id, is_quote: errand is :ask(_) }
+  }
 
-  had_lead = now >= @truce_until and @seems_ahead(replica)
-  if not is_nearby and not had_lead { return actions }
-  actions + @call_roll(replica, retry, replica.promised, had_lead, now)
+  // A deal is only worth taking from another region for an edit that staff are waiting on.
+  may_use_lead = errand is :save(_) and sending is not :resend
+  actions + @consider_takeover(replica, retry, replica.promised, may_use_lead, now)
 }
 
-// This edit is overdue, but nobody is waiting, so it's no reason to take the deal from another
-// region.
-fn Steward.on_resent(edit self, replica: Replica, entry: Edit, now: Duration) -> List<Action> {
-  proved require replica.committed <= replica.log.edits.size
-  claim confirms_only(result, replica.history())
-
-  if replica.has_committed(entry.id) { return [:confirm(entry)] }
-  @owed.add(entry.id)
-  actions = @take_on(replica, [entry]) + @hurry_vote(replica, now)
-  actions + @on_overdue(replica, Retry { id: entry.id, node: replica.id }, replica.promised, now)
-}
-
-fn Steward.on_asked(
+// Every takeover starts here, with a roll call. If the leader is in this region, that takes a
+// retry, and if it's in another, a lead.
+fn Steward.consider_takeover(
   edit self,
   replica: Replica,
-  quote: Quote,
-  is_retry: Bool,
-  now: Duration,
-) -> List<Action> {
-  actions = @clerk.on_asked(replica, quote) + @hurry_for_quote(replica, now)
-  if not is_retry { return actions }
-  retry = Retry { id: quote.id, node: replica.id, is_quote: true }
-  actions + @on_overdue(replica, retry, replica.promised, now)
-}
-
-fn Steward.on_overdue(
-  edit self,
-  replica: Replica,
-  retry: Retry,
+  retry: Retry?,
   promised: Ballot,
+  may_use_lead: Bool,
   now: Duration,
 ) -> List<Action> {
   latest = max(replica.promised, promised)
-  if latest.leader.region != replica.id.region { return @report_abroad(replica, retry, latest) }
-  if replica.role is not :follower or @roll_call is not none { return [] }
-  @call_roll(replica, retry, latest, had_lead: false, now: now)
+  is_nearby = latest.leader.region == replica.id.region
+  if is_nearby and retry is none { return [] }
+
+  report = @report_abroad(replica, retry, latest)
+  if replica.role is not :follower or @roll_call is not none { return report }
+
+  had_lead = may_use_lead and now >= @truce_until and @seems_ahead(replica)
+  if not is_nearby and not had_lead { return report }
+  report + @call_roll(replica, retry, latest, had_lead, now)
 }
 
-// Only a leader's own region may replace it without a lead, so an overdue edit is reported there.
-// Each report goes to just one of its neighbors, so that they don't compete, and to the next one
-// each time, since they can fail too.
+// Only a leader's own region may replace it without a lead, so an overdue edit or quote is reported
+// there. Each report goes to just one of its neighbors, so that they don't compete, and to the next
+// one each time, since they can fail too.
 fn Steward.report_abroad(
   edit self,
   replica: Replica,
@@ -482,7 +468,7 @@ fn Steward.report_abroad(
 }
 
 // Busy regions can take a deal from each other so fast that a third never catches up with a leader,
-// and can't confirm its edits. So they pause when they hear that one is overdue.
+// and can't confirm its edits. So they pause when they hear that an edit or a quote is overdue.
 fn Steward.call_truce_if_contested(edit self, now: Duration) {
   if @route_changed_at is some(changed) and now < changed + timeout { @truce_until = now + timeout }
 }
@@ -708,7 +694,7 @@ fn Steward.on_present(edit self, replica: Replica, from: NodeId, answer: Answer)
 
   if not replica.layout.has_wide_quorum(call.present) { return [] }
   if latest.leader.region == replica.id.region {
-    // A report can be out of date, so its node has to say that the edit is still overdue.
+    // A report can be out of date, so its node has to say that the edit or quote is still overdue.
     if retry is some(overdue) and not call.present.has(overdue.node) { return [] }
     @roll_call = none
     return [:take_over(:silent_leader(latest.leader))]
@@ -732,7 +718,7 @@ fn Steward.end_roll_call_if_due(edit self, replica: Replica, now: Duration) -> L
 
   is_blocked = call.has_cause(replica, @clerk) and not silent.is_empty()
   @roll_call = none
-  if is_blocked { [:give_up(silent)] } else { [] }
+  if is_blocked { [:report_blocked(silent)] } else { [] }
 }
 
 // A candidate holds its edits until it has won or lost.

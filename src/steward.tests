@@ -1,7 +1,7 @@
 import ./excerpt { Excerpt }
 import ./messages { Message, Tail }
 import ./samples { edit_from, node, three_by_three }
-import ./terms { Terms }
+import ./terms { Quote, Terms }
 
 const founder = node(0, 0)
 const first_ballot = Ballot { round: 0, leader: founder }
@@ -32,17 +32,17 @@ fn Desk.learn_committed(edit self, edits: List<Edit>) -> List<Action> {
 test "a follower forwards an edit, and confirms it to its own staff once it's committed" {
   var desk = Desk(node(1, 0))
   (ours, theirs) = (edit_from(1, 1), edit_from(2, 2))
-  expect desk.react(:submitted(ours, false)) == [:send(founder, :forward([ours]))]
+  expect desk.react(:requested(:save(ours), :first)) == [:send(founder, :forward([ours]))]
   expect desk.react(:heard(node(2, 0), :forward([theirs]))) == [:send(founder, :forward([theirs]))]
   expect desk.learn_committed([theirs, ours]) == [:confirm(ours)]
-  expect desk.react(:submitted(ours, false)) == [:confirm(ours)]
+  expect desk.react(:requested(:save(ours), :first)) == [:confirm(ours)]
 }
 
 test "an edit that's in the log isn't confirmed until it's committed, even on a retry" {
   var desk = Desk(founder)
   entry = edit_from(0, 1)
   _ = desk.replica.append([entry])
-  expect desk.react(:submitted(entry, true)) == [:step(:append([entry]))]
+  expect desk.react(:requested(:save(entry), :retry)) == [:step(:append([entry]))]
 
   answer = Message.accepted(desk.replica.mark(), 0)
   expect desk.receive(founder, answer) == [:wake_at(1s)]
@@ -51,7 +51,7 @@ test "an edit that's in the log isn't confirmed until it's committed, even on a 
 
 test "waiting edits follow the deal to its next leader" {
   var desk = Desk(node(1, 0))
-  for id in [1, 2] { _ = desk.react(:submitted(edit_from(1, id), false)) }
+  for id in [1, 2] { _ = desk.react(:requested(:save(edit_from(1, id)), :first)) }
   _ = desk.learn_committed([edit_from(1, 1)])
   expect desk.receive(node(2, 1), :prepare(Ballot { round: 1, leader: node(2, 1) }, 0))
     == [:send(node(2, 1), :forward([edit_from(1, 2)]))]
@@ -60,7 +60,7 @@ test "waiting edits follow the deal to its next leader" {
 test "a leader appends an edit, and sends reminders while nobody answers" {
   var desk = Desk(founder)
   entry = edit_from(0, 1)
-  expect desk.react(:submitted(entry, false)) == [:step(:append([entry]))]
+  expect desk.react(:requested(:save(entry), :first)) == [:step(:append([entry]))]
   _ = desk.replica.append([entry])
   expect desk.react(:replica_stepped) == [:wake_at(1s)]
   expect desk.react(:woken, 500ms) == []
@@ -106,10 +106,10 @@ test retry_delay {
 }
 
 // Submits edits with these ids, and returns whether the last one started a roll call.
-fn Desk.submit(edit self, ids: [Int], is_retry: Bool = false) -> Bool {
+fn Desk.submit(edit self, ids: [Int], sending: Sending = :first) -> Bool {
   var actions = List<Action>()
   for id in ids {
-    actions = @react(:submitted(edit_from(@replica.id.region, id), is_retry))
+    actions = @react(:requested(:save(edit_from(@replica.id.region, id)), sending))
   }
 
   actions.any(action => action is :send(_, :roll_call(_)))
@@ -142,25 +142,25 @@ test "a silent region blocks a takeover before any vote is asked for" {
   var desk = Desk(node(1, 0))
   expect desk.submit([1, 2, 3])
   expect desk.hear_present(everyone.filter(id => id.region != 2)) == []
-  expect desk.react(:woken, 1s) == [:give_up([2])]
+  expect desk.react(:woken, 1s) == [:report_blocked([2])]
   expect desk.hear_present(everyone) == []
 }
 
 test "a roll call lasts a second, and a region with only a minority present counts as silent" {
   var desk = Desk(node(1, 0))
   _ = desk.submit([1, 2])
-  expect desk.react(:submitted(edit_from(1, 3), false)).has(:wake_at(1s))
+  expect desk.react(:requested(:save(edit_from(1, 3)), :first)).has(:wake_at(1s))
   expect desk.hear_present(everyone.filter(id => id.region == 1 or id.index == 0)) == []
   expect desk.react(:woken, 999ms) == []
-  expect desk.react(:woken, 1s) == [:give_up([0, 2])]
+  expect desk.react(:woken, 1s) == [:report_blocked([0, 2])]
 }
 
 test "a node calls no roll during another, or while it campaigns or leads" {
   var caller = Desk(node(1, 0)), candidate = Desk(node(1, 0)), leader = Desk(founder)
   _ = candidate.replica.campaign()
   expect caller.submit([1, 2, 3]) and not caller.submit([4])
-  expect not candidate.submit([1, 2, 3], is_retry: true)
-  expect not leader.submit([1, 2, 3], is_retry: true)
+  expect not candidate.submit([1, 2, 3], :retry)
+  expect not leader.submit([1, 2, 3], :retry)
 }
 
 test "a candidate holds its edits, and appends them as soon as it wins" {
@@ -168,7 +168,7 @@ test "a candidate holds its edits, and appends them as soon as it wins" {
   _ = desk.replica.campaign()
   _ = desk.react(:replica_stepped)
   entry = edit_from(1, 1)
-  expect desk.react(:submitted(entry, false)) == []
+  expect desk.react(:requested(:save(entry), :first)) == []
 
   vote =
     Message.promise(desk.replica.promised, Tail { excerpt: Excerpt(), end: desk.replica.mark() })
@@ -188,10 +188,10 @@ test "a node that loses its lead during the roll call doesn't take over" {
 test "a node replaces a leader in its own region only if that leader is silent" {
   var desk = Desk(node(0, 1))
   made: List<Int> = if each(false, true) { [3] } else { [1, 2, 3] }
-  expect not desk.submit(made) and desk.submit([3], is_retry: true)
+  expect not desk.submit(made) and desk.submit([3], :retry)
   expect desk.hear_present(everyone) == []
 
-  expect desk.submit([3], is_retry: true)
+  expect desk.submit([3], :retry)
   expect desk.hear_present(everyone.filter(id => id != founder))
     == [:take_over(:silent_leader(founder))]
 }
@@ -227,7 +227,7 @@ fn Desk.learn_leader(edit self, leader: NodeId) {
 test "a neighbor that answers the roll call and then wins the deal isn't replaced" {
   var desk = Desk(node(1, 0))
   neighbor = node(1, 1)
-  expect desk.submit([1, 2, 3], is_retry: true)
+  expect desk.submit([1, 2, 3], :retry)
   expect desk.hear_present([neighbor]) == []
   desk.learn_leader(neighbor)
   expect desk.hear_present(everyone.filter(id => id != neighbor)) == []
@@ -235,15 +235,15 @@ test "a neighbor that answers the roll call and then wins the deal isn't replace
 
 test "a silent neighbor that wins during the roll call is replaced only for an overdue edit" {
   var desk = Desk(node(1, 0))
-  (neighbor, is_retry) = (node(1, 1), each(false, true))
-  expect desk.submit([1, 2, 3], is_retry)
+  (neighbor, sending) = (node(1, 1), each(Sending.first, :retry))
+  expect desk.submit([1, 2, 3], sending)
   desk.learn_leader(neighbor)
-  expect desk.hear_present(everyone.filter(id => id != neighbor)).is_empty() == not is_retry
+  expect desk.hear_present(everyone.filter(id => id != neighbor)).is_empty() == (sending is :first)
 }
 
 test "a neighbor that commits the overdue edit during the roll call isn't replaced" {
   var desk = Desk(node(0, 1))
-  expect not desk.submit([1, 2, 3]) and desk.submit([3], is_retry: true)
+  expect not desk.submit([1, 2, 3]) and desk.submit([3], :retry)
   _ = desk.learn_committed(List.filled_by(3, index => edit_from(0, index + 1)))
   expect desk.hear_present(everyone.filter(id => id != founder)) == []
 }
@@ -265,7 +265,7 @@ test "a missed commit counts once, even if the node is waiting on it or has lear
 
 test "a silent neighbor is replaced if it told only other nodes of the overdue edit's commit" {
   var desk = Desk(node(0, 1))
-  expect not desk.submit([1, 2, 3]) and desk.submit([3], is_retry: true)
+  expect not desk.submit([1, 2, 3]) and desk.submit([3], :retry)
   missed = [1, 2, 3].map(id => edit_from(0, id))
   expect desk.hear_present(everyone.filter(id => id != founder), missed: missed)
     == [:take_over(:silent_leader(founder))]
@@ -276,7 +276,7 @@ const retry_in_europe = Retry { id: 1, node: node(1, 0) }
 test "retries abroad are reported to each of the leader's neighbors in turn" {
   var desk = Desk(retry_in_europe.node)
   for index in [1, 2, 1] {
-    expect desk.react(:submitted(edit_from(1, 1), true)) == [
+    expect desk.react(:requested(:save(edit_from(1, 1)), :retry)) == [
       :send(founder, :forward([edit_from(1, 1)])),
       :send(node(0, index), :overdue(retry_in_europe, first_ballot)),
     ]
@@ -316,8 +316,8 @@ test "an overdue quote has a silent neighbor replaced, unless it's answered duri
   var desk = Desk(node(0, 1))
   (quote, others) =
     (Quote { id: 1, region: 0, previous: none }, everyone.filter(id => id != founder))
-  expect desk.react(:asked(quote, false)) is [:send(_, :memo(:inquire(_)))]
-  _ = desk.react(:asked(quote, true))
+  expect desk.react(:requested(:ask(quote), :first)) is [:send(_, :memo(:inquire(_)))]
+  _ = desk.react(:requested(:ask(quote), :retry))
   var answered = copy desk
   expect desk.hear_present(others) == [:take_over(:silent_leader(founder))]
 
@@ -329,7 +329,9 @@ test "an overdue quote has a silent neighbor replaced, unless it's answered duri
 test "a quote starts no takeover from another region, even one that has the lead" {
   var desk = Desk(node(1, 0))
   _ = desk.learn_committed([1, 2, 3].map(id => edit_from(1, id)))
-  actions = desk.react(:asked(Quote { id: 4, region: 1, previous: 3 }, each(false, true)))
+  actions = desk.react(
+    :requested(:ask(Quote { id: 4, region: 1, previous: 3 }), each(Sending.first, :retry))
+  )
   expect actions.all(action => action is :send(_, :memo(_) | :overdue(_, _)))
 }
 
@@ -337,16 +339,16 @@ test "a resent edit is passed on and confirmed, but starts no takeover from anot
   var desk = Desk(node(1, 0))
   (earlier, entry) = ([1, 2, 3].map(id => edit_from(1, id)), edit_from(1, 4))
   _ = desk.learn_committed(earlier)
-  expect desk.react(:resent(entry)) is [forward, :send(_, :overdue(_, _))]
+  expect desk.react(:requested(:save(entry), :resend)) is [forward, :send(_, :overdue(_, _))]
     and forward == :send(founder, :forward([entry]))
   expect desk.learn_committed(earlier + [entry]) == [:confirm(entry)]
-  expect desk.react(:resent(entry)) == [:confirm(entry)]
+  expect desk.react(:requested(:save(entry), :resend)) == [:confirm(entry)]
 }
 
 test "a resent edit has a silent neighbor replaced" {
   var desk = Desk(node(0, 1))
   entry = edit_from(0, 1)
-  expect desk.react(:resent(entry)).has(:send(founder, :forward([entry])))
+  expect desk.react(:requested(:save(entry), :resend)).has(:send(founder, :forward([entry])))
   expect desk.hear_present(everyone.filter(id => id != founder))
     == [:take_over(:silent_leader(founder))]
 }
