@@ -11,9 +11,10 @@ import ./guarantees
 import ./margin { Policy }
 import ./network { Links, Network }
 import ./quorum { Layout, NodeId }
+import ./reminders { retry_delay }
 import ./replica { Replica }
 import ./requests { Request, Work }
-import ./steward { Action, Sending, Steward, Stimulus, retry_delay }
+import ./steward { Action, Sending, Steward, Stimulus }
 import ./terms { Quote }
 
 pub data Setup {

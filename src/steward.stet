@@ -9,14 +9,10 @@ import ./freshness { Facts }
 import ./margin { Grounds, Policy, Standing }
 import ./messages { Ballot, Mark }
 import ./quorum { NodeId, is_majority }
+import ./reminders { Reminders, timeout }
 import ./replica { Replica }
 import ./requests { Errand }
 import ./terms { Quotation }
-
-// Well above the slowest round trip between two regions.
-pub const timeout = 1s
-
-const longest_retry_delay = 1m
 
 // What stewards say to each other.
 pub type Note =
@@ -115,8 +111,7 @@ pub type Steward {
   waiting: SortedMap<Int, Edit> = SortedMap(),  // Seen here, and not yet known to be committed.
   owed: Set<Int> = Set(),                       // Those of them that its office sent to this node.
   seen: Position,
-  stalled_since: Duration = 0s,
-  next_reminder: Duration? = none,
+  reminders: Reminders = Reminders(),
   roll_call: RollCall? = none,
   reports_sent: Size = 0,
   route_changed_at: Duration? = none,
@@ -128,11 +123,6 @@ pub type Steward {
 
 pub fn Steward.new(replica: Replica, policy: Policy) -> Steward {
   Steward { policy, seen: position_of(replica) }
-}
-
-// Retries slow down during a long outage, but add at most a tenth to a wait of over ten seconds.
-pub fn retry_delay(waited: Duration) -> Duration {
-  (waited / 10).clamp(timeout, longest_retry_delay)
 }
 
 spec fn Steward.waiting_edits(self) -> [Edit] { @waiting.entries().map(item => item.value) }
@@ -382,9 +372,9 @@ pub fn Steward.react(
     :requested(errand, sending) => @on_requested(replica, errand, sending, now)
     :heard(from, :memo(memo)) => {
       actions = @clerk.on_memo(replica, from, memo)
-      if memo is :inquire(_) { actions + @hurry_for_quote(replica, now) } else { actions }
+      if memo is :inquire(_) { actions + @reminders.hurry_for_quote(replica, now) } else { actions }
     }
-    :heard(_, :forward(edits)) => @take_on(replica, edits) + @hurry_vote(replica, now)
+    :heard(_, :forward(edits)) => @take_on(replica, edits) + @reminders.hurry_vote(replica, now)
     :heard(_, :overdue(retry, promised)) =>
       @consider_takeover(replica, retry, promised, may_use_lead: false, now: now)
     :heard(from, :roll_call(question)) => {
@@ -393,7 +383,7 @@ pub fn Steward.react(
     }
     :heard(from, :present(answer)) => @on_present(replica, from, answer)
     :replica_stepped => @on_replica_stepped(replica, now)
-    :woken => @end_roll_call_if_due(replica, now) + @remind_if_due(replica, now)
+    :woken => @end_roll_call_if_due(replica, now) + @reminders.send_if_due(replica, now)
   }
 }
 
@@ -411,9 +401,9 @@ fn Steward.on_requested(
     :save(entry) => {
       if replica.has_committed(entry.id) { return [:confirm(entry)] }
       @owed.add(entry.id)
-      @take_on(replica, [entry]) + @hurry_vote(replica, now)
+      @take_on(replica, [entry]) + @reminders.hurry_vote(replica, now)
     }
-    :ask(quote) => @clerk.on_asked(replica, quote) + @hurry_for_quote(replica, now)
+    :ask(quote) => @clerk.on_asked(replica, quote) + @reminders.hurry_for_quote(replica, now)
   }
 
   retry: Retry? = match sending {
@@ -536,8 +526,7 @@ fn Steward.on_replica_stepped(edit self, replica: Replica, now: Duration) -> Lis
 
   actions.append(@resume_quotes(replica, position))
   @seen = position
-  @stalled_since = now
-  actions + @plan_reminder(replica, now)
+  actions + @reminders.restart(replica, now)
 }
 
 // Quotes go on when the edit that they wait for commits, when the leader changes, and when a new
@@ -552,56 +541,8 @@ fn Steward.resume_quotes(edit self, replica: Replica, position: Position) -> Lis
   actions + @clerk.pursue_all(replica)
 }
 
-fn Steward.remind_if_due(edit self, replica: Replica, now: Duration) -> List<Action> {
-  if @next_reminder != now or replica.reminder() is none { return [] }
-  var actions = @plan_reminder(replica, now)
-  actions.push(:step(:remind))
-  actions
-}
-
-fn Steward.plan_reminder(edit self, replica: Replica, now: Duration) -> List<Action> {
-  if replica.role is :follower { return [] }
-  due = now + retry_delay(now - @stalled_since)
-  @next_reminder = due
-  [:wake_at(due)]
-}
-
-// Moves on as if the reminders before `until` had been sent and lost, and says when the next is
-// due. This is no rule of a node's, since only the simulator can know that they would be.
-pub fn Steward.skip_reminders(edit self, until: Duration) -> Duration? {
-  var due = try @next_reminder
-  if due >= until { return none }
-  while due < until {
-    delay = retry_delay(due - @stalled_since)
-    due += if delay == longest_retry_delay { (until - due).round_up(delay) } else { delay }
-  }
-
-  @next_reminder = due
-  due
-}
-
-// A candidate that's back from a long outage answers roll calls, so nobody replaces it. Edits would
-// wait for its next reminder, which may be a minute away.
-fn Steward.hurry_vote(edit self, replica: Replica, now: Duration) -> List<Action> {
-  if replica.role is :candidate(_) { @hurry_reminder(now) } else { [] }
-}
-
-// A quote may be waiting for a leader to commit what it already has. Unlike an edit, it gives that
-// leader no new reason to send its log.
-fn Steward.hurry_for_quote(edit self, replica: Replica, now: Duration) -> List<Action> {
-  has_backlog = replica.role is :leader(_) and replica.committed < replica.log.edits.size
-  if has_backlog { @hurry_reminder(now) } else { @hurry_vote(replica, now) }
-}
-
-fn Steward.hurry_reminder(edit self, now: Duration) -> List<Action> {
-  soon = now + timeout
-  if @next_reminder is some(due) and due > soon {
-    @next_reminder = soon
-    return [:wake_at(soon)]
-  }
-
-  []
-}
+// This is no rule of a node's, since only the simulator can know that reminders would be lost.
+pub fn Steward.skip_reminders(edit self, until: Duration) -> Duration? { @reminders.skip(until) }
 
 // This region's standing, if it leads the recent edits by the margin.
 fn Steward.lead(self, replica: Replica, missed: [Edit]) -> Standing? {

@@ -99,12 +99,6 @@ test "skipping reminders leads to the same one as sending them would" (ms: u32) 
   expect skipping.react(:woken, due) == desk.react(:woken, due)
 }
 
-test retry_delay {
-  0s  => 1s
-  50s => 5s
-  3h  => 1m
-}
-
 // Submits edits with these ids, and returns whether the last one started a roll call.
 fn Desk.submit(edit self, ids: [Int], sending: Sending = :first) -> Bool {
   var actions = List<Action>()
