@@ -23,6 +23,12 @@ pub fn edits_of(requests: [Request]) -> List<Edit> {
   requests.filter_map(request => if request.errand is :save(entry) { entry } else { none })
 }
 
+pub fn committed_edits(outcome: Outcome) -> List<Edit> {
+  outcome.timeline.filter_map(record => {
+    if record.happening is :committed(_, entry) { entry } else { none }
+  })
+}
+
 // One deal's work, from lines such as "1s asia quote".
 pub fn replayed(lines: [Text]) -> Work {
   var recorded = Activity()
@@ -50,7 +56,7 @@ pub fn random_activity(edit rng: random.Rng) -> Work {
   replayed(lines)
 }
 
-// A slow model of the terms, from the ticket's words.
+// A slow model of the terms: each is the last of its kind in the history.
 fn last_terms(history: [Edit]) -> Terms {
   changes = history.map(entry => entry.change)
   Terms {
