@@ -1,154 +1,11 @@
 import tasks
-import ./margin { Grounds, Standing }
+import ./margin { Standing }
 import ./network { Outage, Place }
 import ./offices { Office }
-import ./samples {
-  edit_from, edits_of, expect_true_quotes, node, random_activity, replayed, three_by_three,
-}
-
-const usual_policy = Policy { window: 6, margin: 3 }
-
-// Each burst is an office's edits, all made at one time. The first leader is asia-1.
-fn work_of(bursts: [(Office, Duration, Int)]) -> Work {
-  var requests = List<Request>()
-  for (office, made_at, count) in bursts {
-    for _ in 0..count {
-      previous = requests.find_last_where(request => request.errand.region() == office.region())
-      entry = edit_from(office.region(), requests.size, previous)
-      requests.push(Request { errand: :save(entry), made_at })
-    }
-  }
-
-  Work { founder: node(0, 0), requests }
-}
-
-fn setup_with(outages: [Outage]) -> Setup {
-  Setup { layout: three_by_three, policy: usual_policy, network: Network { outages }, ends_at: 1h }
-}
-
-fn play(bursts: [(Office, Duration, Int)], outages: [Outage] = []) -> Outcome {
-  run(setup_with(outages), work_of(bursts), random.new(1))
-}
-
-fn cut_off(place: Place, from: Duration, until: Duration) -> Outage {
-  Outage { place, from, until }
-}
-
-fn Outcome.winners(self) -> List<NodeId> {
-  @timeline.filter(record => record.happening is :won(_, _)).map(record => record.node)
-}
-
-fn Outcome.waited(self, id: Int, low: Duration, high: Duration) -> Bool {
-  @waits[id] is :answered(wait) and low <= wait <= high
-}
-
-test "an office waits for a distant leader until it has earned the deal" {
-  outcome = play([(:asia, 1s, 1), (:europe, 2s, 3), (:europe, 3s, 1), (:europe, 4s, 1)])
-  expect outcome.waited(0, 2ms, 4ms) and outcome.waited(3, 160ms, 185ms)
-  expect outcome.winners() == [node(1, 0)]
-  expect outcome.timeline.first_where(record => record.happening is :tried(_)) is some(attempt)
-    and attempt.happening == :tried(:lead(Standing { own: 4, rival: 1 }))
-    and attempt.at > 3s
-  expect outcome.waited(5, 2ms, 4ms)
-}
-
-test "offices that take turns never move the deal" {
-  turns = List.filled_by(30, turn => (Office.all[1 + turn % 2], turn * 1s, 1))
-  expect play(turns).timeline.all(record => record.happening is :committed(_, _))
-}
-
-test "two offices compete, one wins, and the edits of both get in" {
-  outcome = play([(:europe, 1s, 5), (:americas, 1s, 5)])
-  expect outcome.timeline.count(record => record.happening is :tried(_)) == 2
-  expect outcome.timeline.count(record => record.happening is :lost(_)) == 1
-  expect outcome.winners().size == 1
-    and outcome.waits.all(wait => wait is :answered(took) and took < 1s)
-}
-
-test "a history says who gave way to whom, what the winner recovered and how long it took" {
-  outcome = play([(:asia, 0s, 2), (:europe, 1s, 5), (:americas, 1s, 5)])
-  lines = outcome.timeline.filter(record => record.happening is not :committed(_, _))
-  (loser, winner) = (node(1, 0), node(2, 0))
-  expect lines.map(record => record.node) == [loser, winner, loser, winner]
-  expect lines[2].happening == :lost(winner)
-
-  // Asia commits all twelve edits during the roll calls. The vote is one round trip to Asia.
-  took = lines[3].at - lines[1].at
-  expect lines[3].happening == :won(12, took) and 200ms <= took <= 221ms
-}
-
-test "an unreachable region blocks a takeover, while the leader goes on committing" {
-  outcome = play([(:europe, 1s, 5), (:asia, 3s, 1)], [cut_off(:region(:americas), 0s, 1h)])
-  expect outcome.timeline.any(record => record.happening == :blocked([2]))
-  expect not outcome.timeline.any(record => record.happening is :tried(_))
-  expect outcome.waited(4, 160ms, 185ms) and outcome.waited(5, 2ms, 4ms)
-}
-
-test "a leader's region that's cut off keeps the deal, and others wait for it to return" {
-  outcome = play([(:europe, 1s, 5), (:asia, 3s, 1)], [cut_off(:region(:asia), 0s, 101s)])
-  expect outcome.waited(5, 2ms, 4ms) and outcome.waited(0, 100s, 111s)
-  expect outcome.timeline.all(record => record.happening is not :tried(_) or record.at > 101s)
-}
-
-fn Outcome.attempts(self) -> List<(Size, Grounds)> {
-  @timeline.filter_map(record => {
-    if record.happening is :tried(grounds) { (record.node.region, grounds) } else { none }
-  })
-}
-
-test "a failed leader's region replaces it for one overdue edit from any office, at any margin" {
-  policy = Policy { window: 6, margin: each(2, 7) }
-  setup = Setup { ..setup_with([cut_off(:node(node(0, 0)), 0s, 1h)]), policy }
-  outcome = run(setup, work_of([(each(Office.all), 1s, 1)]), random.new(1))
-  expect outcome.attempts() == [(0, :silent_leader(node(0, 0)))] and outcome.winners().size == 1
-  expect outcome.waited(0, 1400ms, 1800ms)
-}
-
-test "another region takes a failed leader's deal only on a lead" {
-  outcome = play([(:europe, 1s, 3)], [cut_off(:node(node(0, 0)), 0s, 1h)])
-  expect outcome.attempts() == [(1, :lead(Standing { own: 3, rival: 0 }))]
-}
-
-test "a leader that fails before another region hears of its commit is replaced" {
-  outcome = play([(:europe, 1s, 1)], [cut_off(:node(node(0, 0)), 1120ms, 1h)])
-  expect outcome.timeline.map(record => record.happening)
-    is [:committed(_, _), :tried(:silent_leader(_)), :won(1, _)]
-  expect outcome.waited(0, 1s, 2s)
-}
-
-test "a node that fails after asking for votes is replaced, even if only its neighbors heard" {
-  asked_at = play([(:europe, 1s, 3)]).timeline[3].at
-  outage = cut_off(:node(node(1, 0)), asked_at + each(5ms, 60ms, 100ms), 1h)
-  outcome = play([(:europe, 1s, 3), (each(Office.all), 5s, 1), (:asia, 9s, 1)], [outage])
-  expect outcome.attempts() is [(1, :lead(_)), second] and second == (1, :silent_leader(node(1, 0)))
-  expect outcome.waited(3, 0s, 3s) and outcome.waited(4, 0s, 3s)
-}
-
-test "a candidate that's back from a long outage asks again within a second of an edit" {
-  // Nothing is overdue during the outage, since the Americas' edits are confirmed before it.
-  bursts = [(Office.europe, 0s, 3), (Office.americas, 1s, 5), (each(Office.all), 30m, 1)]
-  attempt = play(bursts).timeline.last_where(record => record.happening is :tried(_))
-    else panic("nobody tried")
-  outcome = play(bursts, [cut_off(:node(node(2, 0)), attempt.at + 150ms, 30m)])
-  expect outcome.winners() == [node(1, 0), node(2, 0)] and outcome.waited(8, 1s, 1500ms)
-}
-
-test "a replacement is blocked while another region is unreachable" {
-  outages = [cut_off(:node(node(0, 0)), 0s, 1h), cut_off(:region(:americas), 0s, 4500ms)]
-  outcome = play([(each(Office.asia, :europe), 1s, 1)], outages)
-  expect outcome.timeline[0].happening == :blocked([2]) and outcome.timeline[0].node.region == 0
-  expect outcome.attempts() == [(0, :silent_leader(node(0, 0)))] and outcome.waited(0, 4s, 5s)
-}
-
-test "a failed leader is replaced even if one of its neighbors has failed too" {
-  outages = [0, each(1..5)].map(index => cut_off(:node(node(0, index)), 0s, 1h))
-  setup = Setup { ..setup_with(outages), layout: Layout { regions: 3, nodes_per_region: 5 } }
-  expect run(setup, work_of([(:europe, 1s, 1)]), random.new(1)).waited(0, 1s, 3s)
-}
-
-test "a region that fails during the vote holds the takeover up until it's back" {
-  outcome = play([(:europe, 1s, 3), (:europe, 2s, 1)], [cut_off(:region(:americas), 1150ms, 5s)])
-  expect outcome.winners() == [node(1, 0)] and outcome.waited(3, 3s, 5s)
+import ./samples { edit_from, edits_of, expect_true_quotes, node, random_activity, replayed }
+import ./whole_runs/helpers {
+  attempts, committed_ids, cut_off, every_node_cut_off, play, replay, setup_with, waited, winners,
+  work_of,
 }
 
 test "an edit that can't reach a majority is still waiting at the end" {
@@ -179,9 +36,9 @@ test "staff whose node is cut off before it answers hear from the next one, a se
 }
 
 test "staff skip a node that's cut off, and can't submit while all of theirs are" {
-  outages = List.filled_by(3, index => cut_off(:node(node(1, index)), 0s, 5s))
-  expect play([(:europe, 1s, 1)], outages[..2]).waited(0, 160ms, 185ms)
-  expect play([(:europe, 1s, 1)], outages).waited(0, 4160ms, 4185ms)
+  outages = every_node_cut_off(1, 0s, 5s)
+  expect waited(play([(:europe, 1s, 1)], outages[..2]), 0, 160ms, 185ms)
+  expect waited(play([(:europe, 1s, 1)], outages), 0, 4160ms, 4185ms)
 }
 
 // An edit is at least a second old, and the node hasn't seen it committed. If it's from abroad,
@@ -344,35 +201,18 @@ test "each line of a history is true when staff edit just as an outage ends" (se
 test "staff retry after a second, and later after a tenth of their wait" {
   // Each is when the nodes are back and when the next retry is, measured from the edit.
   (back, retry) = each((1ms, 1s), (10500ms, 11s), (11500ms, 12100ms), (12500ms, 13310ms))
-  outages = List.filled_by(3, index => cut_off(:node(node(1, index)), 0s, 5m + back))
-  expect play([(:europe, 5m, 1)], outages).waited(0, retry + 160ms, retry + 185ms)
+  outages = every_node_cut_off(1, 0s, 5m + back)
+  expect waited(play([(:europe, 5m, 1)], outages), 0, retry + 160ms, retry + 185ms)
 }
 
 test "staff start at the node with the first leader's number" {
   work = Work { ..work_of([(:europe, 1s, 3)]), founder: node(0, 2) }
-  expect run(setup_with([]), work, random.new(1)).winners() == [node(1, 2)]
-}
-
-test "a failed leader's own region waits for the first retry before it calls the roll" {
-  outcome = play([(:asia, 1s, 3)], [cut_off(:node(node(0, 0)), 0s, 1h)])
-  expect outcome.timeline[0].happening is :tried(_) and 2200ms <= outcome.timeline[0].at <= 2221ms
+  expect winners(run(setup_with([]), work, random.new(1))) == [node(1, 2)]
 }
 
 test "a run goes on until its end, and no longer" {
   outcome = play([(:asia, 1h - 5ms, 1), (:asia, 1h - 1ms, 1)])
-  expect outcome.waited(0, 2ms, 4ms) and outcome.waits[1] is :unanswered
-}
-
-test "a region that's back from an outage doesn't take the deal on the lead that it had before" {
-  bursts = [(Office.europe, 1s, 2), (Office.asia, 3s, 6), (Office.europe, 100s, 1)]
-  outcome = play(bursts, [cut_off(:region(:europe), 2s, 100s)])
-  expect outcome.timeline.filter(record => record.happening is not :committed(_, _)) == []
-}
-
-test "a node that's back from an outage leaves the deal with a neighbor that won it meanwhile" {
-  outages = [cut_off(:node(node(1, 2)), 0s, 100s), cut_off(:node(node(0, 2)), 50s, 1h)]
-  work = Work { ..work_of([(:europe, 1s, 3), (:europe, 100s, 3)]), founder: node(0, 2) }
-  expect run(setup_with(outages), work, random.new(1)).winners() == [node(1, 0)]
+  expect waited(outcome, 0, 2ms, 4ms) and outcome.waits[1] is :unanswered
 }
 
 test "staff who skipped a node don't retry at the one that failed to answer" {
@@ -405,9 +245,9 @@ test "retries go round the nodes that aren't cut off, each in its turn" (is_cut:
 test "a stuck edit holds up only its own office's later ones, which get in as soon as it does" {
   bursts = [(Office.europe, 1s, 1), (Office.europe, 1300ms, 1), (Office.americas, 1400ms, 1)]
   outcome = play(bursts, [cut_off(:region(:europe), 0s, 1200ms)])
-  expect outcome.committed_ids() == [2, 0, 1]
-  expect outcome.waited(2, 200ms, 225ms) and outcome.waited(0, 1160ms, 1185ms)
-  expect outcome.waited(1, 860ms, 885ms)
+  expect committed_ids(outcome) == [2, 0, 1]
+  expect waited(outcome, 2, 200ms, 225ms) and waited(outcome, 0, 1160ms, 1185ms)
+  expect waited(outcome, 1, 860ms, 885ms)
 }
 
 // Outages of a node that leads or wants to, from about when it acts, do the most harm.
@@ -441,24 +281,10 @@ test "with one node cut off once, every edit is confirmed within ten seconds" (s
   }
 }
 
-// If only luck ended a contest, a long enough run would have a wait of over ten seconds.
-test "busy offices that keep taking the deal from each other leave nobody waiting long" (
-  seed: Int,
-) {
-  var rng = random.new(seed)
-  bursts = List.filled_by(1500, turn => (Office.all[rng.below(3)], turn * 20ms, 1))
-  setup = Setup { ..setup_with([]), policy: Policy { window: 1, margin: 1 } }
-  expect run(setup, work_of(bursts), rng).waits.all(wait => wait is :answered(took) and took < 3s)
-}
-
-fn replay(lines: [Text], outages: [Outage] = []) -> Outcome {
-  run(setup_with(outages), replayed(lines), random.new(1))
-}
-
 test "on a calm network a quote is as fast as an edit, and needs no third region" {
   lines: List<Text> = ["1s asia quote", "2s europe quote", "3s europe pay 5", "3s europe quote"]
   outcome = replay(lines, [cut_off(:region(:americas), 0s, 1h), cut_off(:node(node(0, 2)), 0s, 1h)])
-  expect outcome.waited(0, 2ms, 4ms) and [1, 2, 3].all(id => outcome.waited(id, 160ms, 185ms))
+  expect waited(outcome, 0, 2ms, 4ms) and [1, 2, 3].all(id => waited(outcome, id, 160ms, 185ms))
 }
 
 test "a quote isn't answered without a majority of the leader's region" {
@@ -469,30 +295,30 @@ test "a quote isn't answered without a majority of the leader's region" {
 test "quotes neither add to a region's lead nor push its edits out of the window" {
   (start, quotes) = (List<Text>.filled(1, "0s asia quote"), List<Text>.filled(9, "2s europe quote"))
   lines = start + ["1s europe pay 1", "3s europe pay 2"] + quotes
-  expect replay(lines).attempts() == []
-  expect replay(lines + ["4s europe pay 3"]).attempts()
+  expect attempts(replay(lines)) == []
+  expect attempts(replay(lines + ["4s europe pay 3"]))
     == [(1, :lead(Standing { own: 3, rival: 0 }))]
 }
 
 test "a failed leader's region replaces it for one overdue quote from any office" {
   lines: List<Text> = ["0s asia price 900", "2s {each(Office.all).name} quote"]
   outcome = replay(lines, [cut_off(:node(node(0, 0)), 1s, 1h)])
-  expect outcome.attempts() == [(0, :silent_leader(node(0, 0)))]
-  expect outcome.waited(1, 1400ms, 1800ms)
+  expect attempts(outcome) == [(0, :silent_leader(node(0, 0)))]
+  expect waited(outcome, 1, 1400ms, 1800ms)
 }
 
 test "a quote that was lost goes ahead when its office's edit commits, before its own retry" {
   lines: List<Text> = ["0s asia pay 1", "1s europe pay 2", "1900ms europe quote"]
   outcome = replay(lines, [cut_off(:region(:europe), 500ms, 1950ms)])
-  expect outcome.waited(1, 1160ms, 1185ms) and outcome.waited(2, 420ms, 470ms)
+  expect waited(outcome, 1, 1160ms, 1185ms) and waited(outcome, 2, 420ms, 470ms)
 }
 
 test "a quote that reached no node goes ahead when its office's edit is confirmed" {
-  outages = List.filled_by(3, index => cut_off(:node(node(0, index)), 0s, 5s))
+  outages = every_node_cut_off(0, 0s, 5s)
   outcome = replay(["1s asia pay 1", "1900ms asia quote"], outages)
 
   // The retry at 5s is at asia-2, so each takes two round trips.
-  expect outcome.waited(0, 4004ms, 4007ms) and outcome.waited(1, 3108ms, 3113ms)
+  expect waited(outcome, 0, 4004ms, 4007ms) and waited(outcome, 1, 3108ms, 3113ms)
 }
 
 test "a leader that was cut off as it won commits what it recovered within a second of a quote" {
@@ -501,7 +327,7 @@ test "a leader that was cut off as it won commits what it recovered within a sec
     List<Text>.filled(5, "1s americas pay 2") + ["0s europe pay 1", "1190ms europe pay 3"]
   win = replay(lines).timeline.last() else panic("nothing happened")
   outcome = replay(lines + ["30m asia quote"], [cut_off(:node(win.node), win.at + 1us, 30m)])
-  expect outcome.winners() == [node(2, 0)] and outcome.waited(7, 1s, 1300ms)
+  expect winners(outcome) == [node(2, 0)] and waited(outcome, 7, 1s, 1300ms)
 }
 
 test "with one node cut off once, every quote has a true answer within ten seconds" (seed: Int) {
@@ -542,16 +368,6 @@ fn replay_with_patience(patience: Duration, lines: [Text], outages: [Outage] = [
   run(Setup { ..setup_with(outages), patience }, replayed(lines), random.new(1))
 }
 
-fn Outcome.committed_ids(self) -> List<Int> {
-  @timeline.filter_map(record => {
-    if record.happening is :committed(_, entry) { entry.id } else { none }
-  })
-}
-
-fn every_node_cut_off(region: Size, from: Duration, until: Duration) -> List<Outage> {
-  List.filled_by(3, index => cut_off(:node(node(region, index)), from, until))
-}
-
 test "an answer at the last moment counts, and a later one is ignored" {
   lines: List<Text> = ["0s asia pay 1", "1s europe {each("pay 2", "quote")}"]
   patient = replay(lines)
@@ -575,14 +391,14 @@ test "staff who have given up start no more takeovers" {
   lines = List<Text>.filled(3, "1s europe pay 2") + ["0s asia quote"]
   outcome = replay_with_patience(5s, lines, [cut_off(:region(:asia), 500ms, 10m)])
   expect outcome.timeline.last_where(record => record.happening is :blocked(_))?.at == 7s
-  expect outcome.attempts() == [] and outcome.committed_ids() == [1, 2, 3]
+  expect attempts(outcome) == [] and committed_ids(outcome) == [1, 2, 3]
 }
 
 test "a quote is retried at the last moment, and not after it" {
   lines: List<Text> = ["0s asia price 900", "2s {each(Office.all).name} quote"]
   outages = [cut_off(:node(node(0, 0)), 1s, 1h)]
-  expect replay_with_patience(1s, lines, outages).attempts() == [(0, :silent_leader(node(0, 0)))]
-  expect replay_with_patience(1s - 1us, lines, outages).attempts() == []
+  expect attempts(replay_with_patience(1s, lines, outages)) == [(0, :silent_leader(node(0, 0)))]
+  expect attempts(replay_with_patience(1s - 1us, lines, outages)) == []
 }
 
 test "a quote that staff gave up on isn't asked for when its office's edit is confirmed" {
@@ -605,18 +421,18 @@ test "an edit that staff gave up on still gets in, and their later work goes on 
     "9m europe quote",
     "10m europe pay 2",
   ]
-  expect replay_with_patience(30s, lines[..2], outages).committed_ids() == [0, 1]
+  expect committed_ids(replay_with_patience(30s, lines[..2], outages)) == [0, 1]
 
   outcome = replay_with_patience(30s, lines, outages)
-  expect outcome.waits[1] is :gave_up and [2, 3].all(id => outcome.waited(id, 160ms, 185ms))
-  expect outcome.committed_ids() == [0, 1, 3]
+  expect outcome.waits[1] is :gave_up and [2, 3].all(id => waited(outcome, id, 160ms, 185ms))
+  expect committed_ids(outcome) == [0, 1, 3]
   expect_true_quotes(replayed(lines), outcome)
 }
 
 test "staff have their full patience for an edit that's behind one that they gave up on" {
   lines: List<Text> = ["1s asia pay 1", "21s asia pay 2"]
   outcome = replay_with_patience(30s, lines, every_node_cut_off(0, 0s, 41s))
-  expect outcome.waits[0] is :gave_up and outcome.waited(1, 21s, 22s)
+  expect outcome.waits[0] is :gave_up and waited(outcome, 1, 21s, 22s)
 }
 
 test "an edit that staff gave up on stays overdue, however long ago that was" {
@@ -624,7 +440,7 @@ test "an edit that staff gave up on stays overdue, however long ago that was" {
   back = each(9500ms, 11500ms, 8m)
   outages = [cut_off(:node(node(0, 0)), 0s, 10m), cut_off(:region(:americas), 0s, back)]
   outcome = replay_with_patience(500ms, ["0s asia pay 1"], outages)
-  expect outcome.attempts() == [(0, :silent_leader(node(0, 0)))] and outcome.committed_ids() == [0]
+  expect attempts(outcome) == [(0, :silent_leader(node(0, 0)))] and committed_ids(outcome) == [0]
 }
 
 test "with one node cut off once, an edit is confirmed in ten seconds however soon staff give up" (
@@ -703,7 +519,7 @@ test "a node that's back from idle weeks has caught up within a minute, and serv
     + ["0s asia pay 1", "{(back + 61s).seconds()}s europe {action}"]
   outages = [cut_off(:node(node(1, 0)), 0s, back), cut_off(:node(node(0, 0)), 1m, 30 * 24h)]
   outcome = run(Setup { ..setup_with(outages), ends_at: 30 * 24h }, replayed(lines), random.new(1))
-  expect outcome.winners() == [node(2, 0)] and outcome.waited(6, 90ms, 105ms)
+  expect winners(outcome) == [node(2, 0)] and waited(outcome, 6, 90ms, 105ms)
 }
 
 test "whatever the network loses or repeats, a burst's memory is in step with its size" (
