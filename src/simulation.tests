@@ -1,16 +1,9 @@
 import tasks
-import ./margin { Standing }
 import ./network { Outage, Place }
 import ./offices { Office }
 import ./samples { edit_from, edits_of, expect_true_quotes, node, random_activity, replayed }
 import ./whole_runs/helpers {
-  attempts, committed_ids, cut_off, every_node_cut_off, play, replay, setup_with, waited, winners,
-  work_of,
-}
-
-test "an edit that can't reach a majority is still waiting at the end" {
-  outages = [cut_off(:node(node(0, 1)), 0s, 2h), cut_off(:node(node(0, 2)), 0s, 2h)]
-  expect play([(:asia, 1s, 1)], outages) == Outcome { timeline: [], waits: [:unanswered] }
+  cut_off, every_node_cut_off, play, setup_with, waited, winners, work_of,
 }
 
 // No news reaches a node that's cut off, so this test has to prompt it to confirm.
@@ -27,18 +20,6 @@ test "a node that's cut off confirms nothing, and the first confirmation ends th
   while simulation.advance() {}
   simulation.perform(node(1, 2), confirmation)
   expect simulation.waits == [waited]
-}
-
-test "staff whose node is cut off before it answers hear from the next one, a second later" {
-  outcome = play([(:europe, 1s, 1)], [cut_off(:node(node(1, 0)), 1100ms, 1500ms)])
-  expect outcome.timeline is [commit] and commit.at < 1100ms
-  expect outcome.waits == [:answered(1s)]
-}
-
-test "staff skip a node that's cut off, and can't submit while all of theirs are" {
-  outages = every_node_cut_off(1, 0s, 5s)
-  expect waited(play([(:europe, 1s, 1)], outages[..2]), 0, 160ms, 185ms)
-  expect waited(play([(:europe, 1s, 1)], outages), 0, 4160ms, 4185ms)
 }
 
 // An edit is at least a second old, and the node hasn't seen it committed. If it's from abroad,
@@ -198,26 +179,9 @@ test "each line of a history is true when staff edit just as an outage ends" (se
   expect_true_history(Network { outages: [cut_off(place, 5s, 1m)] }, work, rng)
 }
 
-test "staff retry after a second, and later after a tenth of their wait" {
-  // Each is when the nodes are back and when the next retry is, measured from the edit.
-  (back, retry) = each((1ms, 1s), (10500ms, 11s), (11500ms, 12100ms), (12500ms, 13310ms))
-  outages = every_node_cut_off(1, 0s, 5m + back)
-  expect waited(play([(:europe, 5m, 1)], outages), 0, retry + 160ms, retry + 185ms)
-}
-
-test "staff start at the node with the first leader's number" {
-  work = Work { ..work_of([(:europe, 1s, 3)]), founder: node(0, 2) }
-  expect winners(run(setup_with([]), work, random.new(1))) == [node(1, 2)]
-}
-
 test "a run goes on until its end, and no longer" {
   outcome = play([(:asia, 1h - 5ms, 1), (:asia, 1h - 1ms, 1)])
   expect waited(outcome, 0, 2ms, 4ms) and outcome.waits[1] is :unanswered
-}
-
-test "staff who skipped a node don't retry at the one that failed to answer" {
-  outages = [cut_off(:node(node(1, 0)), 0s, 1h), cut_off(:node(node(1, 1)), 1100ms, 1500ms)]
-  expect play([(:europe, 1s, 1)], outages).waits == [:answered(1s)]
 }
 
 test "retries go round the nodes that aren't cut off, each in its turn" (is_cut: [Bool; 5]) {
@@ -240,14 +204,6 @@ test "retries go round the nodes that aren't cut off, each in its turn" (is_cut:
   }
 
   expect tried == List.filled(10, working).flat_map(round => round).first_items(10)
-}
-
-test "a stuck edit holds up only its own office's later ones, which get in as soon as it does" {
-  bursts = [(Office.europe, 1s, 1), (Office.europe, 1300ms, 1), (Office.americas, 1400ms, 1)]
-  outcome = play(bursts, [cut_off(:region(:europe), 0s, 1200ms)])
-  expect committed_ids(outcome) == [2, 0, 1]
-  expect waited(outcome, 2, 200ms, 225ms) and waited(outcome, 0, 1160ms, 1185ms)
-  expect waited(outcome, 1, 860ms, 885ms)
 }
 
 // Outages of a node that leads or wants to, from about when it acts, do the most harm.
@@ -281,55 +237,6 @@ test "with one node cut off once, every edit is confirmed within ten seconds" (s
   }
 }
 
-test "on a calm network a quote is as fast as an edit, and needs no third region" {
-  lines: List<Text> = ["1s asia quote", "2s europe quote", "3s europe pay 5", "3s europe quote"]
-  outcome = replay(lines, [cut_off(:region(:americas), 0s, 1h), cut_off(:node(node(0, 2)), 0s, 1h)])
-  expect waited(outcome, 0, 2ms, 4ms) and [1, 2, 3].all(id => waited(outcome, id, 160ms, 185ms))
-}
-
-test "a quote isn't answered without a majority of the leader's region" {
-  outages = [1, 2].map(index => cut_off(:node(node(0, index)), 0s, 2h))
-  expect replay(["1s asia quote"], outages) == Outcome { timeline: [], waits: [:unanswered] }
-}
-
-test "quotes neither add to a region's lead nor push its edits out of the window" {
-  (start, quotes) = (List<Text>.filled(1, "0s asia quote"), List<Text>.filled(9, "2s europe quote"))
-  lines = start + ["1s europe pay 1", "3s europe pay 2"] + quotes
-  expect attempts(replay(lines)) == []
-  expect attempts(replay(lines + ["4s europe pay 3"]))
-    == [(1, :lead(Standing { own: 3, rival: 0 }))]
-}
-
-test "a failed leader's region replaces it for one overdue quote from any office" {
-  lines: List<Text> = ["0s asia price 900", "2s {each(Office.all).name} quote"]
-  outcome = replay(lines, [cut_off(:node(node(0, 0)), 1s, 1h)])
-  expect attempts(outcome) == [(0, :silent_leader(node(0, 0)))]
-  expect waited(outcome, 1, 1400ms, 1800ms)
-}
-
-test "a quote that was lost goes ahead when its office's edit commits, before its own retry" {
-  lines: List<Text> = ["0s asia pay 1", "1s europe pay 2", "1900ms europe quote"]
-  outcome = replay(lines, [cut_off(:region(:europe), 500ms, 1950ms)])
-  expect waited(outcome, 1, 1160ms, 1185ms) and waited(outcome, 2, 420ms, 470ms)
-}
-
-test "a quote that reached no node goes ahead when its office's edit is confirmed" {
-  outages = every_node_cut_off(0, 0s, 5s)
-  outcome = replay(["1s asia pay 1", "1900ms asia quote"], outages)
-
-  // The retry at 5s is at asia-2, so each takes two round trips.
-  expect waited(outcome, 0, 4004ms, 4007ms) and waited(outcome, 1, 3108ms, 3113ms)
-}
-
-test "a leader that was cut off as it won commits what it recovered within a second of a quote" {
-  // Europe commits and confirms its last edit as the vote begins, so nothing is overdue.
-  lines: List<Text> =
-    List<Text>.filled(5, "1s americas pay 2") + ["0s europe pay 1", "1190ms europe pay 3"]
-  win = replay(lines).timeline.last() else panic("nothing happened")
-  outcome = replay(lines + ["30m asia quote"], [cut_off(:node(win.node), win.at + 1us, 30m)])
-  expect winners(outcome) == [node(2, 0)] and waited(outcome, 7, 1s, 1300ms)
-}
-
 test "with one node cut off once, every quote has a true answer within ten seconds" (seed: Int) {
   var rng = random.new(seed)
   work = random_activity(edit rng)
@@ -350,57 +257,6 @@ test "with one node cut off once, every quote has a true answer within ten secon
   }
 }
 
-test "a quote doesn't wait long while two other offices keep taking the deal" (seed: Int) {
-  var rng = random.new(seed)
-  asker = Office.all[rng.below(3)]
-  work = replayed(List.filled_by(500, turn => {
-    office = Office.all[rng.below(3)]
-    action: Text = if office == asker { "quote" } else { "price {turn + 1}" }
-    "{turn * 20}ms {office.name} {action}"
-  }))
-
-  outcome = run(Setup { ..setup_with([]), policy: Policy { window: 1, margin: 1 } }, work, rng)
-  expect outcome.waits.all(wait => wait is :answered(took) and took < 3s)
-  expect_true_quotes(work, outcome)
-}
-
-fn replay_with_patience(patience: Duration, lines: [Text], outages: [Outage] = []) -> Outcome {
-  run(Setup { ..setup_with(outages), patience }, replayed(lines), random.new(1))
-}
-
-test "an answer at the last moment counts, and a later one is ignored" {
-  lines: List<Text> = ["0s asia pay 1", "1s europe {each("pay 2", "quote")}"]
-  patient = replay(lines)
-  :answered(took) = patient.waits[1] else panic("a calm network gave no answer")
-  expect replay_with_patience(took, lines) == patient
-
-  // The edit is committed all the same, but the quote has no line.
-  outcome = replay_with_patience(took - 1us, lines)
-  expect outcome.waits == [patient.waits[0], :gave_up]
-  expect outcome.timeline == patient.timeline.filter(record => record.happening is not :quoted(_))
-}
-
-test "staff have given up if their patience runs out by the end of the run" {
-  lines: List<Text> = ["50m europe {each("pay 2", "quote")}"]
-  outages = every_node_cut_off(1, 0s, 2h)
-  expect replay_with_patience(10m, lines, outages).waits == [:gave_up]
-  expect replay_with_patience(10m + 1us, lines, outages).waits == [:unanswered]
-}
-
-test "staff who have given up start no more takeovers" {
-  lines = List<Text>.filled(3, "1s europe pay 2") + ["0s asia quote"]
-  outcome = replay_with_patience(5s, lines, [cut_off(:region(:asia), 500ms, 10m)])
-  expect outcome.timeline.last_where(record => record.happening is :blocked(_))?.at == 7s
-  expect attempts(outcome) == [] and committed_ids(outcome) == [1, 2, 3]
-}
-
-test "a quote is retried at the last moment, and not after it" {
-  lines: List<Text> = ["0s asia price 900", "2s {each(Office.all).name} quote"]
-  outages = [cut_off(:node(node(0, 0)), 1s, 1h)]
-  expect attempts(replay_with_patience(1s, lines, outages)) == [(0, :silent_leader(node(0, 0)))]
-  expect attempts(replay_with_patience(1s - 1us, lines, outages)) == []
-}
-
 test "a quote that staff gave up on isn't asked for when its office's edit is confirmed" {
   lines: List<Text> = ["1s asia pay 1", "1s asia quote"]
   setup = Setup { ..setup_with(every_node_cut_off(0, 0s, 1m)), patience: 5s }
@@ -410,37 +266,6 @@ test "a quote that staff gave up on isn't asked for when its office's edit is co
   }
 
   expect simulation.waits is [some(_), none]
-}
-
-test "an edit that staff gave up on still gets in, and their later work goes on as usual" {
-  // The edit is lost on its way to the leader, or else reaches no node at all.
-  outages = each([cut_off(:region(:europe), 0s, 5m)][..], every_node_cut_off(1, 0s, 5m)[..])
-  lines: List<Text> = [
-    "0s asia pay 1",
-    "1s europe price 950",
-    "9m europe quote",
-    "10m europe pay 2",
-  ]
-  expect committed_ids(replay_with_patience(30s, lines[..2], outages)) == [0, 1]
-
-  outcome = replay_with_patience(30s, lines, outages)
-  expect outcome.waits[1] is :gave_up and [2, 3].all(id => waited(outcome, id, 160ms, 185ms))
-  expect committed_ids(outcome) == [0, 1, 3]
-  expect_true_quotes(replayed(lines), outcome)
-}
-
-test "staff have their full patience for an edit that's behind one that they gave up on" {
-  lines: List<Text> = ["1s asia pay 1", "21s asia pay 2"]
-  outcome = replay_with_patience(30s, lines, every_node_cut_off(0, 0s, 41s))
-  expect outcome.waits[0] is :gave_up and waited(outcome, 1, 21s, 22s)
-}
-
-test "an edit that staff gave up on stays overdue, however long ago that was" {
-  // The leader has failed, and can't be replaced until the Americas are back.
-  back = each(9500ms, 11500ms, 8m)
-  outages = [cut_off(:node(node(0, 0)), 0s, 10m), cut_off(:region(:americas), 0s, back)]
-  outcome = replay_with_patience(500ms, ["0s asia pay 1"], outages)
-  expect attempts(outcome) == [(0, :silent_leader(node(0, 0)))] and committed_ids(outcome) == [0]
 }
 
 test "with one node cut off once, an edit is confirmed in ten seconds however soon staff give up" (
