@@ -1,9 +1,17 @@
+// Many of these tests look inside a simulation as it runs. Those in whole_runs/ see only outcomes.
 import tasks
 import ./network { Outage, Place }
 import ./offices { Office }
 import ./samples { edit_from, edits_of, expect_true_quotes, node, random_activity, replayed }
 import ./whole_runs/helpers {
   cut_off, every_node_cut_off, play, setup_with, waited, winners, work_of,
+}
+
+// The event loop.
+
+test "a run goes on until its end, and no longer" {
+  outcome = play([(:asia, 1h - 5ms, 1), (:asia, 1h - 1ms, 1)])
+  expect waited(outcome, 0, 2ms, 4ms) and outcome.waits[1] is :unanswered
 }
 
 // No news reaches a node that's cut off, so this test has to prompt it to confirm.
@@ -21,6 +29,41 @@ test "a node that's cut off confirms nothing, and the first confirmation ends th
   simulation.perform(node(1, 2), confirmation)
   expect simulation.waits == [waited]
 }
+
+test "retries go round the nodes that aren't cut off, each in its turn" (is_cut: [Bool; 5]) {
+  first = each(0..5)
+  nodes = List.filled_by(5, turn => node(1, (first + turn) % 5))
+  working = nodes.filter(id => not is_cut[id.index])
+
+  // The leader hears of each retry, but has no neighbor to commit with.
+  neighbors = List.filled_by(4, turn => node(0, (first + 1 + turn) % 5))
+  failed = nodes.filter(id => is_cut[id.index]) + neighbors
+  outages = failed.map(id => cut_off(:node(id), 0s, 1h))
+  layout = Layout { regions: 3, nodes_per_region: 5 }
+  setup = Setup { ..setup_with(outages), layout, ends_at: 9500ms }
+  work = Work { ..work_of([(:europe, 0s, 1)]), founder: node(0, first) }
+  var simulation = Simulation(setup, work, random.new(1)), tried = List<NodeId>()
+  while simulation.advance() {
+    if simulation.agenda.peek()?.event is some(:stimulate(_, :heard(from, :forward(_)))) {
+      tried.push(from)
+    }
+  }
+
+  expect tried == List.filled(10, working).flat_map(round => round).first_items(10)
+}
+
+test "a quote that staff gave up on isn't asked for when its office's edit is confirmed" {
+  lines: List<Text> = ["1s asia pay 1", "1s asia quote"]
+  setup = Setup { ..setup_with(every_node_cut_off(0, 0s, 1m)), patience: 5s }
+  var simulation = Simulation(setup, replayed(lines), random.new(1))
+  while simulation.advance() {
+    expect simulation.stewards.all((_, member) => member.clerk.owed.is_empty())
+  }
+
+  expect simulation.waits is [some(_), none]
+}
+
+// The record, held against the nodes at each step.
 
 // An edit is at least a second old, and the node hasn't seen it committed. If it's from abroad,
 // some node there still lacked it a second ago, which is as long as a roll call lasts.
@@ -179,31 +222,13 @@ test "each line of a history is true when staff edit just as an outage ends" (se
   expect_true_history(Network { outages: [cut_off(place, 5s, 1m)] }, work, rng)
 }
 
-test "a run goes on until its end, and no longer" {
-  outcome = play([(:asia, 1h - 5ms, 1), (:asia, 1h - 1ms, 1)])
-  expect waited(outcome, 0, 2ms, 4ms) and outcome.waits[1] is :unanswered
-}
+// One node that's cut off once.
 
-test "retries go round the nodes that aren't cut off, each in its turn" (is_cut: [Bool; 5]) {
-  first = each(0..5)
-  nodes = List.filled_by(5, turn => node(1, (first + turn) % 5))
-  working = nodes.filter(id => not is_cut[id.index])
-
-  // The leader hears of each retry, but has no neighbor to commit with.
-  neighbors = List.filled_by(4, turn => node(0, (first + 1 + turn) % 5))
-  failed = nodes.filter(id => is_cut[id.index]) + neighbors
-  outages = failed.map(id => cut_off(:node(id), 0s, 1h))
-  layout = Layout { regions: 3, nodes_per_region: 5 }
-  setup = Setup { ..setup_with(outages), layout, ends_at: 9500ms }
-  work = Work { ..work_of([(:europe, 0s, 1)]), founder: node(0, first) }
-  var simulation = Simulation(setup, work, random.new(1)), tried = List<NodeId>()
-  while simulation.advance() {
-    if simulation.agenda.peek()?.event is some(:stimulate(_, :heard(from, :forward(_)))) {
-      tried.push(from)
-    }
-  }
-
-  expect tried == List.filled(10, working).flat_map(round => round).first_items(10)
+// A sound network, on which each region has enough nodes to do without one.
+fn setup_with_spare_nodes(edit rng: random.Rng) -> Setup {
+  layout = Layout { regions: 3, nodes_per_region: [3, 3, 4, 5, 14][rng.below(5)] }
+  policy = Policy { window: rng.between(1, 6), margin: rng.between(1, 4) }
+  Setup { ..setup_with([]), layout, policy }
 }
 
 // Outages of a node that leads or wants to, from about when it acts, do the most harm.
@@ -224,14 +249,12 @@ test "with one node cut off once, every edit is confirmed within ten seconds" (s
     (Office.all[rng.below(3)], made_at, rng.between(1, 5))
   })
 
-  layout = Layout { regions: 3, nodes_per_region: [3, 3, 4, 5, 14][rng.below(5)] }
-  policy = Policy { window: rng.between(1, 6), margin: rng.between(1, 4) }
-  setup = Setup { ..setup_with([]), layout, policy }
-  work = Work { ..work_of(bursts), founder: node(0, rng.below(layout.nodes_per_region)) }
+  setup = setup_with_spare_nodes(edit rng)
+  work = Work { ..work_of(bursts), founder: node(0, rng.below(setup.layout.nodes_per_region)) }
   network_rng = random.new(seed)
   calm = run(setup, work, network_rng)
   for _ in 0..10 {
-    network = Network { outages: [aimed_outage(calm, layout, edit rng)] }
+    network = Network { outages: [aimed_outage(calm, setup.layout, edit rng)] }
     outcome = run(Setup { ..setup, network }, work, network_rng)
     expect outcome.waits.all(wait => wait is :answered(took) and took <= 10s)
   }
@@ -240,13 +263,11 @@ test "with one node cut off once, every edit is confirmed within ten seconds" (s
 test "with one node cut off once, every quote has a true answer within ten seconds" (seed: Int) {
   var rng = random.new(seed)
   work = random_activity(edit rng)
-  layout = Layout { regions: 3, nodes_per_region: [3, 3, 4, 5, 14][rng.below(5)] }
-  policy = Policy { window: rng.between(1, 6), margin: rng.between(1, 4) }
-  setup = Setup { ..setup_with([]), layout, policy }
+  setup = setup_with_spare_nodes(edit rng)
   network_rng = random.new(seed)
   calm = run(setup, work, network_rng)
   for _ in 0..10 {
-    var outage = aimed_outage(calm, layout, edit rng)
+    var outage = aimed_outage(calm, setup.layout, edit rng)
 
     // A node is most out of date at the moment when it's back.
     needed_at = work.requests[rng.below(work.requests.size)].made_at
@@ -257,29 +278,16 @@ test "with one node cut off once, every quote has a true answer within ten secon
   }
 }
 
-test "a quote that staff gave up on isn't asked for when its office's edit is confirmed" {
-  lines: List<Text> = ["1s asia pay 1", "1s asia quote"]
-  setup = Setup { ..setup_with(every_node_cut_off(0, 0s, 1m)), patience: 5s }
-  var simulation = Simulation(setup, replayed(lines), random.new(1))
-  while simulation.advance() {
-    expect simulation.stewards.all((_, member) => member.clerk.owed.is_empty())
-  }
-
-  expect simulation.waits is [some(_), none]
-}
-
 test "with one node cut off once, an edit is confirmed in ten seconds however soon staff give up" (
   seed: Int,
 ) {
   var rng = random.new(seed)
   work = random_activity(edit rng)
-  layout = Layout { regions: 3, nodes_per_region: [3, 3, 4, 5, 14][rng.below(5)] }
-  policy = Policy { window: rng.between(1, 6), margin: rng.between(1, 4) }
-  setup = Setup { ..setup_with([]), layout, policy, patience: rng.between(1, 300) * 10ms }
+  setup = Setup { ..setup_with_spare_nodes(edit rng), patience: rng.between(1, 300) * 10ms }
   network_rng = random.new(seed)
   calm = run(Setup { ..setup, patience: none }, work, network_rng)
   for _ in 0..5 {
-    network = Network { outages: [aimed_outage(calm, layout, edit rng)] }
+    network = Network { outages: [aimed_outage(calm, setup.layout, edit rng)] }
     var simulation = Simulation(Setup { ..setup, network }, work, network_rng)
     while simulation.advance() {}
     for entry in edits_of(work.requests) {
@@ -287,6 +295,8 @@ test "with one node cut off once, an edit is confirmed in ten seconds however so
     }
   }
 }
+
+// What idle days and bursts cost.
 
 // Nodes and regions are cut off for weeks, from about when they act. Some never come back.
 fn long_outages(setup: Setup, work: Work, edit rng: random.Rng) -> List<Outage> {
