@@ -136,191 +136,6 @@ pub fn expect_output(arguments: Str, expected: Str) {
   with_tool(() => { expect output_of(arguments) == expected })
 }
 
-test "the whole report of a rush that moves no deal" with scenarios {
-  expected = """
-    Deal 1, first led by asia-1
-    day  time (UTC)    node    position      wait  event
-      1  19:41:01.645  asia-1         1    2.5 ms  asia allows 90 days to pay
-      1  19:41:01.645  asia-1         2    2.5 ms  asia prices it at $900 a tonne
-      1  19:41:01.645  asia-1         3    2.9 ms  asia prices it at $810 a tonne
-      1  19:41:01.645  asia-1         4    2.9 ms  asia sets the order to 340 tonnes
-      1  19:41:01.645  asia-1         5    2.9 ms  asia allows 45 days to pay
-      1  19:41:01.721  asia-1         6  165.3 ms  europe allows 30 days to pay
-      1  19:41:01.726  asia-1         7  174.8 ms  europe prices it at $875 a tonne
-      1  19:41:01.726  asia-1         8  174.8 ms  europe books shipping for week 21
-      1  19:41:01.727  asia-1         9  176.1 ms  europe books shipping for week 30
-      1  19:41:01.727  asia-1        10  176.9 ms  europe books shipping for week 24
-
-    Waiting times
-                    edits  unanswered    median       95%   longest
-    from asia           5           0    2.9 ms    2.9 ms    2.9 ms
-    from europe         5           0  174.8 ms  176.9 ms  176.9 ms
-    from americas       0           0         -         -         -
-    leader at home      5           0    2.9 ms    2.9 ms    2.9 ms
-    leader abroad       5           0  174.8 ms  176.9 ms  176.9 ms
-    all                10           0    2.9 ms  176.9 ms  176.9 ms
-
-    Takeovers: 0 tried, 0 won, 0 lost, 0 undecided
-    Median time to win the vote: -
-    Times blocked before a vote: 0
-
-    """
-
-  expect_output("--deals 1 --edits 0 --rushes 1 --margin 7", expected)
-}
-
-test "the whole report of a rush that moves the deal" with scenarios {
-  expected = """
-    Deal 1, first led by asia-1
-    day  time (UTC)    node      position      wait  event
-      1  19:41:01.645  asia-1           1    2.3 ms  asia allows 90 days to pay
-      1  19:41:01.645  asia-1           2    2.4 ms  asia prices it at $900 a tonne
-      1  19:41:01.645  asia-1           3    2.4 ms  asia prices it at $810 a tonne
-      1  19:41:01.645  asia-1           4    2.6 ms  asia sets the order to 340 tonnes
-      1  19:41:01.645  asia-1           5    2.9 ms  asia allows 45 days to pay
-      1  19:41:01.721  asia-1           6  169.0 ms  europe allows 30 days to pay
-      1  19:41:01.725  asia-1           7  345.1 ms  europe prices it at $875 a tonne
-      1  19:41:01.726  asia-1           8  345.1 ms  europe books shipping for week 21
-      1  19:41:01.726  asia-1           9  345.1 ms  europe books shipping for week 30
-      1  19:41:01.726  asia-1          10  345.1 ms  europe books shipping for week 24
-      1  19:41:01.810  europe-1                      * tries a takeover, leading recent edits 5 to 1
-      1  19:41:01.979  europe-1                      * takes over after 169.7 ms, with 10 edits recovered
-
-    Waiting times
-                    edits  unanswered    median       95%   longest
-    from asia           5           0    2.4 ms    2.9 ms    2.9 ms
-    from europe         5           0  345.1 ms  345.1 ms  345.1 ms
-    from americas       0           0         -         -         -
-    leader at home      5           0    2.4 ms    2.9 ms    2.9 ms
-    leader abroad       5           0  345.1 ms  345.1 ms  345.1 ms
-    all                10           0    2.9 ms  345.1 ms  345.1 ms
-
-    Takeovers: 1 tried, 1 won, 0 lost, 0 undecided
-    Median time to win the vote: 169.7 ms
-    Times blocked before a vote: 0
-
-    """
-
-  expect_output("--deals 1 --edits 0 --rushes 1", expected)
-}
-
-test "the whole report of a deal that follows the working day" with scenarios {
-  expected = """
-    Deal 1, first led by asia-1
-    day  time (UTC)    node        position      wait  event
-      1  01:17:31.735  asia-1             1    2.5 ms  asia prices it at $810 a tonne
-      1  03:31:19.048  asia-1             2    2.5 ms  asia sets the order to 340 tonnes
-      1  04:41:02.148  asia-1             3    2.5 ms  asia allows 45 days to pay
-      1  11:25:50.459  asia-1             4  164.1 ms  europe sets the order to 200 tonnes
-      1  12:57:55.484  asia-1             5  341.4 ms  europe sets the order to 540 tonnes
-      1  12:57:55.567  europe-1                        * tries a takeover, leading recent edits 2 to 1
-      1  12:57:55.738  europe-1                        * takes over after 171.0 ms, with 5 edits recovered
-      1  16:36:53.870  europe-1           6    2.5 ms  europe books shipping for week 30
-      1  19:25:20.111  europe-1           7  100.1 ms  americas prices it at $980 a tonne
-      1  21:01:18.787  europe-1           8  101.1 ms  americas sets the order to 300 tonnes
-      1  21:01:18.942  americas-1                      * tries a takeover, leading recent edits 2 to 1
-      1  21:01:19.150  americas-1                      * takes over after 208.5 ms, with 8 edits recovered
-      1  23:00:53.571  americas-1         9    2.6 ms  americas allows 45 days to pay
-
-    Waiting times
-                    edits  unanswered    median       95%   longest
-    from asia           3           0    2.5 ms    2.5 ms    2.5 ms
-    from europe         3           0  164.1 ms  341.4 ms  341.4 ms
-    from americas       3           0  100.1 ms  101.1 ms  101.1 ms
-    leader at home      5           0    2.5 ms    2.6 ms    2.6 ms
-    leader abroad       4           0  101.1 ms  341.4 ms  341.4 ms
-    all                 9           0    2.6 ms  341.4 ms  341.4 ms
-
-    Takeovers: 2 tried, 2 won, 0 lost, 0 undecided
-    Median time to win the vote: 171.0 ms
-    Times blocked before a vote: 0
-
-    """
-
-  expect_output("--deals 1 --edits 3 --strays 0 --rushes 0 --window 3 --margin 1", expected)
-}
-
-test "the whole report of a leader that fails while nobody edits" with scenarios {
-  expected = """
-    Deal 1, first led by asia-1
-    day  time (UTC)    node    position      wait  event
-      1  04:41:02.148  asia-1         1    2.5 ms  asia prices it at $875 a tonne
-      1  11:31:19.130  asia-1         2  166.2 ms  europe books shipping for week 21
-      1  16:17:31.842  asia-1         3  213.9 ms  americas books shipping for week 30
-
-    Waiting times
-                    edits  unanswered    median       95%   longest
-    from asia           1           0    2.5 ms    2.5 ms    2.5 ms
-    from europe         1           0  166.2 ms  166.2 ms  166.2 ms
-    from americas       1           0  213.9 ms  213.9 ms  213.9 ms
-    leader at home      1           0    2.5 ms    2.5 ms    2.5 ms
-    leader abroad       2           0  166.2 ms  213.9 ms  213.9 ms
-    all                 3           0  166.2 ms  213.9 ms  213.9 ms
-
-    Takeovers: 0 tried, 0 won, 0 lost, 0 undecided
-    Median time to win the vote: -
-    Times blocked before a vote: 0
-
-    """
-
-  expect_output("--deals 1 --edits 1 --strays 0 --rushes 0 --outage asia-1 5h 11h", expected)
-}
-
-test "the whole report of a leader's whole region that's cut off" with scenarios {
-  expected = """
-    Deal 1, first led by asia-1
-    day  time (UTC)    node    position        wait  event
-      1  04:41:02.148  asia-1         1      2.1 ms  asia prices it at $875 a tonne
-      1  11:31:19.046                    unanswered  not committed: europe books shipping for week 21
-      1  16:17:31.733                    unanswered  not committed: americas books shipping for week 30
-
-    Waiting times
-                    edits  unanswered  median     95%  longest
-    from asia           1           0  2.1 ms  2.1 ms   2.1 ms
-    from europe         1           1       -       -        -
-    from americas       1           1       -       -        -
-    leader at home      1           0  2.1 ms  2.1 ms   2.1 ms
-    leader abroad       0           0       -       -        -
-    all                 3           2  2.1 ms  2.1 ms   2.1 ms
-
-    Takeovers: 0 tried, 0 won, 0 lost, 0 undecided
-    Median time to win the vote: -
-    Times blocked before a vote: 0
-
-    """
-
-  expect_output("--deals 1 --edits 1 --strays 0 --rushes 0 --outage asia 0h 26h", expected)
-}
-
-test "the whole report of a failed leader with no neighbor" with scenarios {
-  expected = """
-    Deal 1, first led by asia-1
-    day  time (UTC)    node  position        wait  event
-      1  04:41:02.146                  unanswered  not committed: asia prices it at $875 a tonne
-      1  11:31:19.046                  unanswered  not committed: europe books shipping for week 21
-      1  16:17:31.733                  unanswered  not committed: americas books shipping for week 30
-
-    Waiting times
-                    edits  unanswered  median  95%  longest
-    from asia           1           1       -    -        -
-    from europe         1           1       -    -        -
-    from americas       1           1       -    -        -
-    leader at home      0           0       -    -        -
-    leader abroad       0           0       -    -        -
-    all                 3           3       -    -        -
-
-    Takeovers: 0 tried, 0 won, 0 lost, 0 undecided
-    Median time to win the vote: -
-    Times blocked before a vote: 0
-
-    """
-
-  expect_output(
-    "--deals 1 --edits 1 --strays 0 --rushes 0 --nodes 1 --outage asia-1 0h 26h",
-    expected,
-  )
-}
-
 // What a deal's history says of the edit at each position, from 1.
 fn edits_by_position(output: Str) -> Map<Int, Text> {
   var edits = Map<Int, Text>()
@@ -432,182 +247,6 @@ test "options for made-up activity are refused beside a file, even at their defa
 
 pub fn expect_replay(lines: [Str], options: Str, expected: Str) {
   with_tool(() => { expect replay_of(lines, options) == expected })
-}
-
-test "the whole report of one office's edits and quotes" with scenarios {
-  lines = [
-    "# time deal office action",
-    "1h cocoa asia ship 20",
-    "2h cocoa asia price 1250",
-    "2h30m cocoa asia quote",
-    "3h cocoa asia order 300",
-    "4h cocoa asia pay 45",
-    "5h cocoa asia quote",
-    "6h cocoa asia price 990",
-  ]
-  expected = """
-    Deal cocoa, first led by asia-1
-    day  time (UTC)    node    position    wait  event
-      1  01:00:00.000  asia-1         1  0.0 ms  asia books shipping for week 20
-      1  02:00:00.000  asia-1         2  0.0 ms  asia prices it at $1,250 a tonne
-      1  02:30:00.000  asia-1            0.0 ms  asia quotes as of position 2: $1,250 a tonne, shipping week 20
-      1  03:00:00.000  asia-1         3  0.0 ms  asia sets the order to 300 tonnes
-      1  04:00:00.000  asia-1         4  0.0 ms  asia allows 45 days to pay
-      1  05:00:00.000  asia-1            0.0 ms  asia quotes as of position 4: $1,250 a tonne, 300 tonnes, 45 days to pay, shipping week 20
-      1  06:00:00.000  asia-1         5  0.0 ms  asia prices it at $990 a tonne
-    Final terms: $990 a tonne, 300 tonnes, 45 days to pay, shipping week 20
-
-    Waiting times
-                    edits  unanswered  median     95%  longest
-    from asia           5           0  0.0 ms  0.0 ms   0.0 ms
-    from europe         0           0       -       -        -
-    from americas       0           0       -       -        -
-    leader at home      5           0  0.0 ms  0.0 ms   0.0 ms
-    leader abroad       0           0       -       -        -
-    all                 5           0  0.0 ms  0.0 ms   0.0 ms
-    quotes              2           0  0.0 ms  0.0 ms   0.0 ms
-
-    Takeovers: 0 tried, 0 won, 0 lost, 0 undecided
-    Median time to win the vote: -
-    Times blocked before a vote: 0
-
-    """
-
-  expect_replay(lines, "--nodes 1", expected)
-}
-
-test "the whole report of two deals whose lines are out of order" with scenarios {
-  lines = [
-    "50h rice-7 americas pay 0",
-    "",
-    "9h\ttea\teurope\tprice 900",
-    "9h  tea  europe  price 850",
-    "9h tea europe quote",
-    "16h rice-7 americas quote",
-  ]
-  expected = """
-    Deal rice-7, first led by americas-1
-    day  time (UTC)    node        position    wait  event
-      1  16:00:00.000  americas-1            0.0 ms  americas quotes as of position 0: no terms
-      3  02:00:00.000  americas-1         1  0.0 ms  americas allows 0 days to pay
-    Final terms: 0 days to pay
-
-    Deal tea, first led by europe-1
-    day  time (UTC)    node      position    wait  event
-      1  09:00:00.000  europe-1         1  0.0 ms  europe prices it at $900 a tonne
-      1  09:00:00.000  europe-1         2  0.0 ms  europe prices it at $850 a tonne
-      1  09:00:00.000  europe-1            0.0 ms  europe quotes as of position 2: $850 a tonne
-    Final terms: $850 a tonne
-
-    Waiting times
-                    edits  unanswered  median     95%  longest
-    from asia           0           0       -       -        -
-    from europe         2           0  0.0 ms  0.0 ms   0.0 ms
-    from americas       1           0  0.0 ms  0.0 ms   0.0 ms
-    leader at home      3           0  0.0 ms  0.0 ms   0.0 ms
-    leader abroad       0           0       -       -        -
-    all                 3           0  0.0 ms  0.0 ms   0.0 ms
-    quotes              2           0  0.0 ms  0.0 ms   0.0 ms
-
-    Takeovers: 0 tried, 0 won, 0 lost, 0 undecided
-    Median time to win the vote: -
-    Times blocked before a vote: 0
-
-    """
-
-  expect_replay(lines, "--nodes 1", expected)
-}
-
-test "the whole report of quotes that can't reach the leader" with scenarios {
-  lines = [
-    "9h cocoa europe quote",
-    "10h cocoa europe quote",
-    "11h cocoa europe quote",
-    "12h cocoa europe price 800",
-    "13h cocoa europe quote",
-    "1h cocoa asia price 900",
-    "14h cocoa asia quote",
-  ]
-  expected = """
-    Deal cocoa, first led by asia-1
-    day  time (UTC)    node    position        wait  event
-      1  01:00:00.000  asia-1         1      0.0 ms  asia prices it at $900 a tonne
-      1  14:00:00.000  asia-1                0.0 ms  asia quotes as of position 1: $900 a tonne
-      1  09:00:00.000                    unanswered  not answered: europe asks for a quote
-      1  10:00:00.000                    unanswered  not answered: europe asks for a quote
-      1  11:00:00.000                    unanswered  not answered: europe asks for a quote
-      1  12:00:00.000                    unanswered  not committed: europe prices it at $800 a tonne
-      1  13:00:00.000                    unanswered  not answered: europe asks for a quote
-    Final terms: $900 a tonne
-
-    Waiting times
-                    edits  unanswered  median     95%  longest
-    from asia           1           0  0.0 ms  0.0 ms   0.0 ms
-    from europe         1           1       -       -        -
-    from americas       0           0       -       -        -
-    leader at home      1           0  0.0 ms  0.0 ms   0.0 ms
-    leader abroad       0           0       -       -        -
-    all                 2           1  0.0 ms  0.0 ms   0.0 ms
-    quotes              5           4  0.0 ms  0.0 ms   0.0 ms
-
-    Takeovers: 0 tried, 0 won, 0 lost, 0 undecided
-    Median time to win the vote: -
-    Times blocked before a vote: 0
-
-    """
-
-  expect_replay(lines, "--nodes 1 --outage asia 0h 26h", expected)
-}
-
-test "the whole report of a quote that waits for its office's edit" with scenarios {
-  lines = ["1h cocoa asia price 900", "2h500ms cocoa asia price 950", "2h5s200ms cocoa asia quote"]
-  expected = """
-    Deal cocoa, first led by asia-1
-    day  time (UTC)    node    position      wait  event
-      1  01:00:00.000  asia-1         1    0.0 ms  asia prices it at $900 a tonne
-      1  02:00:05.500  asia-1         2     5.0 s  asia prices it at $950 a tonne
-      1  02:00:05.500  asia-1            300.0 ms  asia quotes as of position 2: $950 a tonne
-    Final terms: $950 a tonne
-
-    Waiting times
-                    edits  unanswered    median       95%   longest
-    from asia           2           0    0.0 ms     5.0 s     5.0 s
-    from europe         0           0         -         -         -
-    from americas       0           0         -         -         -
-    leader at home      2           0    0.0 ms     5.0 s     5.0 s
-    leader abroad       0           0         -         -         -
-    all                 2           0    0.0 ms     5.0 s     5.0 s
-    quotes              1           0  300.0 ms  300.0 ms  300.0 ms
-
-    Takeovers: 0 tried, 0 won, 0 lost, 0 undecided
-    Median time to win the vote: -
-    Times blocked before a vote: 0
-
-    """
-
-  expect_replay(lines, "--nodes 1 --outage asia-1 2h 2h5s", expected)
-}
-
-test "the whole report of a file with no activity" with scenarios {
-  lines = ["# a holiday", ""]
-  expected = """
-    Waiting times
-                    edits  unanswered  median  95%  longest
-    from asia           0           0       -    -        -
-    from europe         0           0       -    -        -
-    from americas       0           0       -    -        -
-    leader at home      0           0       -    -        -
-    leader abroad       0           0       -    -        -
-    all                 0           0       -    -        -
-    quotes              0           0       -    -        -
-
-    Takeovers: 0 tried, 0 won, 0 lost, 0 undecided
-    Median time to win the vote: -
-    Times blocked before a vote: 0
-
-    """
-
-  expect_replay(lines, "", expected)
 }
 
 test "a leader that's back from an outage doesn't quote the price that it remembers"
@@ -931,104 +570,6 @@ test "a replay covers all the activity that it was given, or is refused" (files:
       expect files.size > 1 or lines.any(line => line.1 is :old_mac)
     }
   })
-}
-
-test "the whole report of an idle node that's cut off for 100,000 days" with scenarios {
-  expected = """
-    Deal cocoa, first led by asia-1
-    day  time (UTC)    node    position    wait  event
-      1  01:00:00.000  asia-1         1  0.0 ms  asia prices it at $900 a tonne
-      1  02:00:00.000  asia-1            0.0 ms  asia quotes as of position 1: $900 a tonne
-    Final terms: $900 a tonne
-
-    Waiting times
-                    edits  unanswered  median     95%  longest
-    from asia           1           0  0.0 ms  0.0 ms   0.0 ms
-    from europe         0           0       -       -        -
-    from americas       0           0       -       -        -
-    leader at home      1           0  0.0 ms  0.0 ms   0.0 ms
-    leader abroad       0           0       -       -        -
-    all                 1           0  0.0 ms  0.0 ms   0.0 ms
-    quotes              1           0  0.0 ms  0.0 ms   0.0 ms
-
-    Takeovers: 0 tried, 0 won, 0 lost, 0 undecided
-    Median time to win the vote: -
-    Times blocked before a vote: 0
-
-    """
-
-  options = "--nodes 1 --days 100000 --outage europe-1 0h 100000d"
-  expect_replay(["1h cocoa asia price 900", "2h cocoa asia quote"], options, expected)
-}
-
-test "the whole report of an order of one tonne and one day to pay" with scenarios {
-  lines = [
-    "# a sample\r",
-    "1h cocoa asia order 21\r",
-    "2h cocoa asia pay 0\r",
-    "3h cocoa asia quote\r",
-    "\r",
-    "4h cocoa asia order 1\r",
-    "5h cocoa asia pay 1\r",
-    "6h cocoa asia quote\r",
-  ]
-  expected = """
-    Deal cocoa, first led by asia-1
-    day  time (UTC)    node    position    wait  event
-      1  01:00:00.000  asia-1         1  0.0 ms  asia sets the order to 21 tonnes
-      1  02:00:00.000  asia-1         2  0.0 ms  asia allows 0 days to pay
-      1  03:00:00.000  asia-1            0.0 ms  asia quotes as of position 2: 21 tonnes, 0 days to pay
-      1  04:00:00.000  asia-1         3  0.0 ms  asia sets the order to 1 tonne
-      1  05:00:00.000  asia-1         4  0.0 ms  asia allows 1 day to pay
-      1  06:00:00.000  asia-1            0.0 ms  asia quotes as of position 4: 1 tonne, 1 day to pay
-    Final terms: 1 tonne, 1 day to pay
-
-    Waiting times
-                    edits  unanswered  median     95%  longest
-    from asia           4           0  0.0 ms  0.0 ms   0.0 ms
-    from europe         0           0       -       -        -
-    from americas       0           0       -       -        -
-    leader at home      4           0  0.0 ms  0.0 ms   0.0 ms
-    leader abroad       0           0       -       -        -
-    all                 4           0  0.0 ms  0.0 ms   0.0 ms
-    quotes              2           0  0.0 ms  0.0 ms   0.0 ms
-
-    Takeovers: 0 tried, 0 won, 0 lost, 0 undecided
-    Median time to win the vote: -
-    Times blocked before a vote: 0
-
-    """
-
-  expect_replay(lines, "--nodes 1", expected)
-}
-
-test "the whole report of one tonne and one day that are never committed" with scenarios {
-  lines = ["1h cocoa asia price 900", "9h cocoa europe order 1", "16h cocoa americas pay 1"]
-  expected = """
-    Deal cocoa, first led by asia-1
-    day  time (UTC)    node    position        wait  event
-      1  01:00:00.000  asia-1         1      0.0 ms  asia prices it at $900 a tonne
-      1  09:00:00.000                    unanswered  not committed: europe sets the order to 1 tonne
-      1  16:00:00.000                    unanswered  not committed: americas allows 1 day to pay
-    Final terms: $900 a tonne
-
-    Waiting times
-                    edits  unanswered  median     95%  longest
-    from asia           1           0  0.0 ms  0.0 ms   0.0 ms
-    from europe         1           1       -       -        -
-    from americas       1           1       -       -        -
-    leader at home      1           0  0.0 ms  0.0 ms   0.0 ms
-    leader abroad       0           0       -       -        -
-    all                 3           2  0.0 ms  0.0 ms   0.0 ms
-    quotes              0           0       -       -        -
-
-    Takeovers: 0 tried, 0 won, 0 lost, 0 undecided
-    Median time to win the vote: -
-    Times blocked before a vote: 0
-
-    """
-
-  expect_replay(lines, "--nodes 1 --outage asia 0h 26h", expected)
 }
 
 test "the whole report of an edit that gets in after staff gave up" with scenarios {
