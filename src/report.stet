@@ -4,7 +4,8 @@ import ./chronicle { Happening, Record }
 import ./edits { Change, Edit }
 import ./offices { Office, node_name }
 import ./requests { Work }
-import ./simulation { Outcome, Wait }
+import ./simulation { Outcome }
+import ./staff { Wait }
 import ./terms { Terms }
 
 pub fn history(name: Str, work: Work, outcome: Outcome) -> Text {

@@ -11,10 +11,10 @@ import ./guarantees
 import ./margin { Policy }
 import ./network { Links, Network }
 import ./quorum { Layout, NodeId }
-import ./reminders { retry_delay }
 import ./replica { Replica }
 import ./requests { Request, Work }
-import ./steward { Action, Sending, Steward, Stimulus }
+import ./staff { Staff, Wait, keeps_to_patience, wait_of }
+import ./steward { Action, Steward, Stimulus }
 import ./terms { Quote }
 
 pub data Setup {
@@ -23,13 +23,6 @@ pub data Setup {
   network: Network,
   ends_at: Duration,
   patience: Duration? = none,  // How long staff wait. Without it, they never give up.
-}
-
-// How staff's wait for an edit or a quote ended.
-pub type Wait = answered(Duration) | gave_up | unanswered
-
-pub fn Wait.time(self) -> Duration? {
-  if self is :answered(took) { took } else { none }
 }
 
 pub data Outcome {
@@ -50,23 +43,20 @@ fn is_sooner(a: Planned, b: Planned) -> Bool { (a.at, a.order) < (b.at, b.order)
 
 type Simulation {
   setup: Setup,
-  work: Work,
+  staff: Staff,
   links: Links,
   cluster: Cluster,
   stewards: Map<NodeId, Steward>,
-  waits: List<Duration?>,  // Until each answer. An edit's may have come after staff gave up.
   chronicle: Chronicle = Chronicle(),
   now: Duration = 0s,
-  busy_until: Duration = 0s,  // The latest retry that's planned. Nothing is outstanding after it.
   agenda: Heap<Planned> = Heap(),
   planned_count: Int = 0,
-  held_quotes: Map<Int, List<Quote>> = Map(),  // By the unconfirmed edit that they follow.
   asked: ProofOnly<SpecMap<Quote, Snapshot>> = proof_only(SpecMap<Quote, Snapshot>()),
 }
   // The recorded commits are exactly the history of the node that's furthest on.
   claim is_longest_history(@cluster.replicas, commits(@chronicle.records))
-  claim waits_outlast_commits(@work, @waits, @chronicle.records)
-  claim quotes_come_in_time(@setup, @work, @chronicle.records)
+  claim waits_outlast_commits(@staff.work, @staff.answered_after, @chronicle.records)
+  claim quotes_come_in_time(@setup, @staff.work, @chronicle.records)
 
   // Time never runs backward.
   claim every record in @chronicle.records { record.at <= @now }
@@ -76,17 +66,17 @@ type Simulation {
   // Each quote has a snapshot from when staff first asked for it.
   claim every quote, then in @asked {
     then.is_from(@cluster)
-      and is_made(@work, quote.id, @now)
-      and is_fresh(@work, @chronicle.records, quote, then.committed)
+      and is_made(@staff.work, quote.id, @now)
+      and is_fresh(@staff.work, @chronicle.records, quote, then.committed)
   }
 
-  claim every _, quotes in @held_quotes {
+  claim every _, quotes in @staff.held_quotes {
     every quote in quotes { @asked.has(quote) }
   }
 
   // All that's said, kept or recorded about quotes fits those snapshots and the commits.
   claim every planned in @agenda.items() {
-    fits_event(facts_of(@asked, @chronicle), @work, planned.at, planned.event)
+    fits_event(facts_of(@asked, @chronicle), @staff.work, planned.at, planned.event)
   }
   claim every id, member in @stewards {
     @cluster.replicas.get(id) is some(own)
@@ -140,16 +130,6 @@ spec fn is_in_time(setup: Setup, request: Request, at: Duration) -> Bool {
   setup.patience is not some(patience) or at - request.made_at <= patience
 }
 
-// No wait is longer than staff's patience. Those with no answer have given up just if it ran out.
-spec fn keeps_to_patience(setup: Setup, request: Request, wait: Wait) -> Bool {
-  patience = setup.patience else return wait is not :gave_up
-  match wait {
-    :answered(took) => took <= patience
-    :gave_up => setup.ends_at - request.made_at >= patience
-    :unanswered => setup.ends_at - request.made_at < patience
-  }
-}
-
 spec fn quotes_come_in_time(setup: Setup, work: Work, timeline: [Record]) -> Bool {
   every record in timeline {
     if record.happening is :quoted(quotation) {
@@ -191,45 +171,26 @@ pub fn run(setup: Setup, work: Work, take rng: random.Rng) -> Outcome {
   }
 
   waits = List.filled_by(work.requests.size, id => {
-    setup.wait_of(work.requests[id], simulation.waits[id])
+    wait_of(setup, work.requests[id], simulation.staff.answered_after[id])
   })
 
   Outcome { timeline: (take simulation.chronicle).into_records(), waits }
 }
 
-// An answer at the last moment counts. So does giving up at the run's last moment.
-fn Setup.wait_of(self, request: Request, answered_after: Duration?) -> Wait {
-  claim keeps_to_patience(self, request, result)
-  claim if answered_after is some(took) and (@patience is not some(patience) or took <= patience) {
-    result == :answered(took)
-  } else {
-    result is not :answered(_)
-  }
-
-  if answered_after is some(took) and not @is_too_long(took) { return :answered(took) }
-  if @patience is some(patience) and patience <= @ends_at - request.made_at { return :gave_up }
-  :unanswered
-}
-
-fn Setup.is_too_long(self, waited: Duration) -> Bool {
-  @patience is some(patience) and waited > patience
-}
-
 fn Simulation.new(setup: Setup, work: Work, take rng: random.Rng) -> Simulation {
-  claim result.work == work and result.setup == setup
+  claim result.staff.work == work and result.setup == setup
 
   nodes = Cluster(setup.layout, work.founder)
   stewards = Map.of(setup.layout.nodes(), id => (id, Steward(nodes.replicas[id], setup.policy)))
-  waits: List<Duration?> = List.filled(work.requests.size, none)
   links = Links(setup.network, rng)
-  var simulation = Simulation { setup, work, links, cluster: nodes, stewards, waits }
+  var simulation = Simulation { setup, staff: Staff(work), links, cluster: nodes, stewards }
   for id, request in work.requests { simulation.plan(request.made_at, :submit(id, 0)) }
   simulation
 }
 
 fn Simulation.plan(edit self, at: Duration, take event: Event) {
   require at >= @now
-  proved require fits_event(@facts(), @work, at, event)
+  proved require fits_event(@facts(), @staff.work, at, event)
   claim identical(self, Simulation { ..old self, agenda: @agenda, planned_count: @planned_count })
 
   @agenda.push(Planned { at, order: @planned_count, event }, is_sooner)
@@ -238,14 +199,14 @@ fn Simulation.plan(edit self, at: Duration, take event: Event) {
 
 // Handles the next event. Returns false if the run is over.
 fn Simulation.advance(edit self) -> Bool {
-  claim @work == old @work and @setup == old @setup
+  claim @staff.work == old @staff.work and @setup == old @setup
 
   next = @agenda.pop(is_sooner) else return false
   if next.at > @setup.ends_at { return false }
   @now = next.at
   match next.event {
     :submit(id, turn) => @submit(id, turn)
-    :resume(node, quote) => if @waits[quote.id] is none and not @is_too_late(quote.id) {
+    :resume(node, quote) => if @staff.are_waiting_for(@setup, quote.id, @now) {
       @stimulate(node, :requested(:ask(quote), :first))
     }
     :deliver(to, ticket) => @step(to, :deliver(ticket))
@@ -256,41 +217,19 @@ fn Simulation.advance(edit self) -> Bool {
   true
 }
 
-// Staff try their region's nodes in turn until they have an answer, skipping any that's cut off.
-// When they give up, a quote is dropped. But their office goes on resending an edit, since none of
-// its later edits or quotes may go ahead without it.
 fn Simulation.submit(edit self, id: Int, turn: Int) {
-  proved require is_made(@work, id, @now)
+  proved require is_made(@staff.work, id, @now)
 
-  if @waits[id] is not none { return }
-  request = @work.requests[id]
-  if request.errand is :ask(quote) {
-    if @is_too_late(id) { return }
-    @take_snapshot(id, quote)
-    if turn == 0 and quote.previous is some(previous) and @waits[previous] is none {
-      @held_quotes.get_or_insert(previous, []).push(quote)
-    }
-  }
-
-  retry_at = @now + retry_delay(@now - request.made_at)
-  @busy_until = max(@busy_until, retry_at)
-  count = @setup.layout.nodes_per_region
-  for next in turn..turn + count {
-    node = NodeId { region: request.errand.region(), index: (@work.founder.index + next) % count }
-    if @setup.network.serves_staff(node, @now) {
-      @plan(retry_at, :submit(id, next + 1))
-      sending: Sending = if @is_too_late(id) { :resend } else if turn > 0 { :retry } else { :first }
-      @stimulate(node, :requested(request.errand, sending))
-      return
-    }
-  }
-
-  @plan(retry_at, :submit(id, turn + 1))
+  errand = @staff.work.requests[id].errand
+  if errand is :ask(quote) { @take_snapshot(id, quote) }
+  submission = @staff.submit(@setup, id, turn, @now) else return
+  @plan(submission.retry_at, :submit(id, submission.next_turn))
+  if submission.node is some(node) { @stimulate(node, :requested(errand, submission.sending)) }
 }
 
 fn Simulation.take_snapshot(edit self, id: Int, quote: Quote) {
   require quote.id == id
-  proved require is_made(@work, id, @now) and @work.requests[id].errand == :ask(quote)
+  proved require is_made(@staff.work, id, @now) and @staff.work.requests[id].errand == :ask(quote)
   claim identical(self, Simulation { ..old self, asked: @asked }) and @asked.has(quote)
 
   spec snapshot = Snapshot { cluster: @cluster, committed: @chronicle.committed_count }
@@ -302,7 +241,7 @@ fn Simulation.take_snapshot(edit self, id: Int, quote: Quote) {
 
 // A later moment of the same run.
 spec fn continues(before: Simulation, after: Simulation) -> Bool {
-  after.work == before.work
+  after.staff.work == before.staff.work
     and after.setup == before.setup
     and identical(after.asked, before.asked)
     and commits(before.chronicle.records).is_prefix_of(commits(after.chronicle.records))
@@ -331,43 +270,45 @@ fn Simulation.perform(edit self, node: NodeId, action: Action) {
   claim continues(old self, self)
 
   // A node that's cut off tells its staff nothing, and only the first word ends a wait.
+  spec earlier = old @staff.answered_after
   claim if action is :confirm(entry) {
-    @waits
-      == if (old @setup).network.serves_staff(node, @now) and (old @waits)[entry.id] is none {
-        (old @waits).with_item_at(entry.id, @now - @work.requests[entry.id].made_at)
+    @staff.answered_after
+      == if (old @setup).network.serves_staff(node, @now) and earlier[entry.id] is none {
+        earlier.with_item_at(entry.id, @now - @staff.work.requests[entry.id].made_at)
       } else {
-        old @waits
+        earlier
       }
   }
 
   // Staff take the first answer to a quote that they hear in time.
   claim if action is :answer(quotation) {
     id = quotation.quote.id
-    is_heard = @setup.network.serves_staff(node, @now) and (old @waits)[id] is none
-    @waits
-      == if is_heard and is_in_time(@setup, @work.requests[id], @now) {
-        (old @waits).with_item_at(id, @now - @work.requests[id].made_at)
+    is_heard = @setup.network.serves_staff(node, @now) and earlier[id] is none
+    @staff.answered_after
+      == if is_heard and is_in_time(@setup, @staff.work.requests[id], @now) {
+        earlier.with_item_at(id, @now - @staff.work.requests[id].made_at)
       } else {
-        old @waits
+        earlier
       }
   }
 
   match action {
-    :step(input) => {
-      @step(node, input)
-      if input is :remind and @now > @busy_until { @skip_futile_reminders(node) }
+    :step(:remind) => {
+      @step(node, :remind)
+      @skip_futile_reminders(node)
     }
+    :step(input) => @step(node, input)
     :send(to, note) => for at in @links.send(node, to, @now) {
       @plan(at, :stimulate(to, :heard(node, note)))
     }
-    :confirm(entry) => if @ends_wait(node, entry.id) {
-      @waits[entry.id] = @now - @work.requests[entry.id].made_at
-      @release_quotes(node, entry.id)
+    :confirm(entry) => if @staff.lack_answer(entry.id) and @setup.network.serves_staff(node, @now) {
+      @staff.note_answer(entry.id, @now)
+      @resume_quotes(node, entry.id)
     }
-    :answer(quotation) => if @ends_wait(node, quotation.quote.id)
-        and not @is_too_late(quotation.quote.id) {
+    :answer(quotation) => if @staff.are_waiting_for(@setup, quotation.quote.id, @now)
+        and @setup.network.serves_staff(node, @now) {
       @chronicle.note_quotation(node, quotation, @now)
-      @waits[quotation.quote.id] = @now - @work.requests[quotation.quote.id].made_at
+      @staff.note_answer(quotation.quote.id, @now)
     }
     :wake_at(at) => @plan(at, :stimulate(node, :woken))
     :take_over(grounds) => {
@@ -388,6 +329,7 @@ fn Simulation.skip_futile_reminders(edit self, node: NodeId) {
     planned_count: @planned_count,
   })
 
+  if not @staff.are_idle(@now) { return }
   (member, network) = (@cluster.replicas[node], @setup.network)
   for other in @setup.layout.nodes() {
     if member.has_news_for(other) and network.can_reach(node, other, @now) { return }
@@ -398,28 +340,17 @@ fn Simulation.skip_futile_reminders(edit self, node: NodeId) {
   @plan(due, :stimulate(node, :woken))
 }
 
-// A quote may be stuck at a failed node, or have reached none. So when the edit that it follows is
-// confirmed, staff ask the node that confirmed it, and don't wait for their next retry.
-fn Simulation.release_quotes(edit self, node: NodeId, edit_id: Int) {
+fn Simulation.resume_quotes(edit self, node: NodeId, edit_id: Int) {
+  claim @staff.work == old @staff.work and @staff.answered_after == old @staff.answered_after
   claim identical(self, Simulation {
     ..old self,
-    held_quotes: @held_quotes,
+    staff: @staff,
     agenda: @agenda,
     planned_count: @planned_count,
   })
 
-  quotes = @held_quotes.swap_remove(edit_id) else return
+  quotes = @staff.release_quotes(edit_id)
   for quote in quotes { @plan(@now, :resume(node, quote)) }
-}
-
-// Whether staff would have given up on this request by now.
-fn Simulation.is_too_late(self, id: Int) -> Bool {
-  @setup.is_too_long(@now - @work.requests[id].made_at)
-}
-
-// Whether the office still lacks an answer to this request, and can hear the node.
-fn Simulation.ends_wait(self, node: NodeId, id: Int) -> Bool {
-  @waits[id] is none and @setup.network.serves_staff(node, @now)
 }
 
 fn Simulation.step(edit self, node: NodeId, input: Input) {

@@ -21,13 +21,13 @@ test "a node that's cut off confirms nothing, and the first confirmation ends th
   while simulation.chronicle.records.is_empty() { expect simulation.advance() }
   confirmation = Action.confirm(edit_from(1, 0))
   simulation.perform(node(1, 0), confirmation)
-  expect simulation.waits == [none]
+  expect simulation.staff.answered_after == [none]
 
   waited = simulation.now - 1s
   simulation.perform(node(1, 1), confirmation)
   while simulation.advance() {}
   simulation.perform(node(1, 2), confirmation)
-  expect simulation.waits == [waited]
+  expect simulation.staff.answered_after == [waited]
 }
 
 test "retries go round the nodes that aren't cut off, each in its turn" (is_cut: [Bool; 5]) {
@@ -60,7 +60,7 @@ test "a quote that staff gave up on isn't asked for when its office's edit is co
     expect simulation.stewards.all((_, member) => member.clerk.owed.is_empty())
   }
 
-  expect simulation.waits is [some(_), none]
+  expect simulation.staff.answered_after is [some(_), none]
 }
 
 // The record, held against the nodes at each step.
@@ -68,7 +68,7 @@ test "a quote that staff gave up on isn't asked for when its office's edit is co
 // An edit is at least a second old, and the node hasn't seen it committed. If it's from abroad,
 // some node there still lacked it a second ago, which is as long as a roll call lasts.
 fn Simulation.has_overdue_edit(self, member: Replica, known_at_home: Map<Int, Duration>) -> Bool {
-  @work.requests.any(request => {
+  @staff.work.requests.any(request => {
     request.made_at + 1s <= @now
       and request.errand is :save(entry)
       and if entry.region == member.id.region {
@@ -164,7 +164,7 @@ fn Simulation.common_history(self) -> List<Edit> {
 
 // The most recent edits that the region could have, if no other had made any since `history`.
 fn Simulation.best_score(self, region: Size, history: [Edit]) -> Size {
-  made = edits_of(@work.requests.filter(request => request.made_at <= @now))
+  made = edits_of(@staff.work.requests.filter(request => request.made_at <= @now))
   known = history + made.filter(entry => entry.region == region and not history.has(entry))
   known.last_items(@setup.policy.window).count(entry => entry.region == region)
 }
@@ -192,8 +192,8 @@ fn expect_true_history(network: Network, work: Work, rng: random.Rng) {
   }
 
   // The deal goes quiet, with no message or timer left over.
-  expect simulation.waits.all(wait => wait is not none) and simulation.agenda.is_empty()
-  expect simulation.now < 10m
+  expect simulation.staff.answered_after.all(took => took is not none)
+  expect simulation.agenda.is_empty() and simulation.now < 10m
 }
 
 test "on a bad network, each line of a history is true of the nodes as it's written" (seed: Int) {
@@ -291,7 +291,7 @@ test "with one node cut off once, an edit is confirmed in ten seconds however so
     var simulation = Simulation(Setup { ..setup, network }, work, network_rng)
     while simulation.advance() {}
     for entry in edits_of(work.requests) {
-      expect simulation.waits[entry.id] is some(took) and took <= 10s
+      expect simulation.staff.answered_after[entry.id] is some(took) and took <= 10s
     }
   }
 }
@@ -311,9 +311,9 @@ fn long_outages(setup: Setup, work: Work, edit rng: random.Rng) -> List<Outage> 
 
 // Staff have stopped asking for each quote, and their office has had each edit confirmed.
 fn Simulation.has_nothing_outstanding(self) -> Bool {
-  @work.requests.all(request => match request.errand {
-    :save(entry) => @waits[entry.id] is not none
-    :ask(quote) => @waits[quote.id] is not none or @is_too_late(quote.id)
+  @staff.work.requests.all(request => match request.errand {
+    :save(entry) => not @staff.lack_answer(entry.id)
+    :ask(quote) => not @staff.are_waiting_for(@setup, quote.id, @now)
   })
 }
 
