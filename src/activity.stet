@@ -1,10 +1,9 @@
 // Reads what the sales staff really did from the lines of a file, so that it can be replayed.
 import cli
-import ./edits { Change, Edit }
+import ./edits { Change }
 import ./offices { Office }
 import ./quorum { NodeId }
-import ./requests { Errand, Request, Work }
-import ./terms { Quote }
+import ./requests { Intent, Visit, Work, are_linked, number_requests }
 import ./workday { Days, day }
 
 const separators = ascii_set(" \t")
@@ -23,9 +22,7 @@ pub table Problem | message: LogLine {
   bad_week        | "a shipping week has to be from 1 to 53"
 }
 
-type Action = change(Change) | quote
-
-pub type Line { at: Duration, office: Office, action: Action }
+pub type Line = Visit<Intent>
 
 pub type Activity {
   pub readonly deals: Map<Text, List<Line>> = Map(),  // Deals and lines are in the file's order.
@@ -48,9 +45,9 @@ pub fn Activity.add_line(edit self, bytes: [u8]) {
   at = parse_time(time)
   days = Days.of(at / day + 1) else fail Problem.too_late
   office = Office.from_name(office_name) else fail Problem.bad_office
-  action = parse_action(fields[3..])
+  purpose = parse_action(fields[3..])
 
-  @deals.get_or_insert(deal, []).push(Line { at, office, action })
+  @deals.get_or_insert(deal, []).push(Line { at, office, purpose })
   @days = max(@days, days)
 }
 
@@ -64,7 +61,7 @@ fn parse_time(text: Str) -> Duration {
   operand.time
 }
 
-fn parse_action(words: [Str]) -> Action {
+fn parse_action(words: [Str]) -> Intent {
   if words is ["quote"] { :quote } else { :change(parse_change(words)) }
 }
 
@@ -84,44 +81,11 @@ fn parse_number(text: Str, least: Int, most: Int) -> Int? {
   if least <= number <= most { Int(number) } else { none }
 }
 
-// `previous` is the last of the earlier requests that's an edit from this region, if there's one.
-spec fn is_last_edit(earlier: [Request], region: Size, previous: Int?) -> Bool {
-  (previous is not some(id)
-      or (earlier.get(id)?.errand is some(:save(entry)) and entry.region == region))
-    and every id, request in earlier {
-      if request.errand is :save(entry) and entry.region == region {
-        previous is some(last) and id <= last
-      }
-    }
-}
-
 // A deal starts at the first node of the office on its earliest line.
 pub fn plan(lines: [Line]) -> Work {
   require not lines.is_empty()
-  claim every id, request in result.requests {
-    match request.errand {
-      :save(entry) =>
-        entry.id == id and is_last_edit(result.requests[..id], entry.region, entry.previous)
-      :ask(quote) =>
-        quote.id == id and is_last_edit(result.requests[..id], quote.region, quote.previous)
-    }
-  }
+  claim are_linked(result.requests)
 
-  in_order = lines.sorted_by(line => line.at)
-  var requests = List<Request>(), last_edits = Map<Size, Int>()
-  for id, line in in_order {
-    invariant every region: Size { is_last_edit(requests, region, last_edits.get(region)) }
-
-    region = line.office.region()
-    previous = last_edits.get(region)
-    errand: Errand = match line.action {
-      :change(change) => :save(Edit { id, region, previous, change })
-      :quote => :ask(Quote { id, region, previous })
-    }
-
-    if errand is :save(_) { last_edits[region] = id }
-    requests.push(Request { errand, made_at: line.at })
-  }
-
-  Work { founder: NodeId { region: in_order[0].office.region(), index: 0 }, requests }
+  requests = number_requests(lines, intent => intent)
+  Work { founder: NodeId { region: requests[0].errand.region(), index: 0 }, requests }
 }

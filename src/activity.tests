@@ -1,4 +1,6 @@
+import ./edits { Edit }
 import ./samples { node }
+import ./terms { Quote }
 
 fn activity_of(lines: [Str]) -> Activity {
   var activity = Activity()
@@ -10,7 +12,7 @@ test "spaces and tabs separate fields, and blank lines and comments are skipped"
   activity = activity_of(["# a day", "", " \t", "  # 1h tea", "\t8h30m  #7/été\t europe pay 0 "])
   expect activity.deals.keys() == ["#7/été"]
   expect activity.deals["#7/été"]
-    == [Line { at: 510m, office: :europe, action: :change(:payment(0)) }]
+    == [Line { at: 510m, office: :europe, purpose: :change(:payment(0)) }]
 }
 
 test "each action takes the numbers in its range, and no others" {

@@ -1,10 +1,10 @@
 // Makes up what the sales staff do to a deal as the working day moves around the world.
 import random
-import ./edits { Change, Edit }
+import ./edits { Change }
 import ./network { Percent }
 import ./offices { Office }
 import ./quorum { Count, NodeId }
-import ./requests { Request, Work }
+import ./requests { Visit, Work, are_linked, number_requests }
 
 pub const day = 24h
 
@@ -22,56 +22,46 @@ pub data Habits {
   rushes_per_day: Size,
 }
 
-data Visit { at: Duration, office: Office }
-
-// The edit names the last of the earlier ones that its office made, if there's one.
-spec fn is_linked(earlier: [Request], entry: Edit) -> Bool {
-  (entry.previous is not some(id) or earlier.get(id)?.errand.region() == entry.region)
-    and every id, request in earlier {
-      if request.errand.region() == entry.region { entry.previous is some(last) and id <= last }
-    }
-}
+// Its change is drawn later, once the visits are in order of time.
+type BlankVisit = Visit<()>
 
 // A deal starts at the given node of the office that opens first.
 pub fn plan(habits: Habits, founder_index: Size, edit rng: random.Rng) -> Work {
-  claim every id, request in result.requests {
-    request.errand is :save(entry) and entry.id == id and is_linked(result.requests[..id], entry)
-  }
+  claim are_linked(result.requests)
+  claim every request in result.requests { request.errand is :save(_) }
 
-  var visits = List<Visit>()
+  var visits = List<BlankVisit>()
   for number in 0..habits.days {
     midnight = number * day
     for office in Office.all { visits.append(shift(habits, office, midnight, edit rng)) }
     for _ in 0..habits.rushes_per_day { visits.append(rush(midnight, edit rng)) }
   }
 
-  visits.sort_by(visit => visit.at)
-  var requests = List<Request>()
-  for id, visit in visits {
-    region = visit.office.region()
-    previous = requests.find_last_where(request => request.errand.region() == region)
-    entry = Edit { id, region, previous, change: any_change(edit rng) }
-    requests.push(Request { errand: :save(entry), made_at: visit.at })
-  }
-
+  requests = number_requests(visits, _ => :change(any_change(edit rng)))
   Work { founder: NodeId { region: Office.asia.region(), index: founder_index }, requests }
 }
 
-fn shift(habits: Habits, on_duty: Office, midnight: Duration, edit rng: random.Rng) -> List<Visit> {
+fn shift(
+  habits: Habits,
+  on_duty: Office,
+  midnight: Duration,
+  edit rng: random.Rng,
+) -> List<BlankVisit> {
   others = Office.all.filter(office => office != on_duty)
   List.filled_by(habits.edits_per_shift, _ => {
     office = if rng.below(100) < habits.strays { others[rng.below(others.size)] } else { on_duty }
-    Visit { at: midnight + time_between(on_duty.opens, on_duty.closes, edit rng), office }
+    at = midnight + time_between(on_duty.opens, on_duty.closes, edit rng)
+    Visit { at, office, purpose: () }
   })
 }
 
-fn rush(midnight: Duration, edit rng: random.Rng) -> List<Visit> {
+fn rush(midnight: Duration, edit rng: random.Rng) -> List<BlankVisit> {
   on_duty = Office.all[rng.below(Office.all.size)]
   called_at = midnight + time_between(on_duty.opens, on_duty.closes - 1s, edit rng)
-  var visits = List<Visit>()
+  var visits = List<BlankVisit>()
   for office in Office.all.filter(other => other != on_duty) {
     at = called_at + time_between(0ms, 30ms, edit rng)
-    visits.grow_by(edits_per_rush, Visit { at, office })
+    visits.grow_by(edits_per_rush, Visit { at, office, purpose: () })
   }
 
   visits
