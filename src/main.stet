@@ -8,6 +8,7 @@ import ./network { Network, Outage, Percent, Place }
 import ./offices { Office }
 import ./quorum { Count, Layout }
 import ./report
+import ./requests { Work }
 import ./simulation { Setup }
 import ./workday { Days, Habits }
 
@@ -77,21 +78,6 @@ fn main() -> u8 {
   0
 }
 
-fn play_made_up_deals(options: Options) {
-  setup = options.setup()
-  var summary = report.Summary(shows_giving_up: options.patience is not none)
-  for deal in 0..options.deals {
-    // The work is drawn first, so a seed gives the same edits under any policy or network.
-    var rng = random.stream(options.seed, deal)
-    work = workday.plan(options.habits(), deal % options.nodes, edit rng)
-    outcome = simulation.run(setup, work, rng)
-    summary.add(work, outcome)
-    if not options.summary { Console.print(report.history("{deal + 1}", work, outcome)) }
-  }
-
-  Console.print(summary.text().trim_end())
-}
-
 fn replay_file(path: Path, options: Options) -> u8 {
   if habit_options.first_where(name => times_given(name) > 0) is some(name) {
     return cli.report(cli.invalid("quorums", "{name} can't be used with --activity"))
@@ -119,16 +105,37 @@ fn replay_file(path: Path, options: Options) -> u8 {
 // Options can't tell a default from the same value when it's typed, and keep only a repeat's last.
 fn times_given(option: Str) -> Int { Env.args().count(argument => argument.cut('=').0 == option) }
 
+data Deal { name: Text, work: Work }
+
+fn play_made_up_deals(options: Options) {
+  play(options, options.deals, (index, edit rng) => {
+    work = workday.plan(options.habits(), index % options.nodes, edit rng)
+    Deal { name: "{index + 1}", work }
+  })
+}
+
 fn replay(recorded: Activity, options: Options) {
-  setup = options.setup()
-  var summary = report.Summary(shows_quotes: true, shows_giving_up: options.patience is not none)
-  for deal, name in recorded.deals.keys() {
-    work = activity.plan(recorded.deals[name])
-    outcome = simulation.run(setup, work, random.stream(options.seed, deal))
-    summary.add(work, outcome)
-    if not options.summary {
-      Console.print(report.history(name, work, outcome) + report.final_terms(outcome))
-    }
+  names = recorded.deals.keys()
+  play(options, names.size, (index, edit _rng) => {
+    Deal { name: names[index], work: activity.plan(recorded.deals[names[index]]) }
+  })
+}
+
+// Runs one deal at a time, and prints the report. Only a replay's has quotes and final terms.
+fn play(options: Options, deal_count: Size, plan_deal: fn(Size, edit random.Rng) -> Deal) {
+  (setup, is_replay) = (options.setup(), options.activity is not none)
+  var summary = report.Summary(shows_quotes: is_replay, shows_giving_up: setup.patience is not none)
+  for index in 0..deal_count {
+    // The work is drawn first, so a seed gives the same edits under any policy or network.
+    var rng = random.stream(options.seed, index)
+    deal = plan_deal(index, edit rng)
+    outcome = simulation.run(setup, deal.work, rng)
+    summary.add(deal.work, outcome)
+    if options.summary { continue }
+
+    var history = report.history(deal.name, deal.work, outcome)
+    if is_replay { history += report.final_terms(outcome) }
+    Console.print(history)
   }
 
   Console.print(summary.text().trim_end())
