@@ -11,6 +11,12 @@ type Chaos {
   agreed: List<Edit> = [],  // The longest history that any node has had.
 }
 
+// A leader goes on until every node has said that all of the log is committed.
+fn is_done_reminding(member: Replica) -> Bool {
+  :leader(term) = member.role else return member.role is :follower
+  member.layout.nodes().all(id => (term.informed.get(id) else 0) == member.log.edits.size)
+}
+
 fn Chaos.step(edit self, at: NodeId, input: Input) {
   before = @cluster.replicas[at].committed
   if @cluster.step(at, input) is some(post) {
@@ -25,6 +31,7 @@ fn Chaos.step(edit self, at: NodeId, input: Input) {
   expect history[..shared] == @agreed[..shared]
   @agreed.extend(history[shared..])
   expect Set.of(ids(@agreed)).size == @agreed.size
+  expect (@cluster.replicas[at].reminder() is none) == is_done_reminding(@cluster.replicas[at])
 }
 
 fn Chaos.misbehave(edit self, next_id: Int) {

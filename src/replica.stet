@@ -96,17 +96,16 @@ pub fn Replica.campaign(edit self) -> Outgoing {
   to_everyone(:prepare(@promised, @committed))
 }
 
-// Asks again for the answers that are missing, in case a message was lost.
+// Asks again for the answers that are missing, in case a message was lost. It goes to everyone, for
+// as long as it has news for anyone.
 pub fn Replica.reminder(self) -> Outgoing? {
   claim if result is some(sent) { moves.describes(self, sent.message) }
 
+  if not @layout.nodes().any(node => @has_news_for(node)) { return none }
   match @role {
     :follower => none
     :candidate(_) => to_everyone(:prepare(@promised, @committed))
-    :leader(term) => {
-      is_done = @layout.nodes().all(node => (term.informed.get(node) else 0) == @log.edits.size)
-      if is_done { none } else { to_everyone(@offer(@log.edits.size)) }
-    }
+    :leader(_) => to_everyone(@offer(@log.edits.size))
   }
 }
 
