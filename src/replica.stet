@@ -1,6 +1,6 @@
 // The rules by which one node keeps one deal's log. They keep the log safe whenever they're called,
 // and have no clock. Each step returns the message to send, if there's one.
-import ./edits { Edit, Log, has_id, has_no_repeats, may_follow }
+import ./edits { Edit, Log, has_id, may_follow }
 import ./excerpt { Excerpt }
 import ./messages { Ballot, Mark, Message, Outgoing, Tail }
 import ./moves
@@ -134,7 +134,7 @@ pub fn Replica.receive(edit self, from: NodeId, message: Message) -> Outgoing? {
   // A candidate counts each vote that leaves no gap in its log, and wins once it has a wide quorum.
   claim if message is :promise(ballot, tail)
       and ballot == old @promised
-      and tail.from() <= (old self).shared_with(tail.end.ballot) {
+      and tail.from() <= (old self).common_prefix_with(tail.end.ballot) {
     wins_when_elected(old self, self, from)
   }
 
@@ -145,7 +145,7 @@ pub fn Replica.receive(edit self, from: NodeId, message: Message) -> Outgoing? {
 
   claim if message is :accept(tail, _)
       and tail.end.ballot >= old @promised
-      and tail.from() <= (old self).shared_with(tail.end.ballot) {
+      and tail.from() <= (old self).common_prefix_with(tail.end.ballot) {
     result?.message is some(:accepted(mark, _)) and mark >= tail.end
   }
 
@@ -156,7 +156,7 @@ pub fn Replica.receive(edit self, from: NodeId, message: Message) -> Outgoing? {
     :accepted(mark, committed) => @on_accepted(from, mark, committed)
     :behind(ballot, start) => {
       if @role is :leader(_) and ballot == @promised {
-        to_sender(@offer_again(start))
+        to_sender(@offer_sharing_memory(start))
       } else {
         none
       }
@@ -200,7 +200,8 @@ fn Replica.on_promise(edit self, from: NodeId, ballot: Ballot, tail: Tail) -> Ou
   claim moves.waits(old self, self)
     or (ballot == old @promised and moves.counts_vote(old self, self, from, tail))
   claim if result is some(sent) { moves.describes(self, sent.message) }
-  claim if ballot == old @promised and tail.from() <= (old self).shared_with(tail.end.ballot) {
+  claim if ballot == old @promised
+      and tail.from() <= (old self).common_prefix_with(tail.end.ballot) {
     wins_when_elected(old self, self, from)
   }
 
@@ -230,7 +231,7 @@ fn Replica.on_accept(edit self, tail: Tail, committed: Size) -> Message {
   if tail.end.ballot < @promised { return :refused(@promised) }
   @follow(tail.end.ballot)
   if not @catch_up(tail) {
-    return :behind(tail.end.ballot, @shared_with(tail.end.ballot))
+    return :behind(tail.end.ballot, @common_prefix_with(tail.end.ballot))
   }
 
   @committed = max(@committed, committed)
@@ -263,7 +264,7 @@ pub fn Replica.follow(edit self, ballot: Ballot) {
 }
 
 // How much of this log is sure to be in the log of `ballot`, which is `accepted` or a later one.
-fn Replica.shared_with(self, ballot: Ballot) -> Size {
+fn Replica.common_prefix_with(self, ballot: Ballot) -> Size {
   if ballot == @accepted { @log.edits.size } else { @committed }
 }
 
@@ -274,11 +275,11 @@ fn Replica.catch_up(edit self, tail: Tail) -> Bool {
   claim if result {
     moves.merges(old self, tail, @log.edits, @mark())
   } else {
-    moves.keeps_log(old self, self) and tail.from() > @shared_with(tail.end.ballot)
+    moves.keeps_log(old self, self) and tail.from() > @common_prefix_with(tail.end.ballot)
   }
 
   if tail.end <= @mark() { return true }
-  kept = @shared_with(tail.end.ballot)
+  kept = @common_prefix_with(tail.end.ballot)
   if tail.from() > kept { return false }
   @log.replace_from(kept, tail.excerpt.list_from(kept - tail.from()))
   @accepted = tail.end.ballot
@@ -291,10 +292,13 @@ fn Replica.tail(self, from: Size) -> Tail {
   Tail { excerpt: Excerpt(@log.edits[min(from, @log.edits.size)..]), end: @mark() }
 }
 
+// Sends a copy of the log from a position on. It's for edits that go out once, or for none at all.
 fn Replica.offer(self, from: Size) -> Message { :accept(@tail(from), @committed) }
 
-// A node that misses one message of a burst asks for the rest again at each of the later ones.
-fn Replica.offer_again(edit self, from: Size) -> Message {
+// The same message, but its edits share memory with earlier ones. A node that misses one message of
+// a burst asks for the rest again at each of the later ones, so copies would take memory by the
+// square of the burst. Other offers don't share, since the log then keeps a second copy.
+fn Replica.offer_sharing_memory(edit self, from: Size) -> Message {
   excerpt = @log.share_from(min(from, @log.edits.size))
   :accept(Tail { excerpt, end: @mark() }, @committed)
 }
