@@ -115,8 +115,10 @@ pub fn Replica.has_news_for(self, node: NodeId) -> Bool {
     :follower => false
     :candidate(voters) => not voters.has(node)
     :leader(term) => {
-      (term.held.get(node) else 0) < @log.edits.size
-        or (term.informed.get(node) else 0) < @committed
+      if (term.informed.get(node) else 0) < @committed { return true }
+
+      // It holds all that's committed, so only a later edit can be news.
+      @committed < @log.edits.size and (term.held.get(node) else 0) < @log.edits.size
     }
   }
 }

@@ -220,11 +220,11 @@ fn Simulation.advance(edit self) -> Bool {
 fn Simulation.submit(edit self, id: Int, turn: Int) {
   proved require is_made(@staff.work, id, @now)
 
-  errand = @staff.work.requests[id].errand
-  if errand is :ask(quote) { @take_snapshot(id, quote) }
+  if @staff.work.requests[id].errand is :ask(quote) { @take_snapshot(id, quote) }
   submission = @staff.submit(@setup, id, turn, @now) else return
   @plan(submission.retry_at, :submit(id, submission.next_turn))
-  if submission.node is some(node) { @stimulate(node, :requested(errand, submission.sending)) }
+  node = submission.node else return
+  @stimulate(node, :requested(@staff.work.requests[id].errand, submission.sending))
 }
 
 fn Simulation.take_snapshot(edit self, id: Int, quote: Quote) {

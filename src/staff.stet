@@ -26,7 +26,13 @@ pub data Submission { node: NodeId?, sending: Sending, retry_at: Duration, next_
 
 // Staff try their region's nodes in turn until they have an answer, skipping any that's cut off.
 // They've tried or skipped `turn` of them so far. Returns none once there's nothing more to send.
-pub fn Staff.submit(edit self, setup: Setup, id: Int, turn: Int, now: Duration) -> Submission? {
+pub inline fn Staff.submit(
+  edit self,
+  setup: Setup,
+  id: Int,
+  turn: Int,
+  now: Duration,
+) -> Submission? {
   sending = try @reason_to_send(setup, id, turn, now)
   request = @work.requests[id]
   if turn == 0 and request.errand is :ask(quote) { @hold_if_behind_edit(quote) }

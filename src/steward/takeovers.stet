@@ -3,7 +3,7 @@ part of steward
 
 // Every takeover starts here, with a roll call. If the leader is in this region, that takes a
 // retry, and if it's in another, a lead.
-fn Steward.consider_takeover(
+inline fn Steward.consider_takeover(
   edit self,
   replica: Replica,
   retry: Retry?,
