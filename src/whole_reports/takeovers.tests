@@ -2,6 +2,49 @@
 import server/scenarios
 import ../main { expect_replay }
 
+test "the whole report of README.md's example" with scenarios {
+  lines = [
+    "1h cocoa asia price 900",
+    "9h cocoa europe order 300",
+    "10h cocoa europe price 950",
+    "11h cocoa europe order 350",
+    "12h cocoa europe price 930",
+    "13h cocoa europe price 940",
+    "16h cocoa americas quote",
+  ]
+  expected = """
+    Deal cocoa, first led by asia-1
+    day  time (UTC)    node        position      wait  event
+      1  01:00:00.002  asia-1             1    2.4 ms  asia prices it at $900 a tonne
+      1  09:00:00.087  asia-1             2  168.6 ms  europe sets the order to 300 tonnes
+      1  10:00:00.082  asia-1             3  167.7 ms  europe prices it at $950 a tonne
+      1  11:00:00.082  asia-1             4  168.7 ms  europe sets the order to 350 tonnes
+      1  12:00:00.085  asia-1             5  341.9 ms  europe prices it at $930 a tonne
+      1  12:00:00.170  europe-1                        * tries a takeover, leading recent edits 4 to 1
+      1  12:00:00.339  europe-1                        * takes over after 168.8 ms, with 5 edits recovered
+      1  13:00:00.002  europe-1           6    2.5 ms  europe prices it at $940 a tonne
+      1  16:00:00.096  americas-1             96.2 ms  americas quotes as of position 6: $940 a tonne, 350 tonnes
+    Final terms: $940 a tonne, 350 tonnes
+
+    Waiting times
+                    edits  unanswered    median       95%   longest
+    from asia           1           0    2.4 ms    2.4 ms    2.4 ms
+    from europe         5           0  168.6 ms  341.9 ms  341.9 ms
+    from americas       0           0         -         -         -
+    leader at home      2           0    2.4 ms    2.5 ms    2.5 ms
+    leader abroad       4           0  168.6 ms  341.9 ms  341.9 ms
+    all                 6           0  167.7 ms  341.9 ms  341.9 ms
+    quotes              1           0   96.2 ms   96.2 ms   96.2 ms
+
+    Takeovers: 1 tried, 1 won, 0 lost, 0 undecided
+    Median time to win the vote: 168.8 ms
+    Times blocked before a vote: 0
+
+    """
+
+  expect_replay(lines, "", expected)
+}
+
 test "the whole report of two offices that compete for a deal" with scenarios {
   lines = [
     "1h cocoa asia quote",
