@@ -169,7 +169,8 @@ takes one back. An edit is committed only once a majority of the leader's region
 records exactly the history of the node that's furthest on.
 
 **A takeover loses nothing.** The winner has every edit that an earlier leader committed, before it
-adds any of its own. Every leader but a deal's first was elected by a majority in every region.
+adds any of its own. Every leader but a deal's first was elected by a majority in every region. A
+win or a loss is recorded only after its attempt, and at most once.
 
 **No edit is repeated or out of turn.** An edit is in a history at most once, and only after its
 office's previous one. That the simulated work is all that staff did, in the order that they did it,
@@ -215,7 +216,8 @@ these on examples and on random runs:
   office's earlier edit goes ahead as soon as that one commits.
 - Staff retry on time, and stop when their patience runs out. Patience changes nothing until then.
 - A node that's back from an outage has caught up a minute later.
-- Each event is recorded at the node and the time where it happened.
+- The simulator gives each node the window and the margin that you chose, shows it each of its
+  commits at once, and records each event at the node and the time where it happened.
 - Idle days are cheap, and a burst's memory grows in step with its edits.
 - The options, the reading of activity files, the made-up days, the simulated network, and the
   report's words, percentiles and final terms are as described here and in NOTES.md.
